@@ -1,0 +1,58 @@
+// What the yard planner supplies: the block, its two cranes, the handover spaces and the moves.
+//
+// A position is a distance along the track. Ships are served at 0 and trucks at the block's length,
+// so the sea crane is always at a lower position than the land crane.
+import ./units { Centimeters, ClockTime, HandlingTime, Speed }
+
+pub type Side = sea | land
+
+pub fn Side.other(self) -> Side {
+  if self is :sea { :land } else { :sea }
+}
+
+// One value for each crane.
+pub data PerCrane<T> { sea: T, land: T }
+
+pub fn PerCrane.of(self, side: Side) -> edit T {
+  if side is :sea { @sea } else { @land }
+}
+
+pub data Crane {
+  home: Centimeters,  // Where it stands at the start.
+  empty_speed: Speed,
+  loaded_speed: Speed,
+  lift_time: HandlingTime,
+  set_down_time: HandlingTime,
+}
+
+// A free space where one crane can leave one box for the other.
+pub data Space { name: Text, position: Centimeters }
+
+pub data Move { box: Text, from: Centimeters, to: Centimeters, due: ClockTime }
+
+// Each box has one move, so the rest of the program refers to a box by its index in `moves`.
+pub data Yard {
+  length: Centimeters,
+  gap: Centimeters,  // The minimum distance between the cranes.
+  start: ClockTime,
+  cranes: PerCrane<Crane>,
+  spaces: List<Space>,
+  moves: List<Move>,
+}
+
+// A crane reaches a position if that leaves room on the track for the other crane.
+pub fn Yard.reaches(self, side: Side, position: Centimeters) -> Bool {
+  match side {
+    :sea => position <= @length - @gap
+    :land => @gap <= position <= @length
+  }
+}
+
+// Whether one crane can do the whole move.
+pub fn Yard.can_do_alone(self, side: Side, move: Move) -> Bool {
+  @reaches(side, move.from) and @reaches(side, move.to)
+}
+
+pub fn Yard.needs_handover(self, move: Move) -> Bool {
+  not @can_do_alone(:sea, move) and not @can_do_alone(:land, move)
+}

@@ -1,0 +1,176 @@
+// Reads the planner's file, which README.md describes. It refuses any yard that can't be planned.
+import ./units { Centimeters, ClockTime, HandlingTime, Speed, format_meters }
+import ./yard { Crane, Move, PerCrane, Side, Space, Yard }
+
+// A mistake in the file. It has no line number if something is missing.
+pub data Mistake { line_number: Int?, message: Text }
+
+// A line that isn't blank, without its comment.
+type Line { number: Int, words: List<Str> }
+
+table Keyword | usage: Str {
+  block       | "block METERS gap METERS"
+  start       | "start TIME"
+  sea         | "sea at PLACE empty SPEED loaded SPEED lift SECONDS set SECONDS"
+  land        | "land at PLACE empty SPEED loaded SPEED lift SECONDS set SECONDS"
+  space       | "space NAME at METERS"
+  move        | "move BOX from PLACE to PLACE due TIME"
+}
+
+pub fn parse(text: Str) -> Yard {
+  lines = split_lines(text)
+  (length, gap) = parse_block(required_line(lines, :block))
+  start = if optional_line(lines, :start) is some(line) { parse_start(line) } else { 0 }
+  sea = parse_crane(required_line(lines, :sea), :sea, length)
+  land_line = required_line(lines, :land)
+  land = parse_crane(land_line, :land, length)
+  if land.home - sea.home < gap {
+    fail land_line.mistake(
+      "the land crane has to start at least {format_meters(gap)} past the sea crane"
+    )
+  }
+
+  var yard = Yard { length, gap, start, cranes: PerCrane { sea, land }, spaces: [], moves: [] }
+  yard.spaces = parse_spaces(lines, yard)
+  yard.moves = parse_moves(lines, yard)
+  yard
+}
+
+fn split_lines(text: Str) -> List<Line> {
+  var lines = List<Line>()
+  for index, content in text.trim_prefix("\u{feff}").lines() {
+    line = Line { number: index + 1, words: content.cut('#').0.words().list() }
+    first = line.words.first() else continue
+    if Keyword.from_name(first) is none {
+      fail line.mistake("expected block, start, sea, land, space or move, but found '{first}'")
+    }
+
+    lines.push(line)
+  }
+
+  lines
+}
+
+fn optional_line(lines: [Line], keyword: Keyword) -> Line? {
+  found = lines.filter(line => line.begins_with(keyword))
+  if found.size > 1 {
+    fail found[1].mistake("there's already a {keyword.name} line")
+  }
+
+  found.first()
+}
+
+fn required_line(lines: [Line], keyword: Keyword) -> Line {
+  optional_line(lines, keyword)
+    else fail Mistake { line_number: none, message: "a line is missing: {keyword.usage}" }
+}
+
+fn parse_block(line: Line) -> (Centimeters, Centimeters) {
+  [_, length_word, "gap", gap_word] = line.words else fail line.misshapen(:block)
+  length = line.meters(length_word)
+  gap = line.meters(gap_word)
+  if gap == 0 or gap > length {
+    fail line.mistake("the gap has to be more than 0, and no more than the block's length")
+  }
+
+  (length, gap)
+}
+
+fn parse_start(line: Line) -> ClockTime {
+  [_, time] = line.words else fail line.misshapen(:start)
+  line.time(time)
+}
+
+fn parse_crane(line: Line, keyword: Keyword, length: Centimeters) -> Crane {
+  [_, "at", home, "empty", empty, "loaded", loaded, "lift", lift, "set", set_down] =
+    line.words else fail line.misshapen(keyword)
+  Crane {
+    home: line.place(home, length),
+    empty_speed: line.speed(empty),
+    loaded_speed: line.speed(loaded),
+    lift_time: line.handling_time(lift),
+    set_down_time: line.handling_time(set_down),
+  }
+}
+
+fn parse_spaces(lines: [Line], yard: Yard) -> List<Space> {
+  var spaces = List<Space>(), names = Set<Text>()
+  for line in lines {
+    if not line.begins_with(:space) { continue }
+    [_, name, "at", meters] = line.words else fail line.misshapen(:space)
+    position = line.meters(meters)
+    if names.has(name) { fail line.mistake("there's already a space named {name}") }
+    if Side.all.find_where(side => not yard.reaches(side, position)) is some(at) {
+      fail line.mistake("the {Side.all[at].name} crane can't reach space {name}")
+    }
+
+    names.add(name)
+    spaces.push(Space { name, position })
+  }
+
+  spaces
+}
+
+fn parse_moves(lines: [Line], yard: Yard) -> List<Move> {
+  var moves = List<Move>(), boxes = Set<Text>()
+  for line in lines {
+    if not line.begins_with(:move) { continue }
+    [_, box, "from", from, "to", to, "due", due] = line.words else fail line.misshapen(:move)
+    move = Move {
+      box,
+      from: line.place(from, yard.length),
+      to: line.place(to, yard.length),
+      due: line.time(due),
+    }
+
+    if boxes.has(box) { fail line.mistake("{box} already has a move") }
+    for position in [move.from, move.to] {
+      if not Side.all.any(side => yard.reaches(side, position)) {
+        fail line.mistake("neither crane can reach {format_meters(position)} and keep the gap")
+      }
+    }
+
+    if yard.needs_handover(move) and yard.spaces.is_empty() {
+      fail line.mistake("{box} needs both cranes, but there's no space to hand it over")
+    }
+
+    boxes.add(box)
+    moves.push(move)
+  }
+
+  moves
+}
+
+fn Line.begins_with(self, keyword: Keyword) -> Bool { @words[0] == keyword.name }
+
+fn Line.mistake(self, message: Str) -> Mistake { Mistake { line_number: @number, message } }
+
+fn Line.misshapen(self, keyword: Keyword) -> Mistake { @mistake("expected: {keyword.usage}") }
+
+fn Line.meters(self, word: Str) -> Centimeters {
+  units.parse_meters(word)
+    else fail @mistake("'{word}' isn't a distance from 0 to 10000 meters, with up to 2 decimals")
+}
+
+fn Line.place(self, word: Str, length: Centimeters) -> Centimeters {
+  if word == "ship" { return 0 }
+  if word == "truck" { return length }
+  if units.parse_meters(word) is some(position) and position <= length { return position }
+  fail @mistake(
+    "'{word}' isn't ship, truck or a place from 0 to {format_meters(length)}, with up to 2 decimals"
+  )
+}
+
+fn Line.speed(self, word: Str) -> Speed {
+  units.parse_speed(word)
+    else fail @mistake("'{word}' isn't a speed from 0.01 to 100 m/s, with up to 2 decimals")
+}
+
+fn Line.handling_time(self, word: Str) -> HandlingTime {
+  units.parse_handling_time(word)
+    else fail @mistake("'{word}' isn't a whole number of seconds from 1 to 86400")
+}
+
+fn Line.time(self, word: Str) -> ClockTime {
+  units.parse_time(word) else fail @mistake("'{word}' isn't a time such as 08:30 or 25:10:30")
+}

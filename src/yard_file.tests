@@ -1,0 +1,89 @@
+const sample = """
+  block 300 gap 30  # meters
+  start 08:00
+
+  sea at ship empty 4 loaded 2.5 lift 20 set 15
+  land at 290 empty 5 loaded 3 lift 25 set 10
+  space H1 at 150
+  move A from ship to truck due 08:05:30
+  """
+
+// The line number and message for the sample, after one piece of it is replaced.
+fn mistake_after(piece: Str, replacement: Str) -> Text {
+  _ = parse(sample.replace(piece, replacement)) catch e {
+    return "{e.line_number else 0}: {e.message}"
+  }
+
+  "accepted"
+}
+
+test "every field is read" {
+  expect parse(sample) == Yard {
+    length: 30_000,
+    gap: 3000,
+    start: 28_800,
+    cranes: PerCrane {
+      sea: Crane { home: 0, empty_speed: 400, loaded_speed: 250, lift_time: 20, set_down_time: 15 },
+      land: Crane {
+        home: 29_000,
+        empty_speed: 500,
+        loaded_speed: 300,
+        lift_time: 25,
+        set_down_time: 10,
+      },
+    },
+    spaces: [Space { name: "H1", position: 15_000 }],
+    moves: [Move { box: "A", from: 0, to: 30_000, due: 29_130 }],
+  }
+}
+
+test "lines may come in any order, with CR LF and a byte-order mark" {
+  expect parse("\u{feff}" + sample.lines().reversed().join("\r\n")) == parse(sample)
+}
+
+expect parse(sample.replace("start 08:00", "")).start == 0
+
+test "a line that's missing, repeated or misshapen is refused" {
+  expect mistake_after("block", "#") == "0: a line is missing: block METERS gap METERS"
+  expect mistake_after("land", "sea") == "5: there's already a sea line"
+  expect mistake_after(" due", "") == "7: expected: move BOX from PLACE to PLACE due TIME"
+  expect mistake_after("space", "spot")
+    == "6: expected block, start, sea, land, space or move, but found 'spot'"
+}
+
+test "a number that's out of range is refused" {
+  expect mistake_after("gap 30", each("gap 0", "gap 301")).starts_with("1: the gap has to be")
+  expect mistake_after("300", "10001").starts_with("1: '10001' isn't a distance")
+  expect mistake_after("2.5", "0").starts_with("4: '0' isn't a speed")
+  expect mistake_after("lift 25", "lift 0").starts_with("5: '0' isn't a whole number of seconds")
+  expect mistake_after("truck", "300.01").starts_with("7: '300.01' isn't ship, truck or a place")
+  expect mistake_after("08:05:30", "soon").starts_with("7: 'soon' isn't a time")
+}
+
+test "the cranes have to start in order, and the gap apart" {
+  expect mistake_after("at 290", "at 30") == "accepted"
+  message = "5: the land crane has to start at least 30 m past the sea crane"
+  expect mistake_after("at 290", "at 29.99") == message
+  expect mistake_after("at ship", "at truck") == message
+}
+
+test "both cranes have to reach a space" {
+  expect mistake_after("150", each("30", "270")) == "accepted"
+  expect mistake_after("150", "29.99") == "6: the land crane can't reach space H1"
+  expect mistake_after("150", "270.01") == "6: the sea crane can't reach space H1"
+}
+
+test "a move that can't be done is refused" {
+  expect mistake_after("space", "#")
+    == "7: A needs both cranes, but there's no space to hand it over"
+  narrow = sample.replace("gap 30", "gap 200").replace("space", "#").replace("truck", "150")
+  expect parse(narrow) fails Mistake {
+    line_number: 7,
+    message: "neither crane can reach 150 m and keep the gap",
+  }
+}
+
+test "a name can't be used twice" {
+  expect mistake_after("start 08:00", "space H1 at 99") == "6: there's already a space named H1"
+  expect mistake_after("start 08:00", "move A from 1 to 2 due 9:00") == "7: A already has a move"
+}
