@@ -40,6 +40,16 @@ pub data Yard {
   moves: List<Move>,
 }
 
+// Somewhere that a box can rest. A space is given by its index in `Yard.spaces`.
+pub type Place = slot(Centimeters) | space(Int)
+
+pub fn Yard.position_of(self, place: Place) -> Centimeters {
+  match place {
+    :slot(position) => position
+    :space(index) => @spaces[index].position
+  }
+}
+
 // A crane reaches a position if that leaves room on the track for the other crane.
 pub fn Yard.reaches(self, side: Side, position: Centimeters) -> Bool {
   match side {

@@ -1,0 +1,32 @@
+// A plan says what each crane is doing at every moment.
+import ./units { Centimeters }
+import ./yard { PerCrane, Place, Side }
+
+pub type Action =
+  | travel     // On the way to a lift or a set-down.
+  | back_away  // Making room for the other crane.
+  | wait       // Held up by the other crane.
+  | park       // Nothing is left to do.
+  | lift(Place)
+  | set_down(Place)
+
+// One line of a timeline. The crane goes from `from` to `to` at a steady speed, or stands still if
+// they're the same. Times are in seconds.
+pub data Leg {
+  crane: Side,
+  action: Action,
+  start: Int,
+  end: Int,
+  from: Centimeters,
+  to: Centimeters,
+  load: Int?,  // The box that's on the crane, which includes while it's lifted and set down.
+}
+
+pub fn Leg.duration(self) -> Int { @end - @start }
+
+pub fn Leg.distance(self) -> Int { (@to - @from).abs() }
+
+pub fn Leg.is_idle(self) -> Bool { @action is :wait | :park }
+
+// Both timelines run from the yard's start to `finish`.
+pub data Plan { timelines: PerCrane<List<Leg>>, finish: Int }
