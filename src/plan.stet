@@ -30,3 +30,11 @@ pub fn Leg.is_idle(self) -> Bool { @action is :wait | :park }
 
 // Both timelines run from the yard's start to `finish`.
 pub data Plan { timelines: PerCrane<List<Leg>>, finish: Int }
+
+// Both cranes' legs, in order of their starts.
+pub fn Plan.legs(self) -> List<Leg> {
+  claim is_permutation(result, @timelines.sea + @timelines.land)
+  claim every i in 1..result.size { result[i - 1].start <= result[i].start }
+
+  (@timelines.sea + @timelines.land).sorted_by(leg => leg.start)
+}
