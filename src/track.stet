@@ -1,0 +1,126 @@
+// Builds the two timelines a leg at a time, and works out how long each trip has to wait.
+//
+// The timelines may end at different times. The track keeps one thing true: the cranes stay apart
+// throughout, even if each stands forever where its timeline ends. So a crane can always wait where
+// it is or move toward its own end of the block, and it can go anywhere that the other crane has
+// left clear. That's why the cranes can't trap each other.
+import ./plan { Action, Leg, Plan }
+import ./units { Centimeters }
+import ./yard { PerCrane, Place, Side, Yard }
+
+// How things stand at the end of a crane's timeline.
+pub data CraneState { time: Int, position: Centimeters, load: Int? }
+
+pub type Track { pub readonly cranes: PerCrane<CraneState>, timelines: PerCrane<List<Leg>> }
+
+pub fn Track.new(yard: Yard) -> Track {
+  sea = CraneState { time: yard.start, position: yard.cranes.sea.home, load: none }
+  land = CraneState { ..sea, position: yard.cranes.land.home }
+  Track { cranes: PerCrane { sea, land }, timelines: PerCrane { sea: [], land: [] } }
+}
+
+// Whether there's room for one crane at `position` while the other is at `other_position`.
+pub fn has_room(
+  yard: Yard,
+  side: Side,
+  position: Centimeters,
+  other_position: Centimeters,
+) -> Bool {
+  advance(side, position) <= advance(side, other_position) - yard.gap
+}
+
+// A position as a crane sees it, where more is always toward the other crane.
+fn advance(side: Side, position: Centimeters) -> Int {
+  if side is :sea { position } else { -position }
+}
+
+pub fn Track.is_clear(self, yard: Yard, side: Side, position: Centimeters) -> Bool {
+  has_room(yard, side, position, @cranes.of(side.other()).position)
+}
+
+// The seconds that the crane needs to get to `to`, with its present load.
+pub fn Track.trip_time(self, yard: Yard, side: Side, to: Centimeters) -> Int {
+  crane = yard.cranes.of(side)
+  state = @cranes.of(side)
+  speed = if state.load is none { crane.empty_speed } else { crane.loaded_speed }
+  (to - state.position).abs().ceil_div(speed)
+}
+
+// Sends the crane to `to`. It first waits where it is until it can get there without stopping.
+pub fn Track.travel(edit self, yard: Yard, side: Side, to: Centimeters) {
+  require @is_clear(yard, side, to)
+
+  duration = @trip_time(yard, side, to)
+  state = @cranes.of(side)
+  @add(side, :wait, @earliest_departure(yard, side, to, duration) - state.time, state.position)
+  @add(side, :travel, duration, to)
+}
+
+// Moves the crane just far enough for the other crane to stand at `wanted`.
+pub fn Track.back_away(edit self, yard: Yard, side: Side, wanted: Centimeters) {
+  require yard.reaches(side.other(), wanted), not @is_clear(yard, side.other(), wanted)
+
+  to = if side is :sea { wanted - yard.gap } else { wanted + yard.gap }
+  @add(side, :back_away, @trip_time(yard, side, to), to)
+}
+
+pub fn Track.lift(edit self, yard: Yard, side: Side, box: Int, place: Place) {
+  @cranes.of(side).load = box
+  @add(side, :lift(place), yard.cranes.of(side).lift_time, @cranes.of(side).position)
+}
+
+pub fn Track.set_down(edit self, yard: Yard, side: Side, place: Place) {
+  @add(side, :set_down(place), yard.cranes.of(side).set_down_time, @cranes.of(side).position)
+  @cranes.of(side).load = none
+}
+
+pub fn Track.finish_time(self) -> Int { max(@cranes.sea.time, @cranes.land.time) }
+
+// Parks the crane that's done first, so that both timelines end together.
+pub fn Track.into_plan(take self) -> Plan {
+  var track = self
+  finish = track.finish_time()
+  for side in Side.all {
+    state = track.cranes.of(side)
+    track.add(side, :park, finish - state.time, state.position)
+  }
+
+  Plan { timelines: take track.timelines, finish }
+}
+
+// Adds a leg, unless it takes no time.
+fn Track.add(edit self, side: Side, action: Action, duration: Int, to: Centimeters) {
+  if duration == 0 { return }
+  CraneState { time, position, load } = @cranes.of(side)
+  end = time + duration
+  @timelines.of(side).push(Leg { crane: side, action, start: time, end, from: position, to, load })
+  @cranes.of(side) = CraneState { time: end, position: to, load }
+}
+
+// The first second at which the crane can leave on a trip of `duration`, and stay at its end. The
+// cranes can only be closest where one of them starts or stops, so those are the moments to try.
+fn Track.earliest_departure(self, yard: Yard, side: Side, to: Centimeters, duration: Int) -> Int {
+  origin = advance(side, @cranes.of(side).position)
+  goal = advance(side, to)
+  var departure = @cranes.of(side).time
+  if goal <= origin { return departure }
+
+  for leg in reverse @timelines.of(side.other()) {
+    if leg.end <= departure { break }
+
+    // How far this crane may be when the other crane's leg starts, and when it ends.
+    limit_before = advance(side, leg.from) - yard.gap
+    limit_after = advance(side, leg.to) - yard.gap
+    if limit_after < goal {
+      // It mustn't get past the limit before this leg ends.
+      time_to_limit = (limit_after - origin) * duration / (goal - origin)
+      departure = max(departure, leg.end - time_to_limit)
+    } else if limit_before < goal {
+      // It mustn't arrive before this leg has cleared the goal.
+      time_to_clear = ((goal - limit_before) * leg.duration()).ceil_div(limit_after - limit_before)
+      departure = max(departure, leg.start + time_to_clear - duration)
+    }
+  }
+
+  departure
+}
