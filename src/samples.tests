@@ -29,3 +29,40 @@ pub fn timeline(yard: Yard, crane: Side, steps: [Step]) -> List<Leg> {
 
   legs
 }
+
+type Tenths = Int where 0 <= it <= 10
+type Pace = Int where 3 <= it <= 50  // In tenths of a meter per second, or in seconds.
+type Minutes = Int where 0 <= it <= 20
+
+// A generated yard of 100 m. Its places are coarse, so that the cranes often want the same one.
+pub data Sketch {
+  gap: Tenths,
+  homes: [Tenths; 2],
+  paces: [Pace; 8],
+  spaces: List<Tenths>,
+  moves: List<(Tenths, Tenths, Minutes)>,
+}
+
+// The sketch as a planner's file. The gap is at most half the block, so every move can be done.
+pub fn Sketch.text(self) -> Text {
+  gap = max(@gap * 5, 1)
+  slack = 100 - gap
+  sea_home = slack * min(@homes[0], @homes[1]) / 10
+  land_home = gap + slack * max(@homes[0], @homes[1]) / 10
+  var text = "block 100 gap {gap}\nstart 0:01\n"
+  text += "sea at {sea_home} {crane_text(@paces[..4])}\n"
+  text += "land at {land_home} {crane_text(@paces[4..])}\n"
+  for index, tenths in if @spaces.is_empty() { [5] } else { @spaces } {
+    text += "space H{index} at {gap + (100 - 2 * gap) * tenths / 10}\n"
+  }
+
+  for index, (from, to, due) in @moves {
+    text += "move B{index} from {from * 10} to {to * 10} due 0:{due.zero_pad(2)}\n"
+  }
+
+  text
+}
+
+fn crane_text(paces: [Pace]) -> Text {
+  "empty {F64(paces[0]) / 10.0} loaded {F64(paces[1]) / 10.0} lift {paces[2]} set {paces[3]}"
+}

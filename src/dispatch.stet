@@ -1,0 +1,93 @@
+// Carries out a schedule one stop at a time, and decides who goes first and who backs away. A stop
+// is a lift or a set-down.
+//
+// Only the order of the stops at a space is tracked here, and not their times. The track keeps a
+// crane away from a space until the other crane has finished there and left.
+import ./schedule { Haul, Schedule }
+import ./track { Track, has_room }
+import ./units { Centimeters }
+import ./yard { Place, Side, Yard }
+
+pub type Dispatcher { pub track: Track, left_in_spaces: List<Handover> = [] }
+
+type Handover { space: Int, box: Int }
+
+pub type Progress = advanced | finished | deadlocked
+
+pub fn Dispatcher.new(yard: Yard) -> Dispatcher { Dispatcher { track: Track.new(yard) } }
+
+// Makes one crane's next stop. A haul leaves the schedule once it's set down.
+pub fn Dispatcher.step(edit self, yard: Yard, edit schedule: Schedule) -> Progress {
+  side = @next_crane(yard, schedule) else {
+    return if schedule.sea.is_empty() and schedule.land.is_empty() {
+      :finished
+    } else {
+      :deadlocked
+    }
+  }
+
+  haul = schedule.of(side)[0]
+  position = yard.position_of(@next_place(side, haul))
+  if not @track.is_clear(yard, side, position) { @give_way(yard, schedule, side.other(), position) }
+  @track.travel(yard, side, position)
+
+  if @is_loaded(side) {
+    @track.set_down(yard, side, haul.to)
+    if haul.to is :space(space) { @left_in_spaces.push(Handover { space, box: haul.box }) }
+    _ = schedule.of(side).remove(0)
+  } else {
+    @track.lift(yard, side, haul.box, haul.from)
+    if haul.from is :space(_) { @left_in_spaces.retain(left => left.box != haul.box) }
+  }
+
+  :advanced
+}
+
+// Makes stops until the schedule is finished or deadlocked.
+pub fn Dispatcher.run(edit self, yard: Yard, edit schedule: Schedule) -> Progress {
+  loop {
+    progress = @step(yard, edit schedule)
+    if progress is not :advanced { return progress }
+  }
+}
+
+fn Dispatcher.is_loaded(self, side: Side) -> Bool { @track.cranes.of(side).load is not none }
+
+fn Dispatcher.next_place(self, side: Side, haul: Haul) -> Place {
+  if @is_loaded(side) { haul.to } else { haul.from }
+}
+
+// Of the cranes that can make a stop, the one that has right of way or else can arrive first.
+fn Dispatcher.next_crane(self, yard: Yard, schedule: Schedule) -> Side? {
+  sea = @rank(yard, schedule, :sea)
+  land = @rank(yard, schedule, :land) else return sea.map(_ => Side.sea)
+  if sea is some(rank) and rank <= land { :sea } else { :land }
+}
+
+// The lower rank goes first. A crane has none if it can't make a stop yet.
+fn Dispatcher.rank(self, yard: Yard, schedule: Schedule, side: Side) -> (Bool, Int)? {
+  haul = try schedule.of(side).first()
+  place = @next_place(side, haul)
+  if place is :space(space) and not @is_space_ready(side, space, haul.box) { return none }
+  arrival = @track.cranes.of(side).time + @track.trip_time(yard, side, yard.position_of(place))
+  (not haul.has_right_of_way, arrival)
+}
+
+// A set-down needs an empty space, and a lift needs its box to be there.
+fn Dispatcher.is_space_ready(self, side: Side, space: Int, box: Int) -> Bool {
+  if @is_loaded(side) {
+    not @left_in_spaces.any(left => left.space == space)
+  } else {
+    @left_in_spaces.has(Handover { space, box })
+  }
+}
+
+// Gets a crane out of the way of `wanted`. If its own next stop is far enough, it just goes there.
+fn Dispatcher.give_way(edit self, yard: Yard, schedule: Schedule, side: Side, wanted: Centimeters) {
+  if schedule.of(side).first() is some(haul) {
+    next = yard.position_of(@next_place(side, haul))
+    if has_room(yard, side, next, wanted) { return @track.travel(yard, side, next) }
+  }
+
+  @track.back_away(yard, side, wanted)
+}

@@ -1,0 +1,57 @@
+import ./plan { Plan }
+import ./samples { small_yard, timeline }
+import ./schedule { Route, append_move }
+
+fn schedule_of(yard: Yard, routes: [Route]) -> Schedule {
+  var queues = Schedule { sea: [], land: [] }
+  for box, route in routes { append_move(edit queues, yard, box, route) }
+  queues
+}
+
+fn carry_out(yard: Yard, take queues: Schedule) -> Plan? {
+  var dispatcher = Dispatcher.new(yard), left = queues
+  if dispatcher.run(yard, edit left) is :deadlocked { return none }
+  dispatcher.track.into_plan()
+}
+
+test "the sea crane leaves a handover and backs away, and the land crane follows it in" {
+  yard = small_yard("move A from ship to truck due 1:00")
+  plan = carry_out(yard, schedule_of(yard, [:handover(0)])) else panic("it deadlocked")
+  expect plan.timelines.sea == timeline(yard, :sea, [
+    (:lift(:slot(0)), 10, 0, 0),
+    (:travel, 60, 50, 0),
+    (:set_down(:space(0)), 70, 50, 0),
+    (:back_away, 75, 40, none),
+    (:park, 145, 40, none),
+  ])
+  expect plan.timelines.land == timeline(yard, :land, [
+    (:wait, 50, 100, none),
+    (:travel, 75, 50, none),
+    (:lift(:space(0)), 85, 50, 0),
+    (:travel, 135, 100, 0),
+    (:set_down(:slot(10_000)), 145, 100, 0),
+  ])
+}
+
+test "the crane that can arrive first goes first, unless the other has right of way" {
+  yard = small_yard("move A from 48 to 0 due 1:00\nmove B from 50 to 100 due 1:00")
+  var queues = schedule_of(yard, [:direct(:sea), :direct(:land)])
+  is_land_first = each(false, true)
+  queues.land[0].has_right_of_way = is_land_first
+  plan = carry_out(yard, queues) else panic("it deadlocked")
+  expect (plan.timelines.sea[0].action is :wait) == is_land_first
+  expect (plan.timelines.land[0].action is :wait) != is_land_first
+
+  // The first crane clears the way by going about its own work.
+  expect not plan.legs().any(leg => leg.action is :back_away)
+}
+
+test "two boxes that would cross in one space are a deadlock" {
+  yard = small_yard("move A from ship to truck due 1:00\nmove B from truck to ship due 1:00")
+  var queues = schedule_of(yard, [:handover(0), :handover(0)])
+  expect carry_out(yard, queues) is not none
+
+  // Either each crane brings a box to the one space, or each waits for the other's box.
+  queues.of(each(Side.all)).swap(0, 1)
+  expect carry_out(yard, queues) is none
+}

@@ -1,0 +1,30 @@
+// Makes the plan for a yard, and checks it before anyone sees it.
+import ./boxes
+import ./dispatch { Dispatcher }
+import ./motion
+import ./plan { Plan }
+import ./schedule { Schedule, append_move, usual_route }
+import ./yard { Yard }
+
+// The yard has to be one that `yard_file.parse` accepts.
+pub fn make_plan(yard: Yard) -> Plan {
+  claim motion.moves_safely(yard, result)
+  claim boxes.handles_safely(yard, result.legs())
+
+  plan = propose(yard)
+  if not motion.is_safe(yard, plan) { panic("the plan doesn't move the cranes safely") }
+  if not boxes.is_safe(yard, plan.legs()) { panic("the plan loses track of a box") }
+  plan
+}
+
+// Does the moves in the order that they're due.
+fn propose(yard: Yard) -> Plan {
+  var queues = Schedule { sea: [], land: [] }
+  for box in List.filled_by(yard.moves.size, box => box).sorted_by(box => yard.moves[box].due) {
+    append_move(edit queues, yard, box, usual_route(yard, yard.moves[box]))
+  }
+
+  var dispatcher = Dispatcher.new(yard)
+  if dispatcher.run(yard, edit queues) is :deadlocked { panic("appended moves can't deadlock") }
+  dispatcher.track.into_plan()
+}

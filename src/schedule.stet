@@ -1,0 +1,67 @@
+// Which crane carries which box, and in what order. A schedule has no times in it.
+import ./yard { Move, PerCrane, Place, Side, Yard }
+
+// One lift and one set-down. A move is one haul, or two if it's handed over.
+pub data Haul {
+  box: Int,
+  from: Place,
+  to: Place,
+  has_right_of_way: Bool = false,  // It goes first even if the other crane could get there sooner.
+}
+
+// The hauls that each crane has still to finish, in order.
+pub type Schedule = PerCrane<List<Haul>>
+
+// A handover names its space, by the index in `Yard.spaces`.
+pub type Route = direct(Side) | handover(Int)
+
+// The crane that lifts the box from where it starts.
+pub fn Route.first_crane(self, move: Move) -> Side {
+  match self {
+    :direct(side) => side
+    :handover(_) => if move.from < move.to { :sea } else { :land }
+  }
+}
+
+// A first guess, which avoids a handover if it can. It gives the move to the crane whose end of the
+// block is nearer, or else uses the space that's nearest to the middle.
+pub fn usual_route(yard: Yard, move: Move) -> Route {
+  nearer: Side = if move.from + move.to <= yard.length { :sea } else { :land }
+  for side in [nearer, nearer.other()] {
+    if yard.can_do_alone(side, move) { return :direct(side) }
+  }
+
+  middle = yard.spaces.find_min_by(space => (2 * space.position - yard.length).abs())
+  :handover(middle else panic("a yard that needs a handover and has no space is refused"))
+}
+
+// Puts the move's hauls in the cranes' queues. `choose_index` is given each queue that gets one,
+// and says where in it the haul goes.
+pub fn add_move(
+  edit schedule: Schedule,
+  yard: Yard,
+  box: Int,
+  route: Route,
+  choose_index: fn(Side, [Haul]) -> Int,
+) {
+  move = yard.moves[box]
+  first = route.first_crane(move)
+  var haul = Haul { box, from: :slot(move.from), to: :slot(move.to) }
+  if route is :handover(space) {
+    edit second_queue = schedule.of(first.other())
+    second_queue.insert(choose_index(first.other(), second_queue), Haul {
+      ..haul,
+      from: :space(space),
+    })
+
+    haul.to = :space(space)
+  }
+
+  edit queue = schedule.of(first)
+  queue.insert(choose_index(first, queue), haul)
+}
+
+// Adding a move at the end can't cause a deadlock, because nothing that's earlier waits for it.
+pub fn append_move(edit schedule: Schedule, yard: Yard, box: Int, route: Route) {
+  add_move(edit schedule, yard, box, route, (_, queue) => queue.size)
+}
