@@ -14,7 +14,7 @@ pub fn is_safe(yard: Yard, legs: [Leg]) -> Bool {
     invariant ledger.agrees_with(yard, legs[..at])
     invariant every i in 0..at { may_follow(yard, legs[..i], legs[i]) }
 
-    if not ledger.allows(leg) { return false }
+    if not ledger.allows(yard, leg) { return false }
     ledger.record(leg)
   }
 
@@ -58,8 +58,9 @@ spec fn may_follow(yard: Yard, earlier: [Leg], leg: Leg) -> Bool {
       location(yard, earlier, box) == :resting(place) and is_vacant(yard, earlier, hook)
     :set_down(:space(space)) =>
       location(yard, earlier, box) == hook and is_vacant(yard, earlier, :resting(:space(space)))
-    :set_down(:slot(_)) | :travel | :back_away | :wait | :park =>
-      location(yard, earlier, box) == hook
+    :set_down(:slot(position)) =>
+      location(yard, earlier, box) == hook and position == yard.moves[box].to
+    :travel | :back_away | :wait | :park => location(yard, earlier, box) == hook
   }
 }
 
@@ -94,7 +95,7 @@ spec fn Ledger.agrees_with(self, yard: Yard, legs: [Leg]) -> Bool {
     }
 }
 
-fn Ledger.allows(self, leg: Leg) -> Bool {
+fn Ledger.allows(self, yard: Yard, leg: Leg) -> Bool {
   is_hook_empty = @hooks.of(leg.crane) is none
   box = leg.load else return leg.action is not :lift(_) | :set_down(_) and is_hook_empty
   spot = @locations.get(box) else return false
@@ -102,7 +103,8 @@ fn Ledger.allows(self, leg: Leg) -> Bool {
   @busy_until[box] <= leg.start <= leg.end and match leg.action {
     :lift(place) => spot == :resting(place) and is_hook_empty
     :set_down(:space(space)) => is_held and @spaces.get(space) is some(none)
-    :set_down(:slot(_)) | :travel | :back_away | :wait | :park => is_held
+    :set_down(:slot(position)) => is_held and position == yard.moves[box].to
+    :travel | :back_away | :wait | :park => is_held
   }
 }
 

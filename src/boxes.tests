@@ -47,6 +47,13 @@ test "a box is lifted from where it is" {
   expect not accepts("move A from 1 to 100 due 1:00", leave(0, 20), collect(0, 20))
 }
 
+test "a box can't be handed over anywhere but in a space" {
+  var sea = leave(0, 20), land = collect(0, 20)
+  sea[1].0 = :set_down(:slot(5000))
+  land[1].0 = :lift(:slot(5000))
+  expect not accepts(one_box, sea, land)
+}
+
 test "a crane holds its one box from the lift to the set-down" {
   fine: Step = (:travel, 15, 50, 0)
   wrong: List<Step> = [
