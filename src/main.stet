@@ -1,9 +1,11 @@
 // cranes [FILE]
 //
-// Reads a yard from the file or from standard input.
+// Reads a yard from the file or from standard input, and prints a plan for its two cranes.
 import cli
 import io
 import system
+import ./planner
+import ./report
 import ./yard_file
 
 // Shares container moves between two yard cranes that can't pass each other.
@@ -28,7 +30,8 @@ fn main() -> u8 {
     return report_error(1, place + mistake.message)
   }
 
-  io.with_stdout(add => add("{yard.moves.size.with_noun("move", "moves")}\n")) catch e {
+  output = report.render(yard, planner.make_plan(yard))
+  io.with_stdout(add => add(output)) catch e {
     return report_error(3, "the output is incomplete: {e}")
   }
 

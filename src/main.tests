@@ -10,13 +10,38 @@ const yard_text = """
   move A from ship to truck due 08:03
   """
 
+const plan_text = """
+  Sea crane
+    08:00:00-08:00:20  0 m             lift A from the ship end
+    08:00:20-08:01:10  0 m -> 150 m    carry A
+    08:01:10-08:01:30  150 m           set down A at space H1
+    08:01:30-08:01:38  150 m -> 120 m  back away for the land crane
+    08:01:38-08:03:08  120 m           park
+  Empty travel: 30 m, including 30 m to back away
+
+  Land crane
+    08:00:00-08:01:00  300 m           wait for the sea crane
+    08:01:00-08:01:38  300 m -> 150 m  travel empty
+    08:01:38-08:01:58  150 m           lift A from space H1
+    08:01:58-08:02:48  150 m -> 300 m  carry A
+    08:02:48-08:03:08  300 m           set down A at the truck end
+  Empty travel: 150 m
+
+  Late boxes
+    A  due 08:03:00  delivered 08:03:08  late by 00:00:08
+  1 box late, by 00:00:08 in total
+
+  1 move, 1 handover, finished at 08:03:08
+
+  """
+
 fn with_tool(scene: fn()) {
   scenarios.run(main, autostart: false, files: [("yard", yard_text)], scene)
 }
 
 test "the yard comes from a file or from standard input" with scenarios {
   with_tool(() => {
-    expected = CommandResult { stdout: "1 move\n" }
+    expected = CommandResult { stdout: plan_text }
     expect run_command("yard") == expected
     expect run_command("", input: yard_text) == expected
     expect run_command("-", input: yard_text) == expected

@@ -27,7 +27,7 @@ space H1 at 150
 move A from ship to truck due 08:03
 END
 expect_exit 0 "$PROGRAM" yard
-expect_text out '1 move'
+expect_text out '1 move, 1 handover, finished at 08:03:08'
 
 grep -v space yard > no-space
 expect_exit 1 "$PROGRAM" no-space

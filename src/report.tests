@@ -1,0 +1,48 @@
+import ./planner
+import ./samples { small_yard }
+
+fn report_for(moves: Str) -> Text {
+  yard = small_yard(moves)
+  render(yard, planner.make_plan(yard))
+}
+
+test "a box that's set down at its due time is on time, and one second later is late" {
+  expect report_for("move A from 0 to 20 due 0:00:40").contains("No late boxes")
+  expect report_for("move A from 0 to 20 due 0:00:39").contains("""
+    Late boxes
+      A  due 00:00:39  delivered 00:00:40  late by 00:00:01
+    1 box late, by 00:00:01 in total
+    """)
+}
+
+test "a box isn't delivered, or late twice, by being handed over" {
+  expect report_for("move A from 0 to 100 due 0:00").contains("1 box late, by 00:02:25 in total")
+}
+
+test "backing away with a box isn't empty travel" {
+  yard = small_yard("move A from 0 to 20 due 0:00")
+  leg = Leg { crane: :sea, action: :back_away, start: 0, end: 5, from: 550, to: 50, load: 0 }
+  expect crane_section(yard, "Sea", [leg]) == """
+    Sea
+      00:00:00-00:00:05  5.5 m -> 0.5 m  back away for the land crane, holding A
+    Empty travel: 0 m
+
+    """
+}
+
+test "a yard with no moves has empty timelines" {
+  expect report_for("") == """
+    Sea crane
+    Empty travel: 0 m
+
+    Land crane
+    Empty travel: 0 m
+
+    No late boxes
+
+    0 moves, 0 handovers, finished at 00:00:00
+
+    """
+}
+
+expect not report_for("move A\u{1b}[2J from 0 to 20 due 0:00").contains("\u{1b}")
