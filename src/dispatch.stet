@@ -8,11 +8,20 @@ import ./track { Track, has_room }
 import ./units { Centimeters }
 import ./yard { Place, Side, Yard }
 
-pub type Dispatcher { pub track: Track, left_in_spaces: List<Handover> = [] }
+pub type Dispatcher {
+  pub track: Track,
+  left_in_spaces: List<Handover> = [],
+  lateness: Int = 0,  // The total for the boxes delivered so far, in seconds.
+}
 
 type Handover { space: Int, box: Int }
 
 pub type Progress = advanced | finished | deadlocked
+
+// Lower is better. The fields are compared in this order.
+pub data Cost { lateness: Int, finish: Int, empty_travel: Int }
+
+pub Cost is Ordered
 
 pub fn Dispatcher.new(yard: Yard) -> Dispatcher { Dispatcher { track: Track.new(yard) } }
 
@@ -33,7 +42,11 @@ pub fn Dispatcher.step(edit self, yard: Yard, edit schedule: Schedule) -> Progre
 
   if @is_loaded(side) {
     @track.set_down(yard, side, haul.to)
-    if haul.to is :space(space) { @left_in_spaces.push(Handover { space, box: haul.box }) }
+    match haul.to {
+      :space(space) => @left_in_spaces.push(Handover { space, box: haul.box })
+      :slot(_) => @lateness += max(@track.cranes.of(side).time - yard.moves[haul.box].due, 0)
+    }
+
     _ = schedule.of(side).remove(0)
   } else {
     @track.lift(yard, side, haul.box, haul.from)
@@ -51,7 +64,18 @@ pub fn Dispatcher.run(edit self, yard: Yard, edit schedule: Schedule) -> Progres
   }
 }
 
-fn Dispatcher.is_loaded(self, side: Side) -> Bool { @track.cranes.of(side).load is not none }
+// What the plan would cost with this schedule for the rest of it, or none if it would deadlock.
+pub fn Dispatcher.forecast(self, yard: Yard, schedule: Schedule) -> Cost? {
+  var trial = copy self, left = copy schedule
+  if trial.run(yard, edit left) is :deadlocked { return none }
+  Cost {
+    lateness: trial.lateness,
+    finish: trial.track.finish_time(),
+    empty_travel: trial.track.empty_travel,
+  }
+}
+
+pub fn Dispatcher.is_loaded(self, side: Side) -> Bool { @track.cranes.of(side).load is not none }
 
 fn Dispatcher.next_place(self, side: Side, haul: Haul) -> Place {
   if @is_loaded(side) { haul.to } else { haul.from }

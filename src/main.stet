@@ -8,12 +8,15 @@ import ./planner
 import ./report
 import ./yard_file
 
+type Effort = Int where 0 <= it <= 1_000_000_000
+
 // Shares container moves between two yard cranes that can't pass each other.
 data Options {
-  file: cli.FileOrDash?,  // the yard and its moves (standard input if it's left out)
+  file: cli.FileOrDash?,    // the yard and its moves (standard input if it's left out)
+  effort: Effort = 20_000,  // how hard to search, where 0 does the moves in due order
 }
 
-Options is cli.Cli { file as "FILE" }
+Options is cli.Cli { file as "FILE", effort as "--effort N" }
 
 // Prints the message on standard error, with any control characters escaped, and returns the code.
 fn report_error(exit_code: u8, message: Str) -> u8 {
@@ -30,7 +33,7 @@ fn main() -> u8 {
     return report_error(1, place + mistake.message)
   }
 
-  output = report.render(yard, planner.make_plan(yard))
+  output = report.render(yard, planner.make_plan(yard, options.effort))
   io.with_stdout(add => add(output)) catch e {
     return report_error(3, "the output is incomplete: {e}")
   }

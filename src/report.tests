@@ -3,7 +3,7 @@ import ./samples { small_yard }
 
 fn report_for(moves: Str) -> Text {
   yard = small_yard(moves)
-  render(yard, planner.make_plan(yard))
+  render(yard, planner.make_plan(yard, 0))
 }
 
 test "a box that's set down at its due time is on time, and one second later is late" {

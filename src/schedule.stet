@@ -23,6 +23,15 @@ pub fn Route.first_crane(self, move: Move) -> Side {
   }
 }
 
+// A handover is only of use if its space is on the way.
+pub fn Route.suits(self, yard: Yard, move: Move) -> Bool {
+  match self {
+    :direct(side) => yard.can_do_alone(side, move)
+    :handover(space) =>
+      min(move.from, move.to) < yard.spaces[space].position < max(move.from, move.to)
+  }
+}
+
 // A first guess, which avoids a handover if it can. It gives the move to the crane whose end of the
 // block is nearer, or else uses the space that's nearest to the middle.
 pub fn usual_route(yard: Yard, move: Move) -> Route {

@@ -11,7 +11,11 @@ import ./yard { PerCrane, Place, Side, Yard }
 // How things stand at the end of a crane's timeline.
 pub data CraneState { time: Int, position: Centimeters, load: Int? }
 
-pub type Track { pub readonly cranes: PerCrane<CraneState>, timelines: PerCrane<List<Leg>> }
+pub type Track {
+  pub readonly cranes: PerCrane<CraneState>,
+  pub readonly empty_travel: Int = 0,  // By both cranes, in centimeters.
+  timelines: PerCrane<List<Leg>>,
+}
 
 pub fn Track.new(yard: Yard) -> Track {
   sea = CraneState { time: yard.start, position: yard.cranes.sea.home, load: none }
@@ -92,6 +96,7 @@ pub fn Track.into_plan(take self) -> Plan {
 fn Track.add(edit self, side: Side, action: Action, duration: Int, to: Centimeters) {
   if duration == 0 { return }
   CraneState { time, position, load } = @cranes.of(side)
+  if load is none { @empty_travel += (to - position).abs() }
   end = time + duration
   @timelines.of(side).push(Leg { crane: side, action, start: time, end, from: position, to, load })
   @cranes.of(side) = CraneState { time: end, position: to, load }

@@ -1,0 +1,83 @@
+// Looks for a better schedule by making small random changes to it.
+import random { Rng }
+import ./dispatch { Dispatcher }
+import ./schedule { Route, Schedule, add_move }
+import ./yard { Side, Yard }
+
+// Returns the best schedule that it finds in `trials` changes, which is never worse than `first`.
+// The dispatcher says how things stand beforehand, and `first` mustn't deadlock from there.
+//
+// This is late-acceptance hill climbing: a change is kept if it's no worse than the schedule of
+// some trials ago, which lets the search get out of a dead end.
+pub fn improve(yard: Yard, dispatcher: Dispatcher, take first: Schedule, trials: Size) -> Schedule {
+  first_cost = dispatcher.forecast(yard, first) else panic("the first schedule deadlocks")
+  var rng = random.new(1)  // The seed is fixed, so that the same yard always gets the same plan.
+  var best = first, best_cost = first_cost, current = first, current_cost = first_cost
+  var history = List.filled(trials / 200 + 1, first_cost)
+  for trial in 0..trials {
+    var candidate = current
+    change(edit candidate, yard, dispatcher, edit rng)
+    while rng.below(3) == 0 { change(edit candidate, yard, dispatcher, edit rng) }
+
+    edit earlier_cost = history[trial % history.size]
+    if dispatcher.forecast(yard, candidate) is some(cost)
+        and cost <= max(current_cost, earlier_cost) {
+      current = candidate
+      current_cost = cost
+      if cost < best_cost {
+        best = current
+        best_cost = cost
+      }
+    }
+
+    earlier_cost = current_cost
+  }
+
+  best
+}
+
+// Changes one haul, or does nothing if the change that it draws isn't possible.
+fn change(edit schedule: Schedule, yard: Yard, dispatcher: Dispatcher, edit rng: Rng) {
+  side = Side.all[rng.below(2)]
+  edit queue = schedule.of(side)
+  begun = hauls_begun(dispatcher, side)
+  if queue.size == begun { return }
+  index = rng.between(begun, queue.size - 1)
+  other_index = rng.between(begun, queue.size - 1)
+  match rng.below(8) {
+    0 => queue[index].has_right_of_way = not queue[index].has_right_of_way
+    1 | 2 => queue.swap(index, other_index)
+    3 | 4 => {
+      haul = queue.remove(index)
+      queue.insert(other_index, haul)
+    }
+    else => if queue[index].from is :slot(_) {
+      box = queue[index].box
+      reroute(edit schedule, yard, dispatcher, box, edit rng)
+    }
+  }
+}
+
+// A haul that's been lifted has to stay at the head of its queue.
+fn hauls_begun(dispatcher: Dispatcher, side: Side) -> Int {
+  if dispatcher.is_loaded(side) { 1 } else { 0 }
+}
+
+// Gives a box that hasn't been lifted yet a new route, and a new place in the order.
+fn reroute(edit schedule: Schedule, yard: Yard, dispatcher: Dispatcher, box: Int, edit rng: Rng) {
+  route: Route = if yard.spaces.is_empty() or rng.below(2) == 0 {
+    :direct(Side.all[rng.below(2)])
+  } else {
+    :handover(rng.below(yard.spaces.size))
+  }
+
+  if not route.suits(yard, yard.moves[box]) { return }
+  for side in Side.all { schedule.of(side).retain(haul => haul.box != box) }
+
+  // The two halves of a handover mostly work best about as far down each queue.
+  percent = rng.below(100)
+  add_move(edit schedule, yard, box, route, (side, queue) => {
+    index = (queue.size + 1) * percent / 100 + rng.between(-1, 1)
+    index.clamp(hauls_begun(dispatcher, side), queue.size)
+  })
+}
