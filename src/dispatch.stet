@@ -64,6 +64,13 @@ pub fn Dispatcher.run(edit self, yard: Yard, edit schedule: Schedule) -> Progres
   }
 }
 
+// A copy for forecasts, whose size doesn't grow with the plan. It deadlocks on the same schedules,
+// because timing plays no part in that: if both cranes want to leave a box in one space, the loser
+// is stuck whichever it is, since it's the one that has to collect the winner's box.
+pub fn Dispatcher.recent(self) -> Dispatcher {
+  Dispatcher { track: @track.recent(), left_in_spaces: @left_in_spaces, lateness: @lateness }
+}
+
 // What the plan would cost with this schedule for the rest of it, or none if it would deadlock.
 pub fn Dispatcher.forecast(self, yard: Yard, schedule: Schedule) -> Cost? {
   var trial = copy self, left = copy schedule

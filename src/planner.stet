@@ -1,14 +1,15 @@
 // Makes the plan for a yard, and checks it before anyone sees it.
+import ./backlog { Backlog }
 import ./boxes
 import ./dispatch { Dispatcher }
 import ./motion
 import ./plan { Plan }
-import ./schedule { Schedule, append_move, usual_route }
+import ./schedule { Schedule }
 import ./search
 import ./yard { Yard }
 
 // The yard has to be one that `yard_file.parse` accepts. `effort` is how many changes to the
-// schedule are tried.
+// schedule are tried in each round.
 pub fn make_plan(yard: Yard, effort: Size) -> Plan {
   claim motion.moves_safely(yard, result)
   claim boxes.handles_safely(yard, result.legs())
@@ -19,15 +20,19 @@ pub fn make_plan(yard: Yard, effort: Size) -> Plan {
   plan
 }
 
-// Starts with the moves in the order that they're due, and improves on that.
+// Works in rounds. Each adds moves to the schedule, improves it, and carries out its first part.
 fn propose(yard: Yard, effort: Size) -> Plan {
+  var backlog = Backlog.new(yard), dispatcher = Dispatcher.new(yard)
   var queues = Schedule { sea: [], land: [] }
-  for box in List.filled_by(yard.moves.size, box => box).sorted_by(box => yard.moves[box].due) {
-    append_move(edit queues, yard, box, usual_route(yard, yard.moves[box]))
+  loop {
+    backlog.top_up(yard, edit queues)
+    queues = search.improve(yard, dispatcher.recent(), queues, effort)
+    while not backlog.needs_top_up() {
+      match dispatcher.step(yard, edit queues) {
+        :advanced => backlog.forget_delivered(queues)
+        :finished => return dispatcher.track.into_plan()
+        :deadlocked => panic("the search keeps no schedule that deadlocks")
+      }
+    }
   }
-
-  var dispatcher = Dispatcher.new(yard)
-  queues = search.improve(yard, dispatcher, queues, effort)
-  if dispatcher.run(yard, edit queues) is :deadlocked { panic("the search keeps no deadlock") }
-  dispatcher.track.into_plan()
 }

@@ -8,6 +8,8 @@ import ./plan { Action, Leg, Plan }
 import ./units { Centimeters }
 import ./yard { PerCrane, Place, Side, Yard }
 
+const recent_legs = 32
+
 // How things stand at the end of a crane's timeline.
 pub data CraneState { time: Int, position: Centimeters, load: Int? }
 
@@ -79,6 +81,17 @@ pub fn Track.set_down(edit self, yard: Yard, side: Side, place: Place) {
 }
 
 pub fn Track.finish_time(self) -> Int { max(@cranes.sea.time, @cranes.land.time) }
+
+// A copy that's cheap to try things on, because it has only the last few legs. Its times are too
+// hopeful for a crane that's further behind than that, so it mustn't become a plan.
+pub fn Track.recent(self) -> Track {
+  timelines = PerCrane {
+    sea: copy @timelines.sea.last_items(recent_legs),
+    land: copy @timelines.land.last_items(recent_legs),
+  }
+
+  Track { cranes: @cranes, empty_travel: @empty_travel, timelines }
+}
 
 // Parks the crane that's done first, so that both timelines end together.
 pub fn Track.into_plan(take self) -> Plan {

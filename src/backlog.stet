@@ -1,0 +1,55 @@
+// Feeds the moves into the schedule a few at a time, in the order that they're due. A search over a
+// short schedule finds much more than one over a whole shift, and a long day then takes time in
+// proportion to its moves.
+//
+// Each crane has a backlog of its own, so that a rush for one doesn't leave the other idle. A move
+// counts against the crane that would usually lift it, whichever route it's given later.
+import ./schedule { Route, Schedule, append_move, usual_route }
+import ./yard { PerCrane, Side, Yard }
+
+// Each crane has up to `window` moves in the schedule, and is topped up when it's down to
+// `low_mark`.
+const window = 16
+const low_mark = 12
+
+type Entry { box: Int, route: Route }
+
+pub type Backlog {
+  waiting: PerCrane<Deque<Entry>>,
+  scheduled: PerCrane<List<Int>>,  // The boxes that are in the schedule, and not yet delivered.
+}
+
+pub fn Backlog.new(yard: Yard) -> Backlog {
+  var waiting = PerCrane { sea: Deque<Entry>(), land: Deque<Entry>() }
+  for box in List.filled_by(yard.moves.size, box => box).sorted_by(box => yard.moves[box].due) {
+    move = yard.moves[box]
+    route = usual_route(yard, move)
+    waiting.of(route.first_crane(move)).push_back(Entry { box, route })
+  }
+
+  Backlog { waiting, scheduled: PerCrane { sea: [], land: [] } }
+}
+
+// Adds moves to the end of the schedule, until each crane has its fill or there are none left.
+pub fn Backlog.top_up(edit self, yard: Yard, edit schedule: Schedule) {
+  loop {
+    side = Side.all
+        .filter(side => @scheduled.of(side).size < window and not @waiting.of(side).is_empty())
+        .min_by(side => yard.moves[@waiting.of(side)[0].box].due)
+      else return
+    Entry { box, route } = @waiting.of(side).pop_front() else panic("it isn't empty")
+    append_move(edit schedule, yard, box, route)
+    @scheduled.of(side).push(box)
+  }
+}
+
+pub fn Backlog.forget_delivered(edit self, schedule: Schedule) {
+  for side in Side.all {
+    @scheduled.of(side)
+      .retain(box => Side.all.any(crane => schedule.of(crane).any(haul => haul.box == box)))
+  }
+}
+
+pub fn Backlog.needs_top_up(self) -> Bool {
+  Side.all.any(side => @scheduled.of(side).size <= low_mark and not @waiting.of(side).is_empty())
+}

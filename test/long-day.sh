@@ -1,0 +1,34 @@
+#!/bin/sh
+# Runs the built program, $PROGRAM, on long lists of moves. It runs in an empty folder.
+set -eu
+
+# Prints a yard with $1 moves, one due every $2 seconds, to and from the first $3 meters of stack.
+yard() {
+  awk -v moves="$1" -v pace="$2" -v depth="$3" 'BEGIN {
+    print "block 300 gap 30"
+    print "sea at ship empty 4 loaded 3 lift 25 set 25"
+    print "land at truck empty 4 loaded 3 lift 25 set 25"
+    print "space H1 at 140"
+    print "space H2 at 160"
+    for (i = 0; i < moves; i++) {
+      end = (depth > 150 && i % 5 < 2) ? "truck" : "ship"
+      slot = 1 + i * 7919 % depth
+      path = (i % 7 < 4) ? end " to " slot : slot " to " end
+      due = 900 + i * pace
+      printf "move B%d from %s due %d:%02d\n", i, path, due / 3600, due / 60 % 60
+    }
+  }'
+}
+
+# A busy day at the usual effort.
+yard 1000 80 299 | "$PROGRAM" > plan
+grep -q '^No late boxes' plan
+grep -q '^1,000 moves' plan
+
+# Far more than the cranes can keep up with.
+yard 100000 10 299 | "$PROGRAM" --effort 20 > plan
+grep -q '^100,000 moves' plan
+
+# Nothing that the land crane can reach, so its timeline falls ever further behind.
+yard 100000 10 25 | "$PROGRAM" --effort 20 > plan
+grep -q '^100,000 moves, 0 handovers' plan
