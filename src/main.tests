@@ -1,5 +1,7 @@
 // These tests run the real main on a simulated machine.
 import server/scenarios { CommandResult, run_command, start_command }
+import ./playback
+import ./samples { Sketch }
 
 const yard_text = """
   block 300 gap 30
@@ -77,5 +79,22 @@ test "a reader that goes away ends the tool with 141" with scenarios {
     process = start_command("yard")
     process.close_output()
     expect process.wait_for_exit(1m) == 141
+  })
+}
+
+test "--effort 0 keeps to due order, and the search does better" with scenarios {
+  with_tool(() => {
+    input = yard_text.replace("ship to truck", "9 to ship") + "\nmove B from ship to 9 due 08:04"
+    expect run_command("--effort 0", input: input).stdout.contains("finished at 08:01:29")
+    expect run_command("", input: input).stdout.contains("finished at 08:01:26")
+    expect run_command("--effort -1", input: input).exit_code == 2
+  })
+}
+
+test "the printed plan keeps every rule, when it's acted out" (sketch: Sketch) with scenarios {
+  with_tool(() => {
+    result = run_command("--effort 30", input: sketch.text())
+    expect result.exit_code == 0
+    playback.check(sketch.text(), result.stdout)
   })
 }

@@ -1,0 +1,145 @@
+// Acts out a printed plan a second at a time, and expects it to keep the rules in NOTES.md. It
+// works from the text that goes in and the text that comes out, and calls none of the program's
+// code.
+
+// Floats may be off by this many meters.
+const tolerance = 0.000001
+
+// A line of a timeline. `from` and `to` are in meters.
+type Row { start: Int, end: Int, from: F64, to: F64, words: List<Text> }
+
+type Driver { settings: List<Text>, rows: List<Row>, holding: Text = "", position: F64 }
+
+// A box's place is "slot 20", "space H1" or "crane".
+type World { places: Map<Text, Text>, spaces: Map<Text, F64>, delivered_at: Map<Text, Int> }
+
+pub fn check(input: Str, output: Str) {
+  sections = output.split_text("\n\n").list()
+  block = lines_of(input, "block")[0]
+  moves = lines_of(input, "move")
+  var drivers = [driver(input, "sea", sections[0]), driver(input, "land", sections[1])]
+  var world = World {
+    places: Map.of(moves, move => (move[1], "slot {move[3]}")),
+    spaces: Map.of(lines_of(input, "space"), space => (space[1], number(space[3]))),
+    delivered_at: Map(),
+  }
+
+  start = seconds(lines_of(input, "start")[0][1] + ":00")
+  finish = seconds(words_of(sections[3]).last() else panic("there's no summary"))
+  for second in start..finish {
+    rows = drivers.map(crane => row_at(crane, second))
+    expect rows.any(row => row.words[0] is not "wait" | "park")
+    for index, row in rows {
+      if row.start == second { begin(edit world, edit drivers[index], row) }
+    }
+
+    for index, row in rows {
+      if row.end == second + 1 { end(edit world, edit drivers[index], row) }
+    }
+
+    for fraction in [0.0, 0.5, 1.0] {
+      at = rows.map(row => position_at(row, F64(second) + fraction))
+      expect at[0] >= 0.0 and at[1] <= number(block[1])
+      expect at[1] - at[0] >= number(block[3]) - tolerance
+    }
+  }
+
+  for index, crane in drivers {
+    expect crane.rows.all(row => start <= row.start < row.end <= finish)
+    empty = crane.rows.filter(row => is_empty_trip(row)).sum(row => (row.to - row.from).abs())
+    expect (number(lines_of(sections[index], "Empty")[0][2]) - empty).abs() < tolerance
+  }
+
+  for move in moves {
+    expect world.places[move[1]] == "slot {move[5]}"
+    lateness = world.delivered_at[move[1]] - seconds(move[7] + ":00")
+    reported = lines_of(sections[2], move[1]).map(words => seconds(words[7]))
+    expect reported == if lateness > 0 { [lateness] } else { [] }
+  }
+}
+
+fn begin(edit world: World, edit crane: Driver, row: Row) {
+  duration = F64(row.end - row.start)
+  expect row.from == crane.position
+  match row.words {
+    ["lift", box, ..] => {
+      expect row.to == row.from and duration == number(crane.settings[8])
+      expect crane.holding == "" and world.places[box] == place_of(world, row)
+      world.places[box] = "crane"
+      crane.holding = box
+    }
+    ["set", "down", box, ..] => {
+      expect row.to == row.from and duration == number(crane.settings[10])
+      expect crane.holding == box
+      place = place_of(world, row)
+      expect place.starts_with("slot") or not world.places.values().has(place)
+    }
+    else => {
+      is_loaded = row.words[0] == "carry" or row.words.has("holding")
+      expect crane.holding == if is_loaded { row.words[row.words.size - 1] } else { "" }
+      speed = number(crane.settings[if is_loaded { 6 } else { 4 }])
+      expect (row.to - row.from).abs() <= speed * duration + tolerance
+    }
+  }
+}
+
+fn end(edit world: World, edit crane: Driver, row: Row) {
+  crane.position = row.to
+  if row.words is ["set", "down", box, ..] {
+    world.places[box] = place_of(world, row)
+    world.delivered_at[box] = row.end
+    crane.holding = ""
+  }
+}
+
+fn place_of(world: World, row: Row) -> Text {
+  [.., "space", name] = row.words else return "slot {row.from}"
+  expect world.spaces[name] == row.from
+  "space {name}"
+}
+
+fn is_empty_trip(row: Row) -> Bool { row.words[0] != "carry" and not row.words.has("holding") }
+
+fn row_at(crane: Driver, second: Int) -> Row {
+  rows = crane.rows.filter(row => row.start <= second < row.end)
+  expect rows.size == 1
+  rows[0]
+}
+
+fn position_at(row: Row, time: F64) -> F64 {
+  row.from + (row.to - row.from) * (time - F64(row.start)) / F64(row.end - row.start)
+}
+
+fn driver(input: Str, side: Str, section: Str) -> Driver {
+  settings = lines_of(input, side)[0]
+  rows = section.lines().filter(line => line.starts_with(" ")).map(line => parse_row(line))
+  Driver { settings, rows, position: number(settings[2]) }
+}
+
+fn parse_row(line: Str) -> Row {
+  words = words_of(line.replace(" m ", " "))
+  times = words[0].split('-').map(time => seconds(time))
+  last = if words[2] == "->" { 3 } else { 1 }
+  Row {
+    start: times[0],
+    end: times[1],
+    from: number(words[1]),
+    to: number(words[last]),
+    words: copy words[last + 1..],
+  }
+}
+
+fn words_of(line: Str) -> List<Text> { line.words().map(word => "{word}") }
+
+fn lines_of(text: Str, first_word: Str) -> List<List<Text>> {
+  text.lines()
+    .map(line => words_of(line))
+    .filter(words => words.size > 0 and words[0] == first_word)
+}
+
+fn number(word: Str) -> F64 { word.to_float() else panic("'{word}' isn't a number") }
+
+fn seconds(time: Str) -> Int {
+  parts = time.split(':').map(part => part.to_int() else panic("'{time}' isn't a time"))
+  parts[0] * 3600 + parts[1] * 60 + parts[2]
+}
