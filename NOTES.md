@@ -19,3 +19,17 @@ SPEC.md is a short brief. These are the choices that the owner is most likely to
 4. The cranes never wait for each other at the same time, and every box reaches its destination.
 5. No crane is asked to leave the block, jump, beat its speed or cut short a lift or a set-down.
 6. Every late box is reported, and no box that's on time is.
+
+## Other rules
+- A trip is rounded up to a whole second, and the crane goes slightly slower to fill it.
+- A box is delivered when its set-down ends. It's on time if that's exactly its due time.
+- Boxes may be delivered early. A crane doesn't stand idle because a move isn't due yet.
+- A crane that has to wait does so where it is, and then makes its trip without stopping.
+- A crane backs away as soon as it's free, and only as far as it has to. If its own next stop is far
+  enough, it goes there instead. It may back away with a box, which isn't counted as empty travel.
+- A box is handed over at most once, at a space between where it starts and its destination. A move
+  that one crane could do is handed over too, if that makes a better plan.
+- A space is a slot of its own, so a move may start or end at the same distance along the track.
+- The search sees only the 16 most urgent moves for each crane at a time.
+- The cranes stay where they finish. They don't return to their ends.
+- The whole file is refused if a space is out of either crane's reach, or if any move can't be done.
