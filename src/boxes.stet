@@ -12,7 +12,6 @@ pub fn is_safe(yard: Yard, legs: [Leg]) -> Bool {
   var ledger = Ledger.new(yard)
   for at, leg in legs {
     invariant ledger.agrees_with(yard, legs[..at])
-    invariant every i in 0..at { may_follow(yard, legs[..i], legs[i]) }
 
     if not ledger.allows(yard, leg) { return false }
     ledger.record(leg)

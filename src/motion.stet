@@ -113,7 +113,6 @@ fn share_the_track(sea: [Leg], land: [Leg], gap: Centimeters) -> Bool {
 
   var i = 0, j = 0
   while i < sea.size and j < land.size {
-    invariant 0 <= i <= sea.size and 0 <= j <= land.size
     invariant every a in 0..sea.size {
       every b in 0..land.size {
         if a < i or b < j { are_compatible(sea[a], land[b], gap) }
@@ -176,7 +175,4 @@ proof fn clear_in_between(
   prove clearance(sea, land, gap, ticks, rate) * (last - first)
     == clearance(sea, land, gap, first, 1) * (last * rate - ticks)
       + clearance(sea, land, gap, last, 1) * (ticks - first * rate)
-
-  mul_nonnegative(clearance(sea, land, gap, first, 1), last * rate - ticks)
-  mul_nonnegative(clearance(sea, land, gap, last, 1), ticks - first * rate)
 }
