@@ -1,5 +1,6 @@
 // These tests run the real main on a simulated machine.
 import server/scenarios { CommandResult, run_command, start_command }
+import ./extremes { Extreme }
 import ./playback
 import ./samples { Sketch }
 
@@ -96,5 +97,34 @@ test "the printed plan keeps every rule, when it's acted out" (sketch: Sketch) w
     result = run_command("--effort 30", input: sketch.text())
     expect result.exit_code == 0
     playback.check(sketch.text(), result.stdout)
+  })
+}
+
+test "so does the plan for a yard of any size, pace and gap" (extreme: Extreme) with scenarios {
+  with_tool(() => {
+    result = run_command("--effort 30", input: extreme.text())
+    expect result.exit_code == 0
+    playback.check(extreme.text(), result.stdout)
+  })
+}
+
+test "so does the plan for a yard that's at every limit at once" with scenarios {
+  with_tool(() => {
+    slow = "empty 0.01 loaded 0.01 lift 86400 set 86400"
+    fast = "empty 100 loaded 100 lift 1 set 1"
+    input = """
+      block 10000 gap {each("0.01", "5000")}
+      start 9999:59:59
+      sea at 0 {each(slow, fast)}
+      land at 10000 {each(slow, fast)}
+      space H at 5000
+      move A from 0 to 10000 due 0:00
+      move B from 10000 to 0 due 9999:59:59
+      move C from 9999.99 to 0.01 due 9999:59:59
+      move D from 5000 to 5000 due 0:00
+      """
+    result = run_command("--effort 30", input: input)
+    expect result.exit_code == 0
+    playback.check(input, result.stdout)
   })
 }

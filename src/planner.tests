@@ -1,6 +1,8 @@
-import random
+import random { Rng }
+import ./extremes { Extreme, Pick, Spot }
 import ./samples { Sketch, small_yard }
 import ./units { format_time }
+import ./yard { Side }
 import ./yard_file
 
 test "every yard that's accepted gets a plan that passes the checks" (sketch: Sketch) {
@@ -25,6 +27,27 @@ test "a long list gets a plan that passes the checks" (sketch: Sketch, seed: u16
   }
 
   _ = make_plan(yard_file.parse(long.text()), 10)
+}
+
+test "a long list in a yard of any size gets one too" (extreme: Extreme, seed: u16) {
+  var rng = random.new(seed), long = copy extreme
+  for _ in 0..50 {
+    long.moves.push((random_spot(edit rng), random_spot(edit rng), random_pick(edit rng)))
+  }
+
+  _ = make_plan(yard_file.parse(long.text()), 10)
+}
+
+fn random_spot(edit rng: Rng) -> Spot {
+  Spot { side: Side.all[rng.below(2)], is_shared: rng.below(3) == 0, pick: random_pick(edit rng) }
+}
+
+fn random_pick(edit rng: Rng) -> Pick {
+  match rng.below(4) {
+    0 => :lowest
+    1 => :highest
+    else => :other(u32(rng.below(1_000_000)))
+  }
 }
 
 test "over many rounds, the search rescues boxes that due order would make late" {

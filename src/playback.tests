@@ -1,9 +1,12 @@
-// Acts out a printed plan a second at a time, and expects it to keep the rules in NOTES.md. It
-// works from the text that goes in and the text that comes out, and calls none of the program's
-// code.
+// Acts out a printed plan, and expects it to keep the rules in NOTES.md. It works from the text
+// that goes in and the text that comes out, and calls none of the program's code.
 
 // Floats may be off by this many meters.
 const tolerance = 0.000001
+
+// It goes a second at a time. But a trip can take days, so if no row ends within this many seconds,
+// it goes halfway to the next that does.
+const longest_walk = 400
 
 // A line of a timeline. `from` and `to` are in meters.
 type Row { start: Int, end: Int, from: F64, to: F64, words: List<Text> }
@@ -19,29 +22,34 @@ pub fn check(input: Str, output: Str) {
   moves = lines_of(input, "move")
   var drivers = [driver(input, "sea", sections[0]), driver(input, "land", sections[1])]
   var world = World {
-    places: Map.of(moves, move => (move[1], "slot {move[3]}")),
+    places: Map.of(moves, move => (move[1], "slot {number(move[3])}")),
     spaces: Map.of(lines_of(input, "space"), space => (space[1], number(space[3]))),
     delivered_at: Map(),
   }
 
-  start = seconds(lines_of(input, "start")[0][1] + ":00")
+  start = seconds(lines_of(input, "start")[0][1])
   finish = seconds(words_of(sections[3]).last() else panic("there's no summary"))
-  for second in start..finish {
+  var second = start
+  while second < finish {
     rows = drivers.map(crane => row_at(crane, second))
+    left = min(rows[0].end, rows[1].end) - second
+    stride = if left > longest_walk { left / 2 } else { 1 }
     expect rows.any(row => row.words[0] is not "wait" | "park")
     for index, row in rows {
       if row.start == second { begin(edit world, edit drivers[index], row) }
     }
 
     for index, row in rows {
-      if row.end == second + 1 { end(edit world, edit drivers[index], row) }
+      if row.end == second + stride { end(edit world, edit drivers[index], row) }
     }
 
     for fraction in [0.0, 0.5, 1.0] {
-      at = rows.map(row => position_at(row, F64(second) + fraction))
+      at = rows.map(row => position_at(row, F64(second) + fraction * F64(stride)))
       expect at[0] >= 0.0 and at[1] <= number(block[1])
       expect at[1] - at[0] >= number(block[3]) - tolerance
     }
+
+    second += stride
   }
 
   for index, crane in drivers {
@@ -51,8 +59,8 @@ pub fn check(input: Str, output: Str) {
   }
 
   for move in moves {
-    expect world.places[move[1]] == "slot {move[5]}"
-    lateness = world.delivered_at[move[1]] - seconds(move[7] + ":00")
+    expect world.places[move[1]] == "slot {number(move[5])}"
+    lateness = world.delivered_at[move[1]] - seconds(move[7])
     reported = lines_of(sections[2], move[1]).map(words => seconds(words[7]))
     expect reported == if lateness > 0 { [lateness] } else { [] }
   }
@@ -107,6 +115,8 @@ fn row_at(crane: Driver, second: Int) -> Row {
 }
 
 fn position_at(row: Row, time: F64) -> F64 {
+  // Rounding could put the end of a trip just past where the row says that it is.
+  if time == F64(row.end) { return row.to }
   row.from + (row.to - row.from) * (time - F64(row.start)) / F64(row.end - row.start)
 }
 
@@ -141,5 +151,5 @@ fn number(word: Str) -> F64 { word.to_float() else panic("'{word}' isn't a numbe
 
 fn seconds(time: Str) -> Int {
   parts = time.split(':').map(part => part.to_int() else panic("'{time}' isn't a time"))
-  parts[0] * 3600 + parts[1] * 60 + parts[2]
+  parts[0] * 3600 + parts[1] * 60 + (parts.get(2) else 0)
 }
