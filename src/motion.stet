@@ -1,24 +1,30 @@
 // Checks how the cranes move in a finished plan. It shares no arithmetic with the planner.
 import ./plan { Leg, Plan }
 import ./units { Centimeters }
-import ./yard { Side, Yard }
+import ./yard { Crane, Place, Side, Yard }
 
 // Whether the cranes can drive the plan, keep their distance, and never both stand idle.
 pub fn is_safe(yard: Yard, plan: Plan) -> Bool {
-  claim if result { moves_safely(yard, plan) }
+  claim result == moves_safely(yard, plan)
 
   is_drivable(yard, :sea, plan.timelines.sea, plan.finish)
     and is_drivable(yard, :land, plan.timelines.land, plan.finish)
     and share_the_track(plan.timelines.sea, plan.timelines.land, yard.gap)
 }
 
+// These rules call none of the program's code, so that one slip can't change both them and the
+// check.
 pub spec fn moves_safely(yard: Yard, plan: Plan) -> Bool {
   sea = plan.timelines.sea
   land = plan.timelines.land
   is_unbroken(sea, yard.start, yard.cranes.sea.home, plan.finish)
     and is_unbroken(land, yard.start, yard.cranes.land.home, plan.finish)
-    and (every leg in sea { leg.crane == :sea and is_within_limits(yard, leg) })
-    and (every leg in land { leg.crane == :land and is_within_limits(yard, leg) })
+    and (every leg in sea {
+      leg.crane == :sea and can_perform(yard, yard.cranes.sea, leg)
+    })
+    and (every leg in land {
+      leg.crane == :land and can_perform(yard, yard.cranes.land, leg)
+    })
     and every a in sea {
       every b in land { are_compatible(a, b, yard.gap) }
     }
@@ -36,13 +42,38 @@ spec fn is_unbroken(legs: [Leg], start: Int, home: Int, finish: Int) -> Bool {
     }
 }
 
+// The crane stays in the block and keeps to its speed. It stands over the place of a lift or a
+// set-down, and takes its full time.
+spec fn can_perform(yard: Yard, crane: Crane, leg: Leg) -> Bool {
+  seconds = leg.end - leg.start
+  distance = max(leg.from, leg.to) - min(leg.from, leg.to)
+  speed = if leg.load is not none { crane.loaded_speed } else { crane.empty_speed }
+  leg.to <= yard.length and match leg.action {
+    :travel | :back_away => distance <= speed * seconds
+    :wait | :park => distance == 0
+    :lift(place) => stands_over(yard, leg, place) and seconds >= crane.lift_time
+    :set_down(place) => stands_over(yard, leg, place) and seconds >= crane.set_down_time
+  }
+}
+
+spec fn stands_over(yard: Yard, leg: Leg, place: Place) -> Bool {
+  leg.from == leg.to and match place {
+    :slot(position) => leg.from == position
+    :space(index) => yard.spaces.get(index) is some(space) and leg.from == space.position
+  }
+}
+
+spec fn is_at_work(leg: Leg) -> Bool {
+  leg.action is :travel | :back_away | :lift(_) | :set_down(_)
+}
+
 // If two legs overlap, then one of the cranes is at work, and they're at least `gap` apart at every
 // moment that the legs share. A moment is any fraction of seconds, `ticks / rate`.
 spec fn are_compatible(sea: Leg, land: Leg, gap: Int) -> Bool {
   first = max(sea.start, land.start)
   last = min(sea.end, land.end)
   if first >= last { return true }
-  not (sea.is_idle() and land.is_idle()) and every ticks: Int, rate: Int {
+  (is_at_work(sea) or is_at_work(land)) and every ticks: Int, rate: Int {
     if rate > 0 and first * rate <= ticks <= last * rate {
       clearance(sea, land, gap, ticks, rate) >= 0
     }
@@ -65,13 +96,10 @@ spec fn scaled_position(leg: Leg, ticks: Int, rate: Int) -> Int {
 }
 
 fn is_drivable(yard: Yard, side: Side, legs: [Leg], finish: Int) -> Bool {
-  claim if result {
-    is_unbroken(legs, yard.start, yard.cranes.of(side).home, finish)
-  }
-
-  claim if result {
-    every leg in legs { leg.crane == side and is_within_limits(yard, leg) }
-  }
+  spec crane = if side is :sea { yard.cranes.sea } else { yard.cranes.land }
+  claim result
+    == (is_unbroken(legs, yard.start, crane.home, finish)
+      and every leg in legs { leg.crane == side and can_perform(yard, crane, leg) })
 
   var time: Int = yard.start, position = yard.cranes.of(side).home
   for leg in legs {
