@@ -17,6 +17,7 @@ SPEC.md is a short brief. These are the choices that the owner is most likely to
    a time, and a handover space holds one.
 3. A handover is lifted only after it's been set down.
 4. The cranes never wait for each other at the same time, and every box reaches its destination.
+   A trip that goes nowhere isn't work, and no trip, lift or set-down is drawn out to hide a wait.
 5. No crane is asked to leave the block, jump, beat its speed or cut short a lift or a set-down.
 6. Every late box is reported, and no box that's on time is.
 

@@ -43,16 +43,17 @@ spec fn is_unbroken(legs: [Leg], start: Int, home: Int, finish: Int) -> Bool {
 }
 
 // The crane stays in the block and keeps to its speed. It stands over the place of a lift or a
-// set-down, and takes its full time.
+// set-down, and takes its full time. Nothing takes a whole second more than it has to, so a wait
+// can't be passed off as slow work.
 spec fn can_perform(yard: Yard, crane: Crane, leg: Leg) -> Bool {
   seconds = leg.end - leg.start
   distance = max(leg.from, leg.to) - min(leg.from, leg.to)
   speed = if leg.load is not none { crane.loaded_speed } else { crane.empty_speed }
   leg.to <= yard.length and match leg.action {
-    :travel | :back_away => distance <= speed * seconds
+    :travel | :back_away => speed * (seconds - 1) < distance <= speed * seconds
     :wait | :park => distance == 0
-    :lift(place) => stands_over(yard, leg, place) and seconds >= crane.lift_time
-    :set_down(place) => stands_over(yard, leg, place) and seconds >= crane.set_down_time
+    :lift(place) => stands_over(yard, leg, place) and seconds == crane.lift_time
+    :set_down(place) => stands_over(yard, leg, place) and seconds == crane.set_down_time
   }
 }
 
@@ -63,9 +64,8 @@ spec fn stands_over(yard: Yard, leg: Leg, place: Place) -> Bool {
   }
 }
 
-spec fn is_at_work(leg: Leg) -> Bool {
-  leg.action is :travel | :back_away | :lift(_) | :set_down(_)
-}
+// Whatever the leg is called, the crane is really moving, or it's handling a box.
+spec fn is_at_work(leg: Leg) -> Bool { leg.from != leg.to or leg.action is :lift(_) | :set_down(_) }
 
 // If two legs overlap, then one of the cranes is at work, and they're at least `gap` apart at every
 // moment that the legs share. A moment is any fraction of seconds, `ticks / rate`.
@@ -112,17 +112,19 @@ fn is_drivable(yard: Yard, side: Side, legs: [Leg], finish: Int) -> Bool {
   time == finish
 }
 
-// Whether the leg stays in the block, and the crane is fast enough for it.
+// Whether the leg stays in the block, and takes just the time that the crane needs for it.
 fn is_within_limits(yard: Yard, leg: Leg) -> Bool {
+  claim result == can_perform(yard, yard.cranes.of(leg.crane), leg)
+
   crane = yard.cranes.of(leg.crane)
   speed = if leg.load is none { crane.empty_speed } else { crane.loaded_speed }
   leg.to <= yard.length and match leg.action {
-    :travel | :back_away => leg.distance() <= speed * leg.duration()
+    :travel | :back_away => leg.duration() == leg.distance().ceil_div(speed)
     :wait | :park => leg.from == leg.to
     :lift(place) =>
-      leg.from == leg.to == yard.position_of(place) and leg.duration() >= crane.lift_time
+      leg.from == leg.to == yard.position_of(place) and leg.duration() == crane.lift_time
     :set_down(place) =>
-      leg.from == leg.to == yard.position_of(place) and leg.duration() >= crane.set_down_time
+      leg.from == leg.to == yard.position_of(place) and leg.duration() == crane.set_down_time
   }
 }
 

@@ -13,14 +13,25 @@ fn accepts(sea: [Step], land: [Step]) -> Bool { is_safe(small_yard(""), plan_of(
 fn accepts_alone(step: Step) -> Bool { accepts([step], [(:park, step.1, 100, none)]) }
 
 test "the cranes may come to exactly the gap, and no closer" {
-  expect accepts_alone((:travel, 60, 90, none))
-  expect not accepts_alone((:travel, 60, 91, none))
+  expect accepts_alone((:travel, 45, 90, none))
+  expect not accepts_alone((:travel, 46, 91, none))
 }
 
 test "a crane that's too close only in the middle of its trip is caught" {
-  sea: List<Step> = [(:travel, 80, 80, none)]
-  expect accepts(sea, [(:travel, 40, 50, none), (:back_away, 80, 90, none)])
-  expect not accepts(sea, [(:travel, 41, 50, none), (:back_away, 80, 90, none)])
+  sea: List<Step> = [(:travel, 80, 80, 0)]
+  there: Step = (:travel, 25, 50, none)
+  expect accepts(sea, [
+    there,
+    (:wait, 40, 50, none),
+    (:back_away, 60, 90, none),
+    (:park, 80, 90, none),
+  ])
+  expect not accepts(sea, [
+    there,
+    (:wait, 41, 50, none),
+    (:back_away, 61, 90, none),
+    (:park, 80, 90, none),
+  ])
 }
 
 test "a shortfall of less than a centimeter is caught" {
@@ -31,9 +42,20 @@ test "a shortfall of less than a centimeter is caught" {
 }
 
 test "the cranes can't both be idle" {
-  sea: List<Step> = [(:wait, 10, 0, none), (:travel, 20, 5, none)]
-  expect accepts(sea, [(:travel, 10, 95, none), (:wait, 20, 95, none)])
-  expect not accepts(sea, [(:travel, 9, 95, none), (each(:wait, :park), 20, 95, none)])
+  sea: List<Step> = [(:wait, 10, 0, none), (:travel, 20, 20, none)]
+  expect accepts(sea, [(:travel, 10, 80, none), (:wait, 20, 80, none)])
+  expect not accepts(sea, [(:travel, 9, 82, none), (each(:wait, :park), 20, 82, none)])
+}
+
+test "a trip that goes nowhere isn't work" {
+  expect not accepts_alone((each(:travel, :back_away), each(1, 60), 0, none))
+  expect not accepts([(:travel, 60, 0, none)], [(:back_away, 60, 100, none)])
+}
+
+test "a wait can't be passed off as a slow trip, lift or set-down" {
+  expect accepts_alone((:travel, 10, 19, none))
+  expect not accepts_alone((each(:travel, :back_away), 10, each(1, 18), none))
+  expect not accepts_alone((each(:lift(:slot(0)), :set_down(:slot(0))), 11, 0, 0))
 }
 
 test "a crane is held to its speed, which is lower with a box" {
@@ -48,16 +70,18 @@ test "a lift or a set-down takes its full time, standing over its place" {
 }
 
 test "a crane can't drift while it waits, or leave the block" {
-  expect not accepts([(:travel, 10, 5, none)], [(:wait, 10, 99, none)])
-  expect not accepts([(:travel, 10, 5, none)], [(:back_away, 10, 101, none)])
+  sea: List<Step> = [(:travel, 1, 2, none)]
+  expect accepts(sea, [(:travel, 1, 99, none)])
+  expect not accepts(sea, [(:wait, 1, 99, none)])
+  expect not accepts(sea, [(:back_away, 1, 101, none)])
 }
 
 test "a timeline can't have a hole, a jump or the other crane's leg" {
-  var plan = plan_of([(:travel, 10, 5, none), (:travel, 20, 9, none)], [(:park, 20, 100, none)])
+  var plan = plan_of([(:travel, 10, 20, none), (:travel, 20, 39, none)], [(:park, 20, 100, none)])
   expect is_safe(small_yard(""), plan)
   match each(0..4) {
-    0 => plan.timelines.sea[1].start = 11
-    1 => plan.timelines.sea[1].from = 501
+    0 => plan.timelines.sea[1] = Leg { ..plan.timelines.sea[1], start: 11, to: 3800 }
+    1 => plan.timelines.sea[1].from = 2001
     2 => plan.timelines.sea[1].crane = :land
     else => plan.timelines.land[0].end = 19
   }

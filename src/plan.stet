@@ -26,7 +26,7 @@ pub fn Leg.duration(self) -> Int { @end - @start }
 
 pub fn Leg.distance(self) -> Int { (@to - @from).abs() }
 
-pub fn Leg.is_idle(self) -> Bool { @action is :wait | :park }
+pub fn Leg.is_idle(self) -> Bool { @from == @to and @action is not :lift(_) | :set_down(_) }
 
 // Both timelines run from the yard's start to `finish`.
 pub data Plan { timelines: PerCrane<List<Leg>>, finish: Int }

@@ -86,7 +86,13 @@ fn begin(edit world: World, edit crane: Driver, row: Row) {
       is_loaded = row.words[0] == "carry" or row.words.has("holding")
       expect crane.holding == if is_loaded { row.words[row.words.size - 1] } else { "" }
       speed = number(crane.settings[if is_loaded { 6 } else { 4 }])
-      expect (row.to - row.from).abs() <= speed * duration + tolerance
+      distance = (row.to - row.from).abs()
+      expect distance <= speed * duration + tolerance
+      if row.words[0] is "wait" | "park" {
+        expect distance == 0.0
+      } else {
+        expect distance > speed * (duration - 1.0) + tolerance
+      }
     }
   }
 }
