@@ -14,12 +14,12 @@ SPEC.md is a short brief. These are the choices that the owner is most likely to
 ## Rules that must always hold
 1. The cranes are never closer than their minimum distance, whether they're standing or traveling.
 2. Each container is in exactly one place: on the ground or on one crane. A crane carries one box at
-   a time, and a handover space holds one.
+   a time, and a handover space holds one. A box is delivered once, and isn't lifted again.
 3. A handover is lifted only after it's been set down.
 4. The cranes never wait for each other at the same time, and every box reaches its destination.
    A trip that goes nowhere isn't work, and no trip, lift or set-down is drawn out to hide a wait.
 5. No crane is asked to leave the block, jump, beat its speed or cut short a lift or a set-down.
-6. Every late box is reported, and no box that's on time is.
+6. Every late box is reported once, and no box that's on time is.
 
 ## Other rules
 - A trip is rounded up to a whole second, and the crane goes slightly slower to fill it.
@@ -30,6 +30,7 @@ SPEC.md is a short brief. These are the choices that the owner is most likely to
   enough, it goes there instead. It may back away with a box, which isn't counted as empty travel.
 - A box is handed over at most once, at a space between where it starts and its destination. A move
   that one crane could do is handed over too, if that makes a better plan.
+- A move that ends where it starts is still a lift and a set-down.
 - A space is a slot of its own, so a move may start or end at the same distance along the track.
 - The search sees only the 16 most urgent moves for each crane at a time.
 - The cranes stay where they finish. They don't return to their ends.

@@ -2,7 +2,8 @@
 import ./plan { Leg }
 import ./yard { PerCrane, Place, Side, Yard }
 
-type Location = resting(Place) | on_crane(Side)
+// A box that's delivered is at its destination, and can't be lifted again.
+type Location = resting(Place) | on_crane(Side) | delivered
 
 // Whether the legs, which are both cranes' in order of their starts, keep track of every box and
 // deliver it.
@@ -17,25 +18,51 @@ pub fn is_safe(yard: Yard, legs: [Leg]) -> Bool {
     ledger.record(leg)
   }
 
-  for box, move in yard.moves {
-    if ledger.locations[box] != :resting(:slot(move.to)) { return false }
-  }
-
-  true
+  ledger.locations.all(spot => spot is :delivered)
 }
 
 pub spec fn handles_safely(yard: Yard, legs: [Leg]) -> Bool {
   (every i in 0..legs.size { may_follow(yard, legs[..i], legs[i]) })
-    and every box in 0..yard.moves.size {
-      location(yard, legs, box) == :resting(:slot(yard.moves[box].to))
-    }
+    and every box in 0..yard.moves.size { location(yard, legs, box) == :delivered }
+}
+
+// The leg ends the box's move.
+pub spec fn delivers(leg: Leg, box: Int) -> Bool {
+  leg.load == box and leg.action is :set_down(:slot(_))
+}
+
+// No box is forgotten, or delivered twice, or delivered to the wrong place.
+pub proof fn each_box_is_delivered_once(yard: Yard, legs: [Leg], box: Int) {
+  require handles_safely(yard, legs), 0 <= box < yard.moves.size
+  claim legs.count(leg => delivers(leg, box)) == 1
+  claim every leg in legs {
+    if delivers(leg, box) { leg.action == :set_down(:slot(yard.moves[box].to)) }
+  }
+
+  deliveries_so_far(yard, legs, box, legs.size)
+}
+
+// No crane reaches for a handover that isn't there yet.
+pub proof fn handover_is_set_down_first(yard: Yard, legs: [Leg], lift: Leg, space: Int) {
+  require handles_safely(yard, legs), legs.has(lift), lift.action == :lift(:space(space))
+  claim any leg in legs {
+    leg.action == :set_down(:space(space)) and leg.load == lift.load and leg.end <= lift.start
+  }
+
+  if legs.find(lift) is some(at) and lift.load is some(box) {
+    was_left_there(yard, legs[..at], box, space)
+  }
 }
 
 // The one place where a box is after these legs.
 spec fn location(yard: Yard, legs: [Leg], box: Int) -> Location {
   last = legs.last() else return :resting(:slot(yard.moves.get(box).map(move => move.from) else 0))
   if last.load != box { return location(yard, legs[..legs.size - 1], box) }
-  if last.action is :set_down(place) { :resting(place) } else { :on_crane(last.crane) }
+  match last.action {
+    :set_down(:slot(_)) => :delivered
+    :set_down(place) => :resting(place)
+    else => :on_crane(last.crane)
+  }
 }
 
 spec fn is_vacant(yard: Yard, legs: [Leg], spot: Location) -> Bool {
@@ -117,10 +144,26 @@ fn Ledger.record(edit self, leg: Leg) {
       if place is :space(space) { @spaces[space] = none }
     }
     :set_down(place) => {
-      @locations[box] = :resting(place)
+      @locations[box] = if place is :slot(_) { :delivered } else { :resting(place) }
       @hooks.of(leg.crane) = none
       if place is :space(space) { @spaces[space] = box }
     }
     :travel | :back_away | :wait | :park => {}
   }
+}
+
+proof fn deliveries_so_far(yard: Yard, legs: [Leg], box: Int, done: Int) {
+  require handles_safely(yard, legs), 0 <= done <= legs.size
+  claim legs[..done].count(leg => delivers(leg, box))
+    == if location(yard, legs[..done], box) == :delivered { 1 } else { 0 }
+
+  if done > 0 {
+    deliveries_so_far(yard, legs, box, done - 1)
+    prove may_follow(yard, legs[..done - 1], legs[done - 1])
+  }
+}
+
+proof fn was_left_there(yard: Yard, legs: [Leg], box: Int, space: Int) {
+  require location(yard, legs, box) == :resting(:space(space))
+  claim any leg in legs { leg.action == :set_down(:space(space)) and leg.load == box }
 }

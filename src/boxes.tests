@@ -75,3 +75,14 @@ test "both cranes can't hold the same box" {
   land: List<Step> = [(:travel, 10, 90, none), (:travel, 15, 90, 0)]
   expect not accepts(one_box, leave(0, 20), land + collect(0, 20))
 }
+
+test "a box that's been delivered isn't lifted again" {
+  again: List<Step> = [(:lift(:slot(10_000)), 50, 100, 0), (:set_down(:slot(10_000)), 60, 100, 0)]
+  expect not accepts(one_box, leave(0, 20), collect(0, 20) + again)
+}
+
+test "a move that ends where it starts still has to be made" {
+  in_place = "move A from 0 to 0 due 1:00"
+  expect accepts(in_place, [(:lift(:slot(0)), 10, 0, 0), (:set_down(:slot(0)), 20, 0, 0)], [])
+  expect not accepts(in_place, [], [])
+}
