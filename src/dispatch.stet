@@ -5,13 +5,13 @@
 // crane away from a space until the other crane has finished there and left.
 import ./schedule { Haul, Schedule }
 import ./track { Track, has_room }
-import ./units { Centimeters }
+import ./units { Centimeters, TotalLateness }
 import ./yard { Place, Side, Yard }
 
 pub type Dispatcher {
   pub track: Track,
   left_in_spaces: List<Handover> = [],
-  lateness: Int = 0,  // The total for the boxes delivered so far, in seconds.
+  lateness: TotalLateness = 0,  // For the boxes delivered so far.
 }
 
 type Handover { space: Int, box: Int }
@@ -19,7 +19,7 @@ type Handover { space: Int, box: Int }
 pub type Progress = advanced | finished | deadlocked
 
 // Lower is better. The fields are compared in this order.
-pub data Cost { lateness: Int, finish: Int, empty_travel: Int }
+pub data Cost { lateness: TotalLateness, finish: Int, empty_travel: Int }
 
 pub Cost is Ordered
 

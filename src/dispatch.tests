@@ -55,3 +55,10 @@ test "two boxes that would cross in one space are a deadlock" {
   queues.of(each(Side.all)).swap(0, 1)
   expect carry_out(yard, queues) is none
 }
+
+test "the total lateness may be more than an Int holds" {
+  yard = small_yard("move A from 0 to 20 due 0:00")
+  dispatcher = Dispatcher { track: Track.new(yard), lateness: Int.max_value() }
+  cost = dispatcher.forecast(yard, schedule_of(yard, [:direct(:sea)]))
+  expect cost?.lateness == i128(Int.max_value()) + 40
+}

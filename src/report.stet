@@ -1,7 +1,7 @@
 // Writes a plan for people to read.
 import unicode
 import ./plan { Leg, Plan }
-import ./units { format_meters, format_time }
+import ./units { TotalLateness, format_meters, format_time }
 import ./yard { Move, Place, Yard }
 
 pub fn render(yard: Yard, plan: Plan) -> Text {
@@ -86,7 +86,7 @@ fn late_boxes(yard: Yard, legs: [Leg]) -> List<Delivery> {
 fn late_section(late: [Delivery]) -> Text {
   if late.is_empty() { return "No late boxes\n" }
   rows = late.map(delivery => late_row(delivery))
-  total = format_time(late.sum(delivery => delivery.lateness()))
+  total = format_time(late.sum(delivery => TotalLateness(delivery.lateness())))
   "Late boxes\n{unicode.format_table(rows, [])}{late.size.with_noun("box", "boxes")} late, by {total} in total\n"
 }
 

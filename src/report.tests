@@ -46,3 +46,9 @@ test "a yard with no moves has empty timelines" {
 }
 
 expect not report_for("move A\u{1b}[2J from 0 to 20 due 0:00").contains("\u{1b}")
+
+test "the total lateness may be more than an Int holds" {
+  move = small_yard("move A from 0 to 20 due 0:00").moves[0]
+  late = List.filled(4, Delivery { move, time: 3600 * 1_000_000_000_000_000 })
+  expect late_section(late).ends_with("4 boxes late, by 4000000000000000:00:00 in total\n")
+}

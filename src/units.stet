@@ -7,6 +7,9 @@ pub type Speed = Int where 1 <= it <= 10_000            // In centimeters per se
 pub type HandlingTime = Int where 1 <= it <= 86_400     // In seconds.
 pub type ClockTime = Int where 0 <= it < 10_000 * 3600  // In seconds after the first midnight.
 
+// In seconds. It grows with the square of the number of moves, so a few million can fill an Int.
+pub type TotalLateness = i128
+
 type Meters = Decimal(2)
 
 pub fn parse_meters(text: Str) -> Centimeters? { Centimeters.of((try Meters.read(text)).units) }
@@ -39,6 +42,10 @@ pub fn format_meters(centimeters: Int) -> Text {
 }
 
 // Writes a time of day or a length of time as HH:MM:SS.
-pub fn format_time(seconds: Int) -> Text {
-  "{(seconds / 3600).zero_pad(2)}:{(seconds / 60 % 60).zero_pad(2)}:{(seconds % 60).zero_pad(2)}"
+pub fn format_time(seconds: i128) -> Text {
+  "{two_digits(seconds / 3600)}:{two_digits(seconds / 60 % 60)}:{two_digits(seconds % 60)}"
+}
+
+fn two_digits(number: i128) -> Text {
+  if number < 10 { "0{number}" } else { "{number}" }
 }
