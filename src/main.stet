@@ -6,6 +6,7 @@ import io
 import system
 import ./planner
 import ./report
+import ./tally { Figures }
 import ./yard_file
 
 type Effort = Int where 0 <= it <= 1_000_000_000
@@ -33,7 +34,8 @@ fn main() -> u8 {
     return report_error(1, place + mistake.message)
   }
 
-  output = report.render(yard, planner.make_plan(yard, options.effort))
+  plan = planner.make_plan(yard, options.effort)
+  output = report.render(yard, plan, Figures.of(yard, plan))
   io.with_stdout(add => add(output)) catch e {
     return report_error(3, "the output is incomplete: {e}")
   }

@@ -1,28 +1,26 @@
 // Writes a plan for people to read.
 import unicode
 import ./plan { Leg, Plan }
+import ./tally { EmptyTravel, Figures, LateBox }
 import ./units { TotalLateness, format_meters, format_time }
-import ./yard { Move, Place, Yard }
+import ./yard { Place, Yard }
 
-pub fn render(yard: Yard, plan: Plan) -> Text {
-  legs = plan.legs()
-  handovers = legs.count(leg => leg.action is :set_down(:space(_)))
-  summary = "{yard.moves.size.with_noun("move", "moves")}, {handovers.with_noun("handover", "handovers")}, finished at {format_time(plan.finish)}\n"
+pub fn render(yard: Yard, plan: Plan, figures: Figures) -> Text {
+  moves = yard.moves.size.with_noun("move", "moves")
+  handovers = figures.handovers.with_noun("handover", "handovers")
   [
-    crane_section(yard, "Sea crane", plan.timelines.sea),
-    crane_section(yard, "Land crane", plan.timelines.land),
-    late_section(late_boxes(yard, legs)),
-    summary,
+    crane_section(yard, "Sea crane", plan.timelines.sea, figures.empty_travel.sea),
+    crane_section(yard, "Land crane", plan.timelines.land, figures.empty_travel.land),
+    late_section(yard, figures.late, figures.total_lateness),
+    "{moves}, {handovers}, finished at {format_time(plan.finish)}\n",
   ].join("\n")
 }
 
-fn crane_section(yard: Yard, title: Str, legs: [Leg]) -> Text {
+fn crane_section(yard: Yard, title: Str, legs: [Leg], empty: EmptyTravel) -> Text {
   rows = legs.map(leg => timeline_row(yard, leg))
-  empty_legs = legs.filter(leg => leg.load is none)
-  empty = empty_legs.sum(leg => leg.distance())
-  backing = empty_legs.sum(leg => if leg.action is :back_away { leg.distance() } else { 0 })
+  backing = empty.backing_away
   note = if backing > 0 { ", including {format_meters(backing)} to back away" } else { "" }
-  "{title}\n{unicode.format_table(rows, [])}Empty travel: {format_meters(empty)}{note}\n"
+  "{title}\n{unicode.format_table(rows, [])}Empty travel: {format_meters(empty.total)}{note}\n"
 }
 
 // The first cell is empty, to indent the row.
@@ -54,48 +52,19 @@ fn place_name(yard: Yard, place: Place) -> Text {
   }
 }
 
-// A box is delivered when its set-down at its destination ends.
-data Delivery { move: Move, time: Int }
-
-fn Delivery.lateness(self) -> Int { @time - @move.due }
-
-spec fn delivers(yard: Yard, leg: Leg, delivery: Delivery) -> Bool {
-  leg.action is :set_down(:slot(_))
-    and leg.load is some(box)
-    and yard.moves.get(box) == delivery.move
-    and leg.end == delivery.time
-}
-
-fn late_boxes(yard: Yard, legs: [Leg]) -> List<Delivery> {
-  claim every delivery: Delivery {
-    result.has(delivery)
-      == (delivery.time > delivery.move.due and any leg in legs { delivers(yard, leg, delivery) })
-  }
-
-  var late = List<Delivery>()
-  for leg in legs {
-    if leg.action is :set_down(:slot(_)) and leg.load is some(box) {
-      delivery = Delivery { move: yard.moves[box], time: leg.end }
-      if delivery.lateness() > 0 { late.push(delivery) }
-    }
-  }
-
-  late
-}
-
-fn late_section(late: [Delivery]) -> Text {
+fn late_section(yard: Yard, late: [LateBox], total: TotalLateness) -> Text {
   if late.is_empty() { return "No late boxes\n" }
-  rows = late.map(delivery => late_row(delivery))
-  total = format_time(late.sum(delivery => TotalLateness(delivery.lateness())))
-  "Late boxes\n{unicode.format_table(rows, [])}{late.size.with_noun("box", "boxes")} late, by {total} in total\n"
+  rows = late.map(entry => late_row(yard, entry))
+  count = late.size.with_noun("box", "boxes")
+  "Late boxes\n{unicode.format_table(rows, [])}{count} late, by {format_time(total)} in total\n"
 }
 
-fn late_row(delivery: Delivery) -> List<Text> {
+fn late_row(yard: Yard, entry: LateBox) -> List<Text> {
   [
     "",
-    delivery.move.box,
-    "due {format_time(delivery.move.due)}",
-    "delivered {format_time(delivery.time)}",
-    "late by {format_time(delivery.lateness())}",
+    yard.moves[entry.box].box,
+    "due {format_time(entry.due)}",
+    "delivered {format_time(entry.delivered)}",
+    "late by {format_time(entry.lateness)}",
   ]
 }

@@ -1,9 +1,11 @@
 import ./planner
 import ./samples { small_yard }
+import ./yard { PerCrane }
 
 fn report_for(moves: Str) -> Text {
   yard = small_yard(moves)
-  render(yard, planner.make_plan(yard, 0))
+  plan = planner.make_plan(yard, 0)
+  render(yard, plan, Figures.of(yard, plan))
 }
 
 test "a box that's set down at its due time is on time, and one second later is late" {
@@ -22,7 +24,8 @@ test "a box isn't delivered, or late twice, by being handed over" {
 test "backing away with a box isn't empty travel" {
   yard = small_yard("move A from 0 to 20 due 0:00")
   leg = Leg { crane: :sea, action: :back_away, start: 0, end: 5, from: 550, to: 50, load: 0 }
-  expect crane_section(yard, "Sea", [leg]) == """
+  figures = Figures.of(yard, Plan { timelines: PerCrane { sea: [leg], land: [] }, finish: 5 })
+  expect crane_section(yard, "Sea", [leg], figures.empty_travel.sea) == """
     Sea
       00:00:00-00:00:05  5.5 m -> 0.5 m  back away for the land crane, holding A
     Empty travel: 0 m
@@ -48,7 +51,12 @@ test "a yard with no moves has empty timelines" {
 expect not report_for("move A\u{1b}[2J from 0 to 20 due 0:00").contains("\u{1b}")
 
 test "the total lateness may be more than an Int holds" {
-  move = small_yard("move A from 0 to 20 due 0:00").moves[0]
-  late = List.filled(4, Delivery { move, time: 3600 * 1_000_000_000_000_000 })
-  expect late_section(late).ends_with("4 boxes late, by 4000000000000000:00:00 in total\n")
+  yard = small_yard(List.filled_by(4, box => "move B{box} from 0 to 0 due 0:00").join("\n"))
+  var plan = planner.make_plan(yard, 0)
+  for edit leg in plan.timelines.sea {
+    if leg.action is :set_down(_) { leg.end = 3600 * 1_000_000_000_000_000 }
+  }
+
+  report = render(yard, plan, Figures.of(yard, plan))
+  expect report.contains("4 boxes late, by 4000000000000000:00:00 in total\n")
 }
