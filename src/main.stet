@@ -4,10 +4,26 @@
 import cli
 import io
 import system
+import ./boxes
+import ./motion
+import ./plan { Plan }
 import ./planner
 import ./report
 import ./tally { Figures }
+import ./yard { Yard }
 import ./yard_file
+
+// A plan is printed only if it's safe in the yard that was read, and its figures are true of it.
+claim before print_report(yard, plan, figures) {
+  last yard_file.parse returned parsed
+    and parsed == yard
+    and motion.moves_safely(yard, plan)
+    and boxes.handles_safely(yard, plan.legs())
+    and figures.are_true_of(yard, plan, plan.legs())
+}
+
+// All other output is about the command line, such as its help.
+claim never uses Stdout except [print_report, cli.read, cli.report]
 
 type Effort = Int where 0 <= it <= 1_000_000_000
 
@@ -24,7 +40,16 @@ fn report_error(exit_code: u8, message: Str) -> u8 {
   io.report(exit_code, "cranes: {system.unquoted_line(message)}")
 }
 
+fn print_report(yard: Yard, plan: Plan, figures: Figures) {
+  claim if succeeds { io.printed() == report.render(yard, plan, figures).bytes }
+
+  output = report.render(yard, plan, figures)
+  io.with_stdout(add => add(output))
+}
+
 fn main() -> u8 {
+  claim result != 0 or print_report returned _ or cli.report called
+
   options = cli.read<Options>("cranes") catch e { return cli.report(e) }
   path = if options.file is some(file) { file.path() } else { none }
   input = io.reader_or_stdin(path).read_all() catch e { return report_error(2, "{e}") }
@@ -35,8 +60,7 @@ fn main() -> u8 {
   }
 
   plan = planner.make_plan(yard, options.effort)
-  output = report.render(yard, plan, Figures.of(yard, plan))
-  io.with_stdout(add => add(output)) catch e {
+  print_report(yard, plan, Figures.of(yard, plan)) catch e {
     return report_error(3, "the output is incomplete: {e}")
   }
 

@@ -6,6 +6,12 @@ import ./units { TotalLateness, format_meters, format_time }
 import ./yard { Place, Yard }
 
 pub fn render(yard: Yard, plan: Plan, figures: Figures) -> Text {
+  // Each crane's timeline has its own empty travel under it, and then come the late boxes.
+  spec sea = crane_section(yard, "Sea crane", plan.timelines.sea, figures.empty_travel.sea)
+  spec land = crane_section(yard, "Land crane", plan.timelines.land, figures.empty_travel.land)
+  spec late = late_section(yard, figures.late, figures.total_lateness)
+  claim result.starts_with("{sea}\n{land}\n{late}")
+
   moves = yard.moves.size.with_noun("move", "moves")
   handovers = figures.handovers.with_noun("handover", "handovers")
   [
@@ -17,6 +23,8 @@ pub fn render(yard: Yard, plan: Plan, figures: Figures) -> Text {
 }
 
 fn crane_section(yard: Yard, title: Str, legs: [Leg], empty: EmptyTravel) -> Text {
+  claim result.contains("Empty travel: {format_meters(empty.total)}")
+
   rows = legs.map(leg => timeline_row(yard, leg))
   backing = empty.backing_away
   note = if backing > 0 { ", including {format_meters(backing)} to back away" } else { "" }
@@ -53,10 +61,25 @@ fn place_name(yard: Yard, place: Place) -> Text {
 }
 
 fn late_section(yard: Yard, late: [LateBox], total: TotalLateness) -> Text {
+  claim (result == "No late boxes\n") == late.is_empty()
+  claim late.is_empty() or result.contains(late_table(yard, late))
+  claim late.is_empty() or result.ends_with(" late, by {format_time(total)} in total\n")
+
   if late.is_empty() { return "No late boxes\n" }
-  rows = late.map(entry => late_row(yard, entry))
   count = late.size.with_noun("box", "boxes")
-  "Late boxes\n{unicode.format_table(rows, [])}{count} late, by {format_time(total)} in total\n"
+  "Late boxes\n{late_table(yard, late)}{count} late, by {format_time(total)} in total\n"
+}
+
+fn late_table(yard: Yard, late: [LateBox]) -> Text {
+  // Each late box has one row, which has its name and how late it is.
+  claim any unicode.format_table(rows, _) returned table_text {
+    result == table_text and rows.size == late.size and every i, entry in late {
+      rows[i].has(yard.moves[entry.box].box)
+        and rows[i].has("late by {format_time(entry.lateness)}")
+    }
+  }
+
+  unicode.format_table(late.map(entry => late_row(yard, entry)), [])
 }
 
 fn late_row(yard: Yard, entry: LateBox) -> List<Text> {
