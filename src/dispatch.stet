@@ -3,18 +3,17 @@
 //
 // Only the order of the stops at a space is tracked here, and not their times. The track keeps a
 // crane away from a space until the other crane has finished there and left.
-import ./schedule { Haul, Schedule }
+import ./deadlock { Work, can_finish }
+import ./schedule { Handover, Haul, Schedule }
 import ./track { Track, has_room }
 import ./units { Centimeters, TotalLateness }
-import ./yard { Place, Side, Yard }
+import ./yard { PerCrane, Place, Side, Yard }
 
 pub type Dispatcher {
   pub track: Track,
-  left_in_spaces: List<Handover> = [],
+  to_collect: PerCrane<List<Handover>> = PerCrane { sea: [], land: [] },
   lateness: TotalLateness = 0,  // For the boxes delivered so far.
 }
-
-type Handover { space: Int, box: Int }
 
 pub type Progress = advanced | finished | deadlocked
 
@@ -25,15 +24,47 @@ pub Cost is Ordered
 
 pub fn Dispatcher.new(yard: Yard) -> Dispatcher { Dispatcher { track: Track.new(yard) } }
 
+pub spec fn Dispatcher.work(self, schedule: Schedule, side: Side) -> Work {
+  Work {
+    hauls: schedule.of(side),
+    is_loaded: @track.cranes.of(side).load is not none,
+    to_collect: @to_collect.of(side),
+  }
+}
+
+// Whether the schedule is free of deadlock, from how things stand.
+pub spec fn Dispatcher.can_complete(self, schedule: Schedule) -> Bool {
+  can_finish(@work(schedule, :sea), @work(schedule, :land))
+}
+
 // Makes one crane's next stop. A haul leaves the schedule once it's set down.
 pub fn Dispatcher.step(edit self, yard: Yard, edit schedule: Schedule) -> Progress {
+  claim @can_complete(schedule) == (old self).can_complete(old schedule)
+  claim result is :advanced or (result is :finished) == @can_complete(schedule)
+
   side = @next_crane(yard, schedule) else {
-    return if schedule.sea.is_empty() and schedule.land.is_empty() {
+    return if @is_done(schedule, :sea) and @is_done(schedule, :land) {
       :finished
     } else {
       :deadlocked
     }
   }
+
+  spec one = @work(schedule, side)
+  spec other = @work(schedule, side.other())
+  proof deadlock.any_stop_will_do(one, other)
+  proof deadlock.sides_can_be_swapped(one, other)
+  proof deadlock.sides_can_be_swapped(one.after_stop(), other.after_stop_by(one))
+
+  @make_stop(yard, edit schedule, side)
+  :advanced
+}
+
+fn Dispatcher.make_stop(edit self, yard: Yard, edit schedule: Schedule, side: Side) {
+  spec one = (old self).work(old schedule, side)
+  spec other = (old self).work(old schedule, side.other())
+  claim @work(schedule, side) == one.after_stop()
+  claim @work(schedule, side.other()) == other.after_stop_by(one)
 
   haul = schedule.of(side)[0]
   position = yard.position_of(@next_place(side, haul))
@@ -43,36 +74,41 @@ pub fn Dispatcher.step(edit self, yard: Yard, edit schedule: Schedule) -> Progre
   if @is_loaded(side) {
     @track.set_down(yard, side, haul.to)
     match haul.to {
-      :space(space) => @left_in_spaces.push(Handover { space, box: haul.box })
+      :space(space) => @to_collect.of(side.other()).push(Handover { space, box: haul.box })
       :slot(_) => @lateness += max(@track.cranes.of(side).time - yard.moves[haul.box].due, 0)
     }
 
     _ = schedule.of(side).remove(0)
   } else {
     @track.lift(yard, side, haul.box, haul.from)
-    if haul.from is :space(_) { @left_in_spaces.retain(left => left.box != haul.box) }
+    if haul.from is :space(space) { @to_collect.of(side).retain(left => left.space != space) }
   }
-
-  :advanced
 }
 
 // Makes stops until the schedule is finished or deadlocked.
 pub fn Dispatcher.run(edit self, yard: Yard, edit schedule: Schedule) -> Progress {
+  claim result == if (old self).can_complete(old schedule) { :finished } else { :deadlocked }
+
   loop {
+    invariant @can_complete(schedule) == (old self).can_complete(old schedule)
+
     progress = @step(yard, edit schedule)
     if progress is not :advanced { return progress }
   }
 }
 
-// A copy for forecasts, whose size doesn't grow with the plan. It deadlocks on the same schedules,
-// because timing plays no part in that: if both cranes want to leave a box in one space, the loser
-// is stuck whichever it is, since it's the one that has to collect the winner's box.
+// A copy for forecasts, whose size doesn't grow with the plan.
 pub fn Dispatcher.recent(self) -> Dispatcher {
-  Dispatcher { track: @track.recent(), left_in_spaces: @left_in_spaces, lateness: @lateness }
+  // Its times may be wrong, but it deadlocks on just the same schedules.
+  claim every schedule: Schedule { result.can_complete(schedule) == @can_complete(schedule) }
+
+  Dispatcher { track: @track.recent(), to_collect: @to_collect, lateness: @lateness }
 }
 
 // What the plan would cost with this schedule for the rest of it, or none if it would deadlock.
 pub fn Dispatcher.forecast(self, yard: Yard, schedule: Schedule) -> Cost? {
+  claim (result is not none) == @can_complete(schedule)
+
   var trial = copy self, left = copy schedule
   if trial.run(yard, edit left) is :deadlocked { return none }
   Cost {
@@ -83,6 +119,10 @@ pub fn Dispatcher.forecast(self, yard: Yard, schedule: Schedule) -> Cost? {
 }
 
 pub fn Dispatcher.is_loaded(self, side: Side) -> Bool { @track.cranes.of(side).load is not none }
+
+fn Dispatcher.is_done(self, schedule: Schedule, side: Side) -> Bool {
+  schedule.of(side).is_empty() and not @is_loaded(side) and @to_collect.of(side).is_empty()
+}
 
 fn Dispatcher.next_place(self, side: Side, haul: Haul) -> Place {
   if @is_loaded(side) { haul.to } else { haul.from }
@@ -97,6 +137,8 @@ fn Dispatcher.next_crane(self, yard: Yard, schedule: Schedule) -> Side? {
 
 // The lower rank goes first. A crane has none if it can't make a stop yet.
 fn Dispatcher.rank(self, yard: Yard, schedule: Schedule, side: Side) -> (Bool, Int)? {
+  claim (result is not none) == @work(schedule, side).can_stop(@work(schedule, side.other()))
+
   haul = try schedule.of(side).first()
   place = @next_place(side, haul)
   if place is :space(space) and not @is_space_ready(side, space, haul.box) { return none }
@@ -107,9 +149,10 @@ fn Dispatcher.rank(self, yard: Yard, schedule: Schedule, side: Side) -> (Bool, I
 // A set-down needs an empty space, and a lift needs its box to be there.
 fn Dispatcher.is_space_ready(self, side: Side, space: Int, box: Int) -> Bool {
   if @is_loaded(side) {
-    not @left_in_spaces.any(left => left.space == space)
+    not @to_collect.sea.any(left => left.space == space)
+      and not @to_collect.land.any(left => left.space == space)
   } else {
-    @left_in_spaces.has(Handover { space, box })
+    @to_collect.of(side).has(Handover { space, box })
   }
 }
 

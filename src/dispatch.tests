@@ -62,3 +62,14 @@ test "the total lateness may be more than an Int holds" {
   cost = dispatcher.forecast(yard, schedule_of(yard, [:direct(:sea)]))
   expect cost?.lateness == i128(Int.max_value()) + 40
 }
+
+test "a box that's left in a space for good is a deadlock too" {
+  yard = small_yard("move A from ship to truck due 1:00")
+  var queues = schedule_of(yard, [:handover(0)])
+  haul = queues.land.remove(0)
+  expect carry_out(yard, queues) is none
+
+  // Only the other crane collects a handover.
+  queues.sea.push(Haul { ..haul, to: :slot(0) })
+  expect carry_out(yard, queues) is none
+}

@@ -12,6 +12,9 @@ pub data Haul {
 // The hauls that each crane has still to finish, in order.
 pub type Schedule = PerCrane<List<Haul>>
 
+// A box that's been left in a space for the other crane.
+pub data Handover { space: Int, box: Int }
+
 // A handover names its space, by the index in `Yard.spaces`.
 pub type Route = direct(Side) | handover(Int)
 
