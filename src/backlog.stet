@@ -4,6 +4,8 @@
 //
 // Each crane has a backlog of its own, so that a rush for one doesn't leave the other idle. A move
 // counts against the crane that would usually lift it, whichever route it's given later.
+import ./deadlock
+import ./dispatch { Dispatcher }
 import ./schedule { Route, Schedule, append_move, usual_route }
 import ./yard { PerCrane, Side, Yard }
 
@@ -32,13 +34,42 @@ pub fn Backlog.new(yard: Yard) -> Backlog {
 
 // Adds moves to the end of the schedule, until each crane has its fill or there are none left.
 pub fn Backlog.top_up(edit self, yard: Yard, edit schedule: Schedule) {
+  // This can't cause a deadlock, however much of the schedule has been carried out.
+  claim every dispatcher: Dispatcher {
+    if dispatcher.can_complete(old schedule) { dispatcher.can_complete(schedule) }
+  }
+
   loop {
+    invariant every dispatcher: Dispatcher {
+      if dispatcher.can_complete(old schedule) { dispatcher.can_complete(schedule) }
+    }
+
     side = Side.all
         .filter(side => @scheduled.of(side).size < window and not @waiting.of(side).is_empty())
         .min_by(side => yard.moves[@waiting.of(side)[0].box].due)
       else return
     Entry { box, route } = @waiting.of(side).pop_front() else panic("it isn't empty")
+    spec before = schedule
     append_move(edit schedule, yard, box, route)
+    prove every dispatcher: Dispatcher {
+      if dispatcher.can_complete(before) { dispatcher.can_complete(schedule) }
+    } by {
+      sea = schedule.sea[before.sea.size..]
+      land = schedule.land[before.land.size..]
+      if route.first_crane(yard.moves[box]) is :sea {
+        deadlock.one_move_can_finish(sea, land)
+      } else {
+        deadlock.one_move_can_finish(land, sea)
+      }
+
+      deadlock.more_can_follow(
+        dispatcher.work(before, :sea),
+        dispatcher.work(before, :land),
+        sea,
+        land,
+      )
+    }
+
     @scheduled.of(side).push(box)
   }
 }

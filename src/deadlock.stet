@@ -1,6 +1,6 @@
 // Says what a deadlock is, with no times or positions in it, and proves that it doesn't depend on
 // which crane goes first. None of this runs. `dispatch` proves that it behaves in the same way.
-import ./schedule { Handover, Haul }
+import ./schedule { Handover, Haul, is_one_move }
 
 // What one crane has still to do.
 pub spec data Work {
@@ -78,6 +78,41 @@ pub proof fn any_stop_will_do(one: Work, other: Work) {
       loser_of_a_race_is_stuck(later, other.after_stop())
     }
   }
+}
+
+pub spec fn Work.followed_by(self, hauls: [Haul]) -> Work { Work { ..self, hauls: @hauls + hauls } }
+
+pub spec fn not_begun(hauls: [Haul]) -> Work { Work { hauls, is_loaded: false, to_collect: [] } }
+
+// Work that's free of deadlock by itself can be added to work that's partly done.
+pub proof fn more_can_follow(one: Work, other: Work, more: [Haul], other_more: [Haul]) {
+  require can_finish(one, other), can_finish(not_begun(more), not_begun(other_more))
+  claim can_finish(one.followed_by(more), other.followed_by(other_more))
+  decreases one.stops_left() + other.stops_left()
+
+  if one.can_stop(other) and can_finish(one.after_stop(), other.after_stop_by(one)) {
+    more_can_follow(one.after_stop(), other.after_stop_by(one), more, other_more)
+  } else if other.can_stop(one) {
+    more_can_follow(one.after_stop_by(other), other.after_stop(), more, other_more)
+  }
+}
+
+// One move by itself is free of deadlock.
+pub proof fn one_move_can_finish(first: [Haul], second: [Haul]) {
+  require is_one_move(first, second)
+  claim can_finish(not_begun(first), not_begun(second))
+  claim can_finish(not_begun(second), not_begun(first))
+
+  lifted = not_begun(first).after_stop()
+  left = not_begun(second).after_stop_by(lifted)
+  if not second.is_empty() {
+    prove can_finish(lifted.after_stop(), left.after_stop().after_stop())
+    prove can_finish(lifted.after_stop(), left.after_stop())
+  }
+
+  prove can_finish(lifted.after_stop(), left)
+  prove can_finish(lifted, not_begun(second))
+  sides_can_be_swapped(not_begun(first), not_begun(second))
 }
 
 proof fn stops_can_be_swapped(one: Work, other: Work) {

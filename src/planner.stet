@@ -25,13 +25,18 @@ fn propose(yard: Yard, effort: Size) -> Plan {
   var backlog = Backlog.new(yard), dispatcher = Dispatcher.new(yard)
   var queues = Schedule { sea: [], land: [] }
   loop {
+    // The schedule is always free of deadlock, so no step finds one.
+    invariant dispatcher.can_complete(queues)
+
     backlog.top_up(yard, edit queues)
     queues = search.improve(yard, dispatcher.recent(), queues, effort)
     while not backlog.needs_top_up() {
+      invariant dispatcher.can_complete(queues)
+
       match dispatcher.step(yard, edit queues) {
         :advanced => backlog.forget_delivered(queues)
         :finished => return dispatcher.track.into_plan()
-        :deadlocked => panic("the search keeps no schedule that deadlocks")
+        :deadlocked => never
       }
     }
   }

@@ -73,7 +73,26 @@ pub fn add_move(
   queue.insert(choose_index(first, queue), haul)
 }
 
-// Adding a move at the end can't cause a deadlock, because nothing that's earlier waits for it.
+// The hauls of one move: the first crane's, and the other's if there's a handover.
+pub spec fn is_one_move(first: [Haul], second: [Haul]) -> Bool {
+  [haul] = first else return false
+  haul.from is :slot(_) and match haul.to {
+    :slot(_) => second.is_empty()
+    :space(_) => second is [onward]
+      and onward.box == haul.box
+      and onward.from == haul.to
+      and onward.to is :slot(_)
+  }
+}
+
 pub fn append_move(edit schedule: Schedule, yard: Yard, box: Int, route: Route) {
+  spec side = route.first_crane(yard.moves[box])
+  claim (old schedule.sea).is_prefix_of(schedule.sea)
+    and (old schedule.land).is_prefix_of(schedule.land)
+  claim is_one_move(
+    schedule.of(side)[(old schedule).of(side).size..],
+    schedule.of(side.other())[(old schedule).of(side.other()).size..],
+  )
+
   add_move(edit schedule, yard, box, route, (_, queue) => queue.size)
 }

@@ -5,12 +5,15 @@ import ./schedule { Route, Schedule, add_move }
 import ./yard { Side, Yard }
 
 // Returns the best schedule that it finds in `trials` changes, which is never worse than `first`.
-// The dispatcher says how things stand beforehand, and `first` mustn't deadlock from there.
+// The dispatcher says how things stand beforehand.
 //
 // This is late-acceptance hill climbing: a change is kept if it's no worse than the schedule of
 // some trials ago, which lets the search get out of a dead end.
 pub fn improve(yard: Yard, dispatcher: Dispatcher, take first: Schedule, trials: Size) -> Schedule {
-  first_cost = dispatcher.forecast(yard, first) else panic("the first schedule deadlocks")
+  proved require dispatcher.can_complete(first)
+  claim dispatcher.can_complete(result)
+
+  first_cost = dispatcher.forecast(yard, first) else never
   var rng = random.new(1)  // The seed is fixed, so that the same yard always gets the same plan.
   var best = first, best_cost = first_cost, current = first, current_cost = first_cost
   var history = List.filled(trials / 200 + 1, first_cost)
