@@ -32,6 +32,8 @@ pub fn Backlog.new(yard: Yard) -> Backlog {
   Backlog { waiting, scheduled: PerCrane { sea: [], land: [] } }
 }
 
+pub spec fn Backlog.waiting_count(self) -> Int { @waiting.sea.size + @waiting.land.size }
+
 // Adds moves to the end of the schedule, until each crane has its fill or there are none left.
 pub fn Backlog.top_up(edit self, yard: Yard, edit schedule: Schedule) {
   // This can't cause a deadlock, however much of the schedule has been carried out.
@@ -39,7 +41,12 @@ pub fn Backlog.top_up(edit self, yard: Yard, edit schedule: Schedule) {
     if dispatcher.can_complete(old schedule) { dispatcher.can_complete(schedule) }
   }
 
+  claim @waiting_count()
+    <= (old self).waiting_count() - if (old self).needs_top_up() { 1 } else { 0 }
+
   loop {
+    decreases @waiting_count()
+    invariant identical(self, old self) or @waiting_count() < (old self).waiting_count()
     invariant every dispatcher: Dispatcher {
       if dispatcher.can_complete(old schedule) { dispatcher.can_complete(schedule) }
     }

@@ -37,10 +37,15 @@ pub spec fn Dispatcher.can_complete(self, schedule: Schedule) -> Bool {
   can_finish(@work(schedule, :sea), @work(schedule, :land))
 }
 
+pub spec fn Dispatcher.stops_left(self, schedule: Schedule) -> Int {
+  @work(schedule, :sea).stops_left() + @work(schedule, :land).stops_left()
+}
+
 // Makes one crane's next stop. A haul leaves the schedule once it's set down.
 pub fn Dispatcher.step(edit self, yard: Yard, edit schedule: Schedule) -> Progress {
   claim @can_complete(schedule) == (old self).can_complete(old schedule)
   claim result is :advanced or (result is :finished) == @can_complete(schedule)
+  claim if result is :advanced { @stops_left(schedule) < (old self).stops_left(old schedule) }
 
   side = @next_crane(yard, schedule) else {
     return if @is_done(schedule, :sea) and @is_done(schedule, :land) {
@@ -91,6 +96,7 @@ pub fn Dispatcher.run(edit self, yard: Yard, edit schedule: Schedule) -> Progres
 
   loop {
     invariant @can_complete(schedule) == (old self).can_complete(old schedule)
+    decreases @stops_left(schedule)
 
     progress = @step(yard, edit schedule)
     if progress is not :advanced { return progress }

@@ -14,6 +14,8 @@ pub fn make_plan(yard: Yard, effort: Size) -> Plan {
   claim motion.moves_safely(yard, result)
   claim boxes.handles_safely(yard, result.legs())
 
+  claim terminates
+
   plan = propose(yard, effort)
   if not motion.is_safe(yard, plan) { panic("the plan doesn't move the cranes safely") }
   if not boxes.is_safe(yard, plan.legs()) { panic("the plan loses track of a box") }
@@ -27,11 +29,13 @@ fn propose(yard: Yard, effort: Size) -> Plan {
   loop {
     // The schedule is always free of deadlock, so no step finds one.
     invariant dispatcher.can_complete(queues)
+    decreases (backlog.waiting_count(), if backlog.needs_top_up() { 0 } else { 1 })
 
     backlog.top_up(yard, edit queues)
     queues = search.improve(yard, dispatcher.recent(), queues, effort)
     while not backlog.needs_top_up() {
       invariant dispatcher.can_complete(queues)
+      decreases dispatcher.stops_left(queues)
 
       match dispatcher.step(yard, edit queues) {
         :advanced => backlog.forget_delivered(queues)

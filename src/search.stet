@@ -4,6 +4,10 @@ import ./dispatch { Dispatcher }
 import ./schedule { Route, Schedule, add_move }
 import ./yard { Side, Yard }
 
+// In one trial. Each change has a chance of one in three of another, so this is as good as no
+// limit.
+const max_changes = 40
+
 // Returns the best schedule that it finds in `trials` changes, which is never worse than `first`.
 // The dispatcher says how things stand beforehand.
 //
@@ -19,8 +23,10 @@ pub fn improve(yard: Yard, dispatcher: Dispatcher, take first: Schedule, trials:
   var history = List.filled(trials / 200 + 1, first_cost)
   for trial in 0..trials {
     var candidate = current
-    change(edit candidate, yard, dispatcher, edit rng)
-    while rng.below(3) == 0 { change(edit candidate, yard, dispatcher, edit rng) }
+    for _ in 0..max_changes {
+      change(edit candidate, yard, dispatcher, edit rng)
+      if rng.below(3) != 0 { break }
+    }
 
     edit earlier_cost = history[trial % history.size]
     if dispatcher.forecast(yard, candidate) is some(cost)
