@@ -8,9 +8,9 @@ import ./schedule { Schedule }
 import ./search
 import ./yard { Yard }
 
-// The yard has to be one that `yard_file.parse` accepts. `effort` is how many changes to the
-// schedule are tried in each round.
+// `effort` is how many changes to the schedule are tried in each round.
 pub fn make_plan(yard: Yard, effort: Size) -> Plan {
+  proved require yard.is_plannable()
   claim motion.moves_safely(yard, result)
   claim boxes.handles_safely(yard, result.legs())
 

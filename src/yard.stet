@@ -66,3 +66,23 @@ pub fn Yard.can_do_alone(self, side: Side, move: Move) -> Bool {
 pub fn Yard.needs_handover(self, move: Move) -> Bool {
   not @can_do_alone(:sea, move) and not @can_do_alone(:land, move)
 }
+
+// What the planner relies on. It doesn't use the functions above, so that it checks them.
+pub spec fn Yard.is_plannable(self) -> Bool {
+  @has_valid_block() and @has_valid_spaces(@spaces) and every move in @moves { @is_possible(move) }
+}
+
+pub spec fn Yard.has_valid_block(self) -> Bool {
+  @gap > 0 and @cranes.sea.home + @gap <= @cranes.land.home <= @length
+}
+
+pub spec fn Yard.has_valid_spaces(self, spaces: [Space]) -> Bool {
+  every space in spaces { @gap <= space.position <= @length - @gap }
+}
+
+// One crane reaches both ends of the move, or else there's a space where the two can meet.
+pub spec fn Yard.is_possible(self, move: Move) -> Bool {
+  low = min(move.from, move.to)
+  high = max(move.from, move.to)
+  high <= @length and (high + @gap <= @length or low >= @gap or not @spaces.is_empty())
+}

@@ -18,6 +18,8 @@ table Keyword | usage: Str {
 }
 
 pub fn parse(text: Str) -> Yard {
+  claim if succeeds { result.is_plannable() and has_unique_boxes(result.moves) }
+
   lines = split_lines(text)
   (length, gap) = parse_block(required_line(lines, :block))
   start = if optional_line(lines, :start) is some(line) { parse_start(line) } else { 0 }
@@ -34,6 +36,12 @@ pub fn parse(text: Str) -> Yard {
   yard.spaces = parse_spaces(lines, yard)
   yard.moves = parse_moves(lines, yard)
   yard
+}
+
+spec fn has_unique_boxes(moves: [Move]) -> Bool {
+  every j in 0..moves.size {
+    every i in 0..j { moves[i].box != moves[j].box }
+  }
 }
 
 fn split_lines(text: Str) -> List<Line> {
@@ -94,6 +102,8 @@ fn parse_crane(line: Line, keyword: Keyword, length: Centimeters) -> Crane {
 }
 
 fn parse_spaces(lines: [Line], yard: Yard) -> List<Space> {
+  claim if succeeds { yard.has_valid_spaces(result) }
+
   var spaces = List<Space>(), names = Set<Text>()
   for line in lines {
     if not line.begins_with(:space) { continue }
@@ -112,8 +122,15 @@ fn parse_spaces(lines: [Line], yard: Yard) -> List<Space> {
 }
 
 fn parse_moves(lines: [Line], yard: Yard) -> List<Move> {
+  claim if succeeds {
+    has_unique_boxes(result) and every move in result { yard.is_possible(move) }
+  }
+
   var moves = List<Move>(), boxes = Set<Text>()
   for line in lines {
+    invariant every move in moves { boxes.has(move.box) and yard.is_possible(move) }
+    invariant has_unique_boxes(moves)
+
     if not line.begins_with(:move) { continue }
     [_, box, "from", from, "to", to, "due", due] = line.words else fail line.misshapen(:move)
     move = Move {

@@ -87,3 +87,17 @@ test "a name can't be used twice" {
   expect mistake_after("start 08:00", "space H1 at 99") == "6: there's already a space named H1"
   expect mistake_after("start 08:00", "move A from 1 to 2 due 9:00") == "7: A already has a move"
 }
+
+// The sea crane reaches 0 to 4 m less the gap, and the land crane from the gap to 4 m.
+test "in a small block with no space, a move is accepted just if one crane reaches both its ends" {
+  gap = each(1..=4)
+  from = each(0..=4)
+  to = each(0..=4)
+  pace = "empty 1 loaded 1 lift 1 set 1"
+  text = "block 4 gap {gap}\nsea at 0 {pace}\nland at 4 {pace}\nmove A from {from} to {to} due 0:00"
+  if max(from, to) <= 4 - gap or min(from, to) >= gap {
+    expect parse(text) succeeds
+  } else {
+    expect parse(text) fails Mistake { line_number: 4, .. }
+  }
+}
