@@ -4,9 +4,11 @@
 //
 // Each crane has a backlog of its own, so that a rush for one doesn't leave the other idle. A move
 // counts against the crane that would usually lift it, whichever route it's given later.
+must only panic explicitly
+
 import ./deadlock
 import ./dispatch { Dispatcher }
-import ./schedule { Route, Schedule, append_move, usual_route }
+import ./schedule { Route, Schedule, append_move, is_feasible, usual_route }
 import ./yard { PerCrane, Side, Yard }
 
 // Each crane has up to `window` moves in the schedule, and is topped up when it's down to
@@ -21,7 +23,15 @@ pub type Backlog {
   scheduled: PerCrane<List<Int>>,  // The boxes that are in the schedule, and not yet delivered.
 }
 
+pub spec fn Backlog.is_feasible(self, yard: Yard) -> Bool {
+  (every entry in @waiting.sea { entry.route.is_feasible(yard, entry.box) })
+    and every entry in @waiting.land { entry.route.is_feasible(yard, entry.box) }
+}
+
 pub fn Backlog.new(yard: Yard) -> Backlog {
+  proved require yard.is_plannable()
+  claim result.is_feasible(yard)
+
   var waiting = PerCrane { sea: Deque<Entry>(), land: Deque<Entry>() }
   for box in List.filled_by(yard.moves.size, box => box).sorted_by(box => yard.moves[box].due) {
     move = yard.moves[box]
@@ -36,6 +46,9 @@ pub spec fn Backlog.waiting_count(self) -> Int { @waiting.sea.size + @waiting.la
 
 // Adds moves to the end of the schedule, until each crane has its fill or there are none left.
 pub fn Backlog.top_up(edit self, yard: Yard, edit schedule: Schedule) {
+  proved require yard.is_plannable() and @is_feasible(yard) and is_feasible(schedule, yard)
+  claim @is_feasible(yard) and is_feasible(schedule, yard)
+
   // This can't cause a deadlock, however much of the schedule has been carried out.
   claim every dispatcher: Dispatcher {
     if dispatcher.can_complete(old schedule) { dispatcher.can_complete(schedule) }
@@ -46,6 +59,7 @@ pub fn Backlog.top_up(edit self, yard: Yard, edit schedule: Schedule) {
 
   loop {
     decreases @waiting_count()
+    invariant @is_feasible(yard) and is_feasible(schedule, yard)
     invariant identical(self, old self) or @waiting_count() < (old self).waiting_count()
     invariant every dispatcher: Dispatcher {
       if dispatcher.can_complete(old schedule) { dispatcher.can_complete(schedule) }
@@ -55,7 +69,7 @@ pub fn Backlog.top_up(edit self, yard: Yard, edit schedule: Schedule) {
         .filter(side => @scheduled.of(side).size < window and not @waiting.of(side).is_empty())
         .min_by(side => yard.moves[@waiting.of(side)[0].box].due)
       else return
-    Entry { box, route } = @waiting.of(side).pop_front() else panic("it isn't empty")
+    Entry { box, route } = @waiting.of(side).pop_front() else never
     spec before = schedule
     append_move(edit schedule, yard, box, route)
     prove every dispatcher: Dispatcher {

@@ -4,7 +4,7 @@
 // Only the order of the stops at a space is tracked here, and not their times. The track keeps a
 // crane away from a space until the other crane has finished there and left.
 import ./deadlock { Work, can_finish }
-import ./schedule { Handover, Haul, Schedule }
+import ./schedule { Handover, Haul, Schedule, is_feasible }
 import ./track { Track, has_room }
 import ./units { Centimeters, TotalLateness }
 import ./yard { PerCrane, Place, Side, Yard }
@@ -37,12 +37,19 @@ pub spec fn Dispatcher.can_complete(self, schedule: Schedule) -> Bool {
   can_finish(@work(schedule, :sea), @work(schedule, :land))
 }
 
+// What each step relies on, and keeps true.
+pub spec fn Dispatcher.is_ready(self, yard: Yard, schedule: Schedule) -> Bool {
+  @track.ends_apart(yard) and is_feasible(schedule, yard)
+}
+
 pub spec fn Dispatcher.stops_left(self, schedule: Schedule) -> Int {
   @work(schedule, :sea).stops_left() + @work(schedule, :land).stops_left()
 }
 
 // Makes one crane's next stop. A haul leaves the schedule once it's set down.
 pub fn Dispatcher.step(edit self, yard: Yard, edit schedule: Schedule) -> Progress {
+  proved require @is_ready(yard, schedule)
+  claim @is_ready(yard, schedule)
   claim @can_complete(schedule) == (old self).can_complete(old schedule)
   claim result is :advanced or (result is :finished) == @can_complete(schedule)
   claim if result is :advanced { @stops_left(schedule) < (old self).stops_left(old schedule) }
@@ -66,6 +73,8 @@ pub fn Dispatcher.step(edit self, yard: Yard, edit schedule: Schedule) -> Progre
 }
 
 fn Dispatcher.make_stop(edit self, yard: Yard, edit schedule: Schedule, side: Side) {
+  proved require @is_ready(yard, schedule) and not schedule.of(side).is_empty()
+  claim @is_ready(yard, schedule)
   spec one = (old self).work(old schedule, side)
   spec other = (old self).work(old schedule, side.other())
   claim @work(schedule, side) == one.after_stop()
@@ -92,10 +101,12 @@ fn Dispatcher.make_stop(edit self, yard: Yard, edit schedule: Schedule, side: Si
 
 // Makes stops until the schedule is finished or deadlocked.
 pub fn Dispatcher.run(edit self, yard: Yard, edit schedule: Schedule) -> Progress {
+  proved require @is_ready(yard, schedule)
   claim result == if (old self).can_complete(old schedule) { :finished } else { :deadlocked }
 
   loop {
     invariant @can_complete(schedule) == (old self).can_complete(old schedule)
+    invariant @is_ready(yard, schedule)
     decreases @stops_left(schedule)
 
     progress = @step(yard, edit schedule)
@@ -113,6 +124,7 @@ pub fn Dispatcher.recent(self) -> Dispatcher {
 
 // What the plan would cost with this schedule for the rest of it, or none if it would deadlock.
 pub fn Dispatcher.forecast(self, yard: Yard, schedule: Schedule) -> Cost? {
+  proved require @is_ready(yard, schedule)
   claim (result is not none) == @can_complete(schedule)
 
   var trial = copy self, left = copy schedule
@@ -136,6 +148,8 @@ fn Dispatcher.next_place(self, side: Side, haul: Haul) -> Place {
 
 // Of the cranes that can make a stop, the one that has right of way or else can arrive first.
 fn Dispatcher.next_crane(self, yard: Yard, schedule: Schedule) -> Side? {
+  proved require @is_ready(yard, schedule)
+
   sea = @rank(yard, schedule, :sea)
   land = @rank(yard, schedule, :land) else return sea.map(_ => Side.sea)
   if sea is some(rank) and rank <= land { :sea } else { :land }
@@ -143,6 +157,7 @@ fn Dispatcher.next_crane(self, yard: Yard, schedule: Schedule) -> Side? {
 
 // The lower rank goes first. A crane has none if it can't make a stop yet.
 fn Dispatcher.rank(self, yard: Yard, schedule: Schedule, side: Side) -> (Bool, Int)? {
+  proved require @is_ready(yard, schedule)
   claim (result is not none) == @work(schedule, side).can_stop(@work(schedule, side.other()))
 
   haul = try schedule.of(side).first()
@@ -164,6 +179,10 @@ fn Dispatcher.is_space_ready(self, side: Side, space: Int, box: Int) -> Bool {
 
 // Gets a crane out of the way of `wanted`. If its own next stop is far enough, it just goes there.
 fn Dispatcher.give_way(edit self, yard: Yard, schedule: Schedule, side: Side, wanted: Centimeters) {
+  proved require @is_ready(yard, schedule) and yard.reaches(side.other(), wanted)
+  proved require not @track.is_clear(yard, side.other(), wanted)
+  claim @track.ends_apart(yard) and @track.is_clear(yard, side.other(), wanted)
+
   if schedule.of(side).first() is some(haul) {
     next = yard.position_of(@next_place(side, haul))
     if has_room(yard, side, next, wanted) { return @track.travel(yard, side, next) }

@@ -121,11 +121,13 @@ fn is_within_limits(yard: Yard, leg: Leg) -> Bool {
   leg.to <= yard.length and match leg.action {
     :travel | :back_away => leg.duration() == leg.distance().ceil_div(speed)
     :wait | :park => leg.from == leg.to
-    :lift(place) =>
-      leg.from == leg.to == yard.position_of(place) and leg.duration() == crane.lift_time
-    :set_down(place) =>
-      leg.from == leg.to == yard.position_of(place) and leg.duration() == crane.set_down_time
+    :lift(place) => is_over(yard, leg, place) and leg.duration() == crane.lift_time
+    :set_down(place) => is_over(yard, leg, place) and leg.duration() == crane.set_down_time
   }
+}
+
+fn is_over(yard: Yard, leg: Leg, place: Place) -> Bool {
+  yard.has_place(place) and leg.from == leg.to == yard.position_of(place)
 }
 
 spec fn is_in_order(legs: [Leg]) -> Bool {

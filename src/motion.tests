@@ -69,6 +69,8 @@ test "a lift or a set-down takes its full time, standing over its place" {
   expect not accepts_alone((each(:lift(:space(0)), :set_down(:slot(100))), 10, each(0, 1, 50), 0))
 }
 
+expect not accepts_alone((:lift(:space(each(-1, 1))), 10, 0, 0))
+
 test "a crane can't drift while it waits, or leave the block" {
   sea: List<Step> = [(:travel, 1, 2, none)]
   expect accepts(sea, [(:travel, 1, 99, none)])

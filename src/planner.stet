@@ -1,4 +1,6 @@
 // Makes the plan for a yard, and checks it before anyone sees it.
+must only panic explicitly
+
 import ./backlog { Backlog }
 import ./boxes
 import ./dispatch { Dispatcher }
@@ -24,17 +26,21 @@ pub fn make_plan(yard: Yard, effort: Size) -> Plan {
 
 // Works in rounds. Each adds moves to the schedule, improves it, and carries out its first part.
 fn propose(yard: Yard, effort: Size) -> Plan {
+  proved require yard.is_plannable()
+
   var backlog = Backlog.new(yard), dispatcher = Dispatcher.new(yard)
   var queues = Schedule { sea: [], land: [] }
   loop {
     // The schedule is always free of deadlock, so no step finds one.
     invariant dispatcher.can_complete(queues)
+    invariant dispatcher.is_ready(yard, queues) and backlog.is_feasible(yard)
     decreases (backlog.waiting_count(), if backlog.needs_top_up() { 0 } else { 1 })
 
     backlog.top_up(yard, edit queues)
     queues = search.improve(yard, dispatcher.recent(), queues, effort)
     while not backlog.needs_top_up() {
       invariant dispatcher.can_complete(queues)
+      invariant dispatcher.is_ready(yard, queues) and backlog.is_feasible(yard)
       decreases dispatcher.stops_left(queues)
 
       match dispatcher.step(yard, edit queues) {

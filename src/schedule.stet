@@ -1,4 +1,6 @@
 // Which crane carries which box, and in what order. A schedule has no times in it.
+must only panic explicitly
+
 import ./yard { Move, PerCrane, Place, Side, Yard }
 
 // One lift and one set-down. A move is one haul, or two if it's handed over.
@@ -11,6 +13,20 @@ pub data Haul {
 
 // The hauls that each crane has still to finish, in order.
 pub type Schedule = PerCrane<List<Haul>>
+
+// Every haul is of one of the yard's boxes, between places that its crane can reach.
+pub spec fn is_feasible(schedule: Schedule, yard: Yard) -> Bool {
+  (every haul in schedule.sea { haul.is_feasible(yard, :sea) })
+    and every haul in schedule.land { haul.is_feasible(yard, :land) }
+}
+
+pub spec fn Haul.is_feasible(self, yard: Yard, side: Side) -> Bool {
+  0 <= @box < yard.moves.size and can_serve(yard, side, @from) and can_serve(yard, side, @to)
+}
+
+spec fn can_serve(yard: Yard, side: Side, place: Place) -> Bool {
+  yard.has_place(place) and yard.reaches(side, yard.position_of(place))
+}
 
 // A box that's been left in a space for the other crane.
 pub data Handover { space: Int, box: Int }
@@ -26,8 +42,20 @@ pub fn Route.first_crane(self, move: Move) -> Side {
   }
 }
 
+// The box is one of the yard's, and each crane can reach its part of the route.
+pub spec fn Route.is_feasible(self, yard: Yard, box: Int) -> Bool {
+  move = yard.moves.get(box) else return false
+  first = @first_crane(move)
+  yard.reaches(first, move.from) and match self {
+    :direct(_) => yard.reaches(first, move.to)
+    :handover(space) => yard.has_place(:space(space)) and yard.reaches(first.other(), move.to)
+  }
+}
+
 // A handover is only of use if its space is on the way.
 pub fn Route.suits(self, yard: Yard, move: Move) -> Bool {
+  proved require if self is :handover(space) { yard.has_place(:space(space)) }
+
   match self {
     :direct(side) => yard.can_do_alone(side, move)
     :handover(space) =>
@@ -38,18 +66,23 @@ pub fn Route.suits(self, yard: Yard, move: Move) -> Bool {
 // A first guess, which avoids a handover if it can. It gives the move to the crane whose end of the
 // block is nearer, or else uses the space that's nearest to the middle.
 pub fn usual_route(yard: Yard, move: Move) -> Route {
+  proved require yard.is_plannable() and yard.moves.has(move)
+  claim every box, listed in yard.moves {
+    if listed == move { result.is_feasible(yard, box) }
+  }
+
   nearer: Side = if move.from + move.to <= yard.length { :sea } else { :land }
   for side in [nearer, nearer.other()] {
     if yard.can_do_alone(side, move) { return :direct(side) }
   }
 
   middle = yard.spaces.find_min_by(space => (2 * space.position - yard.length).abs())
-  :handover(middle else panic("a yard that needs a handover and has no space is refused"))
+  :handover(middle else never)
 }
 
 // Puts the move's hauls in the cranes' queues. `choose_index` is given each queue that gets one,
 // and says where in it the haul goes.
-pub fn add_move(
+pub inline fn add_move(
   edit schedule: Schedule,
   yard: Yard,
   box: Int,
@@ -86,6 +119,8 @@ pub spec fn is_one_move(first: [Haul], second: [Haul]) -> Bool {
 }
 
 pub fn append_move(edit schedule: Schedule, yard: Yard, box: Int, route: Route) {
+  proved require yard.is_plannable() and route.is_feasible(yard, box)
+  claim if is_feasible(old schedule, yard) { is_feasible(schedule, yard) }
   spec side = route.first_crane(yard.moves[box])
   claim (old schedule.sea).is_prefix_of(schedule.sea)
     and (old schedule.land).is_prefix_of(schedule.land)

@@ -1,7 +1,9 @@
 // Looks for a better schedule by making small random changes to it.
+must only panic explicitly
+
 import random { Rng }
 import ./dispatch { Dispatcher }
-import ./schedule { Route, Schedule, add_move }
+import ./schedule { Route, Schedule, add_move, is_feasible }
 import ./yard { Side, Yard }
 
 // In one trial. Each change has a chance of one in three of another, so this is as good as no
@@ -14,16 +16,21 @@ const max_changes = 40
 // This is late-acceptance hill climbing: a change is kept if it's no worse than the schedule of
 // some trials ago, which lets the search get out of a dead end.
 pub fn improve(yard: Yard, dispatcher: Dispatcher, take first: Schedule, trials: Size) -> Schedule {
+  proved require yard.is_plannable() and dispatcher.is_ready(yard, first)
   proved require dispatcher.can_complete(first)
-  claim dispatcher.can_complete(result)
+  claim dispatcher.can_complete(result) and is_feasible(result, yard)
 
   first_cost = dispatcher.forecast(yard, first) else never
   var rng = random.new(1)  // The seed is fixed, so that the same yard always gets the same plan.
   var best = first, best_cost = first_cost, current = first, current_cost = first_cost
   var history = List.filled(trials / 200 + 1, first_cost)
   for trial in 0..trials {
+    invariant is_feasible(current, yard) and is_feasible(best, yard)
+
     var candidate = current
     for _ in 0..max_changes {
+      invariant is_feasible(candidate, yard)
+
       change(edit candidate, yard, dispatcher, edit rng)
       if rng.below(3) != 0 { break }
     }
@@ -47,10 +54,13 @@ pub fn improve(yard: Yard, dispatcher: Dispatcher, take first: Schedule, trials:
 
 // Changes one haul, or does nothing if the change that it draws isn't possible.
 fn change(edit schedule: Schedule, yard: Yard, dispatcher: Dispatcher, edit rng: Rng) {
+  proved require yard.is_plannable() and is_feasible(schedule, yard)
+  claim is_feasible(schedule, yard)
+
   side = Side.all[rng.below(2)]
   edit queue = schedule.of(side)
   begun = hauls_begun(dispatcher, side)
-  if queue.size == begun { return }
+  if queue.size <= begun { return }
   index = rng.between(begun, queue.size - 1)
   other_index = rng.between(begun, queue.size - 1)
   match rng.below(8) {
@@ -74,6 +84,9 @@ fn hauls_begun(dispatcher: Dispatcher, side: Side) -> Int {
 
 // Gives a box that hasn't been lifted yet a new route, and a new place in the order.
 fn reroute(edit schedule: Schedule, yard: Yard, dispatcher: Dispatcher, box: Int, edit rng: Rng) {
+  proved require yard.is_plannable() and is_feasible(schedule, yard) and 0 <= box < yard.moves.size
+  claim is_feasible(schedule, yard)
+
   route: Route = if yard.spaces.is_empty() or rng.below(2) == 0 {
     :direct(Side.all[rng.below(2)])
   } else {
@@ -87,6 +100,6 @@ fn reroute(edit schedule: Schedule, yard: Yard, dispatcher: Dispatcher, box: Int
   percent = rng.below(100)
   add_move(edit schedule, yard, box, route, (side, queue) => {
     index = (queue.size + 1) * percent / 100 + rng.between(-1, 1)
-    index.clamp(hauls_begun(dispatcher, side), queue.size)
+    min(max(index, hauls_begun(dispatcher, side)), queue.size)
   })
 }

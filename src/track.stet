@@ -25,6 +25,11 @@ pub fn Track.new(yard: Yard) -> Track {
   Track { cranes: PerCrane { sea, land }, timelines: PerCrane { sea: [], land: [] } }
 }
 
+// The cranes are apart where their timelines end.
+pub spec fn Track.ends_apart(self, yard: Yard) -> Bool {
+  @cranes.sea.position + yard.gap <= @cranes.land.position
+}
+
 // Whether there's room for one crane at `position` while the other is at `other_position`.
 pub fn has_room(
   yard: Yard,
@@ -54,7 +59,7 @@ pub fn Track.trip_time(self, yard: Yard, side: Side, to: Centimeters) -> Int {
 
 // Sends the crane to `to`. It first waits where it is until it can get there without stopping.
 pub fn Track.travel(edit self, yard: Yard, side: Side, to: Centimeters) {
-  require @is_clear(yard, side, to)
+  proved require @is_clear(yard, side, to)
 
   duration = @trip_time(yard, side, to)
   state = @cranes.of(side)
@@ -64,7 +69,7 @@ pub fn Track.travel(edit self, yard: Yard, side: Side, to: Centimeters) {
 
 // Moves the crane just far enough for the other crane to stand at `wanted`.
 pub fn Track.back_away(edit self, yard: Yard, side: Side, wanted: Centimeters) {
-  require yard.reaches(side.other(), wanted), not @is_clear(yard, side.other(), wanted)
+  proved require yard.reaches(side.other(), wanted) and not @is_clear(yard, side.other(), wanted)
 
   to = if side is :sea { wanted - yard.gap } else { wanted + yard.gap }
   @add(side, :back_away, @trip_time(yard, side, to), to)

@@ -43,7 +43,13 @@ pub data Yard {
 // Somewhere that a box can rest. A space is given by its index in `Yard.spaces`.
 pub type Place = slot(Centimeters) | space(Int)
 
+pub fn Yard.has_place(self, place: Place) -> Bool {
+  if place is :space(index) { 0 <= index < @spaces.size } else { true }
+}
+
 pub fn Yard.position_of(self, place: Place) -> Centimeters {
+  proved require @has_place(place)
+
   match place {
     :slot(position) => position
     :space(index) => @spaces[index].position
