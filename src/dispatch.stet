@@ -50,6 +50,7 @@ pub spec fn Dispatcher.stops_left(self, schedule: Schedule) -> Int {
 pub fn Dispatcher.step(edit self, yard: Yard, edit schedule: Schedule) -> Progress {
   proved require @is_ready(yard, schedule)
   claim @is_ready(yard, schedule)
+  claim if (old @track).is_sound(yard) { @track.is_sound(yard) }
   claim @can_complete(schedule) == (old self).can_complete(old schedule)
   claim result is :advanced or (result is :finished) == @can_complete(schedule)
   claim if result is :advanced { @stops_left(schedule) < (old self).stops_left(old schedule) }
@@ -75,6 +76,7 @@ pub fn Dispatcher.step(edit self, yard: Yard, edit schedule: Schedule) -> Progre
 fn Dispatcher.make_stop(edit self, yard: Yard, edit schedule: Schedule, side: Side) {
   proved require @is_ready(yard, schedule) and not schedule.of(side).is_empty()
   claim @is_ready(yard, schedule)
+  claim if (old @track).is_sound(yard) { @track.is_sound(yard) }
   spec one = (old self).work(old schedule, side)
   spec other = (old self).work(old schedule, side.other())
   claim @work(schedule, side) == one.after_stop()
@@ -181,6 +183,7 @@ fn Dispatcher.is_space_ready(self, side: Side, space: Int, box: Int) -> Bool {
 fn Dispatcher.give_way(edit self, yard: Yard, schedule: Schedule, side: Side, wanted: Centimeters) {
   proved require @is_ready(yard, schedule) and yard.reaches(side.other(), wanted)
   proved require not @track.is_clear(yard, side.other(), wanted)
+  claim if (old @track).is_sound(yard) { @track.is_sound(yard) }
   claim @track.ends_apart(yard) and @track.is_clear(yard, side.other(), wanted)
 
   if schedule.of(side).first() is some(haul) {

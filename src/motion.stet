@@ -31,7 +31,7 @@ pub spec fn moves_safely(yard: Yard, plan: Plan) -> Bool {
 }
 
 // The legs cover every moment from `start` to `finish`, and the crane never jumps.
-spec fn is_unbroken(legs: [Leg], start: Int, home: Int, finish: Int) -> Bool {
+pub spec fn is_unbroken(legs: [Leg], start: Int, home: Int, finish: Int) -> Bool {
   if legs.size == 0 { return start == finish }
   legs[0].start == start
     and legs[0].from == home
@@ -45,7 +45,7 @@ spec fn is_unbroken(legs: [Leg], start: Int, home: Int, finish: Int) -> Bool {
 // The crane stays in the block and keeps to its speed. It stands over the place of a lift or a
 // set-down, and takes its full time. Nothing takes a whole second more than it has to, so a wait
 // can't be passed off as slow work.
-spec fn can_perform(yard: Yard, crane: Crane, leg: Leg) -> Bool {
+pub spec fn can_perform(yard: Yard, crane: Crane, leg: Leg) -> Bool {
   seconds = leg.end - leg.start
   distance = max(leg.from, leg.to) - min(leg.from, leg.to)
   speed = if leg.load is not none { crane.loaded_speed } else { crane.empty_speed }
@@ -65,11 +65,13 @@ spec fn stands_over(yard: Yard, leg: Leg, place: Place) -> Bool {
 }
 
 // Whatever the leg is called, the crane is really moving, or it's handling a box.
-spec fn is_at_work(leg: Leg) -> Bool { leg.from != leg.to or leg.action is :lift(_) | :set_down(_) }
+pub spec fn is_at_work(leg: Leg) -> Bool {
+  leg.from != leg.to or leg.action is :lift(_) | :set_down(_)
+}
 
 // If two legs overlap, then one of the cranes is at work, and they're at least `gap` apart at every
 // moment that the legs share. A moment is any fraction of seconds, `ticks / rate`.
-spec fn are_compatible(sea: Leg, land: Leg, gap: Int) -> Bool {
+pub spec fn are_compatible(sea: Leg, land: Leg, gap: Int) -> Bool {
   first = max(sea.start, land.start)
   last = min(sea.end, land.end)
   if first >= last { return true }
@@ -82,7 +84,7 @@ spec fn are_compatible(sea: Leg, land: Leg, gap: Int) -> Bool {
 
 // The distance between the cranes less the gap, times both durations and the rate. Those are all
 // positive, so the sign is the same, and nothing is rounded.
-spec fn clearance(sea: Leg, land: Leg, gap: Int, ticks: Int, rate: Int) -> Int {
+pub spec fn clearance(sea: Leg, land: Leg, gap: Int, ticks: Int, rate: Int) -> Int {
   sea_time = sea.end - sea.start
   land_time = land.end - land.start
   scaled_position(land, ticks, rate) * sea_time
@@ -130,7 +132,7 @@ fn is_over(yard: Yard, leg: Leg, place: Place) -> Bool {
   yard.has_place(place) and leg.from == leg.to == yard.position_of(place)
 }
 
-spec fn is_in_order(legs: [Leg]) -> Bool {
+pub spec fn is_in_order(legs: [Leg]) -> Bool {
   every j in 0..legs.size {
     every i in 0..j { legs[i].end <= legs[j].start }
   }
@@ -166,17 +168,7 @@ fn can_coincide(sea: Leg, land: Leg, gap: Centimeters) -> Bool {
   last = min(sea.end, land.end)
   if first >= last { return true }
   if sea.is_idle() and land.is_idle() { return false }
-  prove every ticks: Int, rate: Int {
-    if rate > 0
-        and first * rate <= ticks <= last * rate
-        and clearance(sea, land, gap, first, 1) >= 0
-        and clearance(sea, land, gap, last, 1) >= 0 {
-      clearance(sea, land, gap, ticks, rate) >= 0
-    }
-  } by {
-    clear_in_between(sea, land, gap, first, last, ticks, rate)
-  }
-
+  proof both_ends_are_enough(sea, land, gap)
   are_apart_at(sea, land, gap, first) and are_apart_at(sea, land, gap, last)
 }
 
@@ -188,6 +180,24 @@ fn are_apart_at(sea: Leg, land: Leg, gap: Centimeters, time: Int) -> Bool {
   sea_at = i128(sea.from) * (sea.end - time) + i128(sea.to) * (time - sea.start)
   land_at = i128(land.from) * (land.end - time) + i128(land.to) * (time - land.start)
   land_at * sea_time - sea_at * land_time >= gap * sea_time * land_time
+}
+
+pub proof fn both_ends_are_enough(sea: Leg, land: Leg, gap: Int) {
+  spec first = max(sea.start, land.start)
+  spec last = min(sea.end, land.end)
+  spec is_apart =
+    clearance(sea, land, gap, first, 1) >= 0 and clearance(sea, land, gap, last, 1) >= 0
+  claim if is_apart and (is_at_work(sea) or is_at_work(land)) { are_compatible(sea, land, gap) }
+
+  if first < last and is_apart {
+    prove every ticks: Int, rate: Int {
+      if rate > 0 and first * rate <= ticks <= last * rate {
+        clearance(sea, land, gap, ticks, rate) >= 0
+      }
+    } by {
+      clear_in_between(sea, land, gap, first, last, ticks, rate)
+    }
+  }
 }
 
 // The clearance at a moment is a weighted average of the clearances at `first` and `last`.

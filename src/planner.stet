@@ -27,6 +27,7 @@ pub fn make_plan(yard: Yard, effort: Size) -> Plan {
 // Works in rounds. Each adds moves to the schedule, improves it, and carries out its first part.
 fn propose(yard: Yard, effort: Size) -> Plan {
   proved require yard.is_plannable()
+  claim motion.moves_safely(yard, result)
 
   var backlog = Backlog.new(yard), dispatcher = Dispatcher.new(yard)
   var queues = Schedule { sea: [], land: [] }
@@ -34,6 +35,7 @@ fn propose(yard: Yard, effort: Size) -> Plan {
     // The schedule is always free of deadlock, so no step finds one.
     invariant dispatcher.can_complete(queues)
     invariant dispatcher.is_ready(yard, queues) and backlog.is_feasible(yard)
+    invariant dispatcher.track.is_sound(yard)
     decreases (backlog.waiting_count(), if backlog.needs_top_up() { 0 } else { 1 })
 
     backlog.top_up(yard, edit queues)
@@ -41,6 +43,7 @@ fn propose(yard: Yard, effort: Size) -> Plan {
     while not backlog.needs_top_up() {
       invariant dispatcher.can_complete(queues)
       invariant dispatcher.is_ready(yard, queues) and backlog.is_feasible(yard)
+      invariant dispatcher.track.is_sound(yard)
       decreases dispatcher.stops_left(queues)
 
       match dispatcher.step(yard, edit queues) {

@@ -4,6 +4,10 @@
 // throughout, even if each stands forever where its timeline ends. So a crane can always wait where
 // it is or move toward its own end of the block, and it can go anywhere that the other crane has
 // left clear. That's why the cranes can't trap each other.
+part track_proofs
+
+import ./motion
+import ./paths { Path }
 import ./plan { Action, Leg, Plan }
 import ./units { Centimeters }
 import ./yard { PerCrane, Place, Side, Yard }
@@ -20,6 +24,8 @@ pub type Track {
 }
 
 pub fn Track.new(yard: Yard) -> Track {
+  claim if yard.is_plannable() { result.is_sound(yard) }
+
   sea = CraneState { time: yard.start, position: yard.cranes.sea.home, load: none }
   land = CraneState { ..sea, position: yard.cranes.land.home }
   Track { cranes: PerCrane { sea, land }, timelines: PerCrane { sea: [], land: [] } }
@@ -51,6 +57,8 @@ pub fn Track.is_clear(self, yard: Yard, side: Side, position: Centimeters) -> Bo
 
 // The seconds that the crane needs to get to `to`, with its present load.
 pub fn Track.trip_time(self, yard: Yard, side: Side, to: Centimeters) -> Int {
+  claim @is_trip_time(yard, side, to, result)
+
   crane = yard.cranes.of(side)
   state = @cranes.of(side)
   speed = if state.load is none { crane.empty_speed } else { crane.loaded_speed }
@@ -59,28 +67,56 @@ pub fn Track.trip_time(self, yard: Yard, side: Side, to: Centimeters) -> Int {
 
 // Sends the crane to `to`. It first waits where it is until it can get there without stopping.
 pub fn Track.travel(edit self, yard: Yard, side: Side, to: Centimeters) {
-  proved require @is_clear(yard, side, to)
+  proved require @is_clear(yard, side, to) and yard.reaches(side, to)
+  claim if (old self).is_sound(yard) { @is_sound(yard) }
 
   duration = @trip_time(yard, side, to)
+  @wait_for_room(yard, side, to, duration)
+  @drive(yard, side, :travel, to, duration)
+}
+
+fn Track.wait_for_room(edit self, yard: Yard, side: Side, to: Centimeters, duration: Int) {
+  proved require duration >= 0
+  claim if (old self).is_sound(yard) { @is_sound(yard) and @may_leave(yard, side, to, duration) }
+
   state = @cranes.of(side)
   @add(side, :wait, @earliest_departure(yard, side, to, duration) - state.time, state.position)
-  @add(side, :travel, duration, to)
+}
+
+fn Track.drive(edit self, yard: Yard, side: Side, action: Action, to: Centimeters, duration: Int) {
+  proved require action is :travel | :back_away and @is_trip_time(yard, side, to, duration)
+  proved require @is_clear(yard, side, to)
+  claim if (old self).is_sound(yard)
+      and to <= yard.length
+      and (old self).may_leave(yard, side, to, duration) {
+    @is_sound(yard)
+  }
+
+  @add(side, action, duration, to)
 }
 
 // Moves the crane just far enough for the other crane to stand at `wanted`.
 pub fn Track.back_away(edit self, yard: Yard, side: Side, wanted: Centimeters) {
+  proved require @ends_apart(yard)
   proved require yard.reaches(side.other(), wanted) and not @is_clear(yard, side.other(), wanted)
+  claim if (old self).is_sound(yard) { @is_sound(yard) }
 
   to = if side is :sea { wanted - yard.gap } else { wanted + yard.gap }
-  @add(side, :back_away, @trip_time(yard, side, to), to)
+  @drive(yard, side, :back_away, to, @trip_time(yard, side, to))
 }
 
 pub fn Track.lift(edit self, yard: Yard, side: Side, box: Int, place: Place) {
+  proved require yard.has_place(place) and @cranes.of(side).position == yard.position_of(place)
+  claim if (old self).is_sound(yard) { @is_sound(yard) }
+
   @cranes.of(side).load = box
   @add(side, :lift(place), yard.cranes.of(side).lift_time, @cranes.of(side).position)
 }
 
 pub fn Track.set_down(edit self, yard: Yard, side: Side, place: Place) {
+  proved require yard.has_place(place) and @cranes.of(side).position == yard.position_of(place)
+  claim if (old self).is_sound(yard) { @is_sound(yard) }
+
   @add(side, :set_down(place), yard.cranes.of(side).set_down_time, @cranes.of(side).position)
   @cranes.of(side).load = none
 }
@@ -100,6 +136,10 @@ pub fn Track.recent(self) -> Track {
 
 // Parks the crane that's done first, so that both timelines end together.
 pub fn Track.into_plan(take self) -> Plan {
+  claim every yard: Yard {
+    if (old self).is_sound(yard) { motion.moves_safely(yard, result) }
+  }
+
   var track = self
   finish = track.finish_time()
   for side in Side.all {
@@ -112,6 +152,17 @@ pub fn Track.into_plan(take self) -> Plan {
 
 // Adds a leg, unless it takes no time.
 fn Track.add(edit self, side: Side, action: Action, duration: Int, to: Centimeters) {
+  claim every yard: Yard {
+    if duration != 0
+        and @timelines.of(side).last() is some(leg)
+        and (old self).is_sound(yard)
+        and (old self).may_add(yard, side, leg) {
+      @is_sound(yard)
+    }
+  } by {
+    stays_sound(yard, old self, self, side, @timelines.of(side)[@timelines.of(side).size - 1])
+  }
+
   if duration == 0 { return }
   CraneState { time, position, load } = @cranes.of(side)
   if load is none { @empty_travel += (to - position).abs() }
@@ -123,12 +174,28 @@ fn Track.add(edit self, side: Side, action: Action, duration: Int, to: Centimete
 // The first second at which the crane can leave on a trip of `duration`, and stay at its end. The
 // cranes can only be closest where one of them starts or stops, so those are the moments to try.
 fn Track.earliest_departure(self, yard: Yard, side: Side, to: Centimeters, duration: Int) -> Int {
+  spec now = @cranes.of(side).time
+  spec others = @timelines.of(side.other())
+  claim result >= now
+  claim if @is_sound(yard) and duration >= 0 {
+    result <= max(now, @cranes.of(side.other()).time)
+      and every leg in others { is_timed(yard, side, @trip(side, to, result, duration), leg) }
+  }
+
+  proof if @is_sound(yard) { is_in_order(yard, self, side.other()) }
   origin = advance(side, @cranes.of(side).position)
   goal = advance(side, to)
   var departure = @cranes.of(side).time
   if goal <= origin { return departure }
 
-  for leg in reverse @timelines.of(side.other()) {
+  for at, leg in reverse @timelines.of(side.other()) {
+    invariant departure >= now
+    invariant if @is_sound(yard) and duration >= 0 {
+      departure <= max(now, @cranes.of(side.other()).time) and every done in at..others.size {
+        is_timed(yard, side, @trip(side, to, departure, duration), others[done])
+      }
+    }
+
     if leg.end <= departure { break }
 
     // How far this crane may be when the other crane's leg starts, and when it ends.
