@@ -1,13 +1,14 @@
 import ./samples { small_yard }
 
 // Forty moves for the sea crane, listed with the most urgent last, and then one for the land crane.
-fn rush_at_the_ship() -> Yard {
-  moves = List.filled_by(40, box => "move S{box} from ship to 20 due {40 - box}:00")
+// The land crane could do the forty too.
+fn rush_near_the_ship() -> Yard {
+  moves = List.filled_by(40, box => "move S{box} from 10 to 20 due {40 - box}:00")
   small_yard(moves.join("\n") + "\nmove L from truck to 80 due 99:00")
 }
 
 test "each crane gets its most urgent moves, however busy the other is" {
-  yard = rush_at_the_ship()
+  yard = rush_near_the_ship()
   var backlog = Backlog.new(yard), queues = Schedule { sea: [], land: [] }
   backlog.top_up(yard, edit queues)
   expect queues.sea.map(haul => haul.box) == List.filled_by(window, index => 39 - index)
@@ -15,7 +16,7 @@ test "each crane gets its most urgent moves, however busy the other is" {
 }
 
 test "a crane is topped up once enough of its moves are delivered, by either crane" {
-  yard = rush_at_the_ship()
+  yard = rush_near_the_ship()
   var backlog = Backlog.new(yard), queues = Schedule { sea: [], land: [] }
   backlog.top_up(yard, edit queues)
   queues.land = replace(edit queues.sea, [])
