@@ -47,6 +47,10 @@ test "a line that's missing, repeated or misshapen is refused" {
   expect mistake_after("block", "#") == "0: a line is missing: block METERS gap METERS"
   expect mistake_after("land", "sea") == "5: there's already a sea line"
   expect mistake_after(" due", "") == "7: expected: move BOX from PLACE to PLACE due TIME"
+  expect mistake_after(" gap", "") == "1: expected: block METERS gap METERS"
+  expect mistake_after("08:00", "08:00 am") == "2: expected: start TIME"
+  expect mistake_after(" set 10", "").starts_with("5: expected: land at PLACE empty SPEED")
+  expect mistake_after("H1 ", "") == "6: expected: space NAME at METERS"
   expect mistake_after("space", "spot")
     == "6: expected block, start, sea, land, space or move, but found 'spot'"
 }

@@ -32,3 +32,19 @@ grep -q '^100,000 moves' plan
 # Nothing that the land crane can reach, so its timeline falls ever further behind.
 yard 100000 10 25 | "$PROGRAM" --effort 20 > plan
 grep -q '^100,000 moves, 0 handovers' plan
+
+# The longest block and the slowest cranes, starting at the last second that the clock allows. Each
+# box crosses the whole block, and the plan runs for centuries.
+awk 'BEGIN {
+  print "block 10000 gap 0.01"
+  print "start 9999:59:59"
+  print "sea at ship empty 0.01 loaded 0.01 lift 86400 set 86400"
+  print "land at truck empty 0.01 loaded 0.01 lift 86400 set 86400"
+  print "space H1 at 0.01"
+  print "space H2 at 9999.99"
+  for (i = 0; i < 20000; i++) {
+    printf "move B%d from %s due 0:00\n", i, i % 3 ? "ship to truck" : "truck to ship"
+  }
+}' | "$PROGRAM" --effort 20 > plan
+grep -q '^20,000 boxes late' plan
+grep -q '^20,000 moves, 20,000 handovers' plan
