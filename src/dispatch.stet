@@ -73,7 +73,7 @@ pub fn Dispatcher.step(edit self, yard: Yard, edit schedule: Schedule) -> Progre
   :advanced
 }
 
-fn Dispatcher.make_stop(edit self, yard: Yard, edit schedule: Schedule, side: Side) {
+inline fn Dispatcher.make_stop(edit self, yard: Yard, edit schedule: Schedule, side: Side) {
   proved require @is_ready(yard, schedule) and not schedule.of(side).is_empty()
   claim @is_ready(yard, schedule)
   claim if (old @track).is_sound(yard) { @track.is_sound(yard) }
