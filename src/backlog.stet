@@ -61,9 +61,6 @@ pub fn Backlog.top_up(edit self, yard: Yard, edit schedule: Schedule) {
     decreases @waiting_count()
     invariant @is_feasible(yard) and is_feasible(schedule, yard)
     invariant identical(self, old self) or @waiting_count() < (old self).waiting_count()
-    invariant every dispatcher: Dispatcher {
-      if dispatcher.can_complete(old schedule) { dispatcher.can_complete(schedule) }
-    }
 
     side = Side.all
         .filter(side => @scheduled.of(side).size < window and not @waiting.of(side).is_empty())

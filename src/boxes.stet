@@ -48,10 +48,6 @@ pub proof fn handover_is_set_down_first(yard: Yard, legs: [Leg], lift: Leg, spac
   claim any leg in legs {
     leg.action == :set_down(:space(space)) and leg.load == lift.load and leg.end <= lift.start
   }
-
-  if legs.find(lift) is some(at) and lift.load is some(box) {
-    was_left_there(yard, legs[..at], box, space)
-  }
 }
 
 // The one place where a box is after these legs.
@@ -157,13 +153,5 @@ proof fn deliveries_so_far(yard: Yard, legs: [Leg], box: Int, done: Int) {
   claim legs[..done].count(leg => delivers(leg, box))
     == if location(yard, legs[..done], box) == :delivered { 1 } else { 0 }
 
-  if done > 0 {
-    deliveries_so_far(yard, legs, box, done - 1)
-    prove may_follow(yard, legs[..done - 1], legs[done - 1])
-  }
-}
-
-proof fn was_left_there(yard: Yard, legs: [Leg], box: Int, space: Int) {
-  require location(yard, legs, box) == :resting(:space(space))
-  claim any leg in legs { leg.action == :set_down(:space(space)) and leg.load == box }
+  if done > 0 { deliveries_so_far(yard, legs, box, done - 1) }
 }

@@ -110,8 +110,6 @@ pub proof fn one_move_can_finish(first: [Haul], second: [Haul]) {
     prove can_finish(lifted.after_stop(), left.after_stop())
   }
 
-  prove can_finish(lifted.after_stop(), left)
-  prove can_finish(lifted, not_begun(second))
   sides_can_be_swapped(not_begun(first), not_begun(second))
 }
 

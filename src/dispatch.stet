@@ -67,7 +67,6 @@ pub fn Dispatcher.step(edit self, yard: Yard, edit schedule: Schedule) -> Progre
   spec other = @work(schedule, side.other())
   proof deadlock.any_stop_will_do(one, other)
   proof deadlock.sides_can_be_swapped(one, other)
-  proof deadlock.sides_can_be_swapped(one.after_stop(), other.after_stop_by(one))
 
   @make_stop(yard, edit schedule, side)
   :advanced
@@ -107,8 +106,8 @@ pub fn Dispatcher.run(edit self, yard: Yard, edit schedule: Schedule) -> Progres
   claim result == if (old self).can_complete(old schedule) { :finished } else { :deadlocked }
 
   loop {
+    // Whichever crane the timing puts first, the answer doesn't change.
     invariant @can_complete(schedule) == (old self).can_complete(old schedule)
-    invariant @is_ready(yard, schedule)
     decreases @stops_left(schedule)
 
     progress = @step(yard, edit schedule)

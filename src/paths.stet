@@ -58,8 +58,6 @@ pub proof fn retreat_is_clear(trip: Path, limit: Path) {
   last = min(trip.end, limit.end)
   if first < last {
     room_lasts(limit, trip.from, trip.start, last)
-    is_between(trip, first)
-    is_between(trip, last)
     behind_a_point(trip, limit, trip.from, first)
     behind_a_point(trip, limit, trip.from, last)
   }
@@ -73,8 +71,6 @@ pub proof fn advance_is_clear(trip: Path, limit: Path) {
   claim is_clear_of(trip, limit)
 
   if trip.start < limit.end {
-    if trip.start < limit.start { is_held_back(trip, limit.from, limit.start) }
-
     is_held_back(trip, limit.to, limit.end)
     if trip.end < limit.end { goal_is_cleared(trip, limit) }
 

@@ -34,16 +34,17 @@ fn propose(yard: Yard, effort: Size) -> Plan {
   loop {
     // The schedule is always free of deadlock, so no step finds one.
     invariant dispatcher.can_complete(queues)
-    invariant dispatcher.is_ready(yard, queues) and backlog.is_feasible(yard)
+
+    // The real timelines are never shortened, so they keep the rules of motion.
     invariant dispatcher.track.is_sound(yard)
     decreases (backlog.waiting_count(), if backlog.needs_top_up() { 0 } else { 1 })
 
     backlog.top_up(yard, edit queues)
     queues = search.improve(yard, dispatcher.recent(), queues, effort)
     while not backlog.needs_top_up() {
-      invariant dispatcher.can_complete(queues)
+      // Each step keeps both of those true.
+      invariant dispatcher.can_complete(queues) and dispatcher.track.is_sound(yard)
       invariant dispatcher.is_ready(yard, queues) and backlog.is_feasible(yard)
-      invariant dispatcher.track.is_sound(yard)
       decreases dispatcher.stops_left(queues)
 
       match dispatcher.step(yard, edit queues) {

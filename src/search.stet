@@ -29,8 +29,6 @@ pub fn improve(yard: Yard, dispatcher: Dispatcher, take first: Schedule, trials:
 
     var candidate = current
     for _ in 0..max_changes {
-      invariant is_feasible(candidate, yard)
-
       change(edit candidate, yard, dispatcher, edit rng)
       if rng.below(3) != 0 { break }
     }

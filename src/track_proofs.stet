@@ -123,8 +123,6 @@ proof fn stays_sound(yard: Yard, before: Track, after: Track, side: Side, leg: L
 
   since = max(leg.start, before.cranes.of(side.other()).time)
   if since < leg.end { paths.is_between(limit_of(yard, side.other(), leg), since) }
-  prove after.is_driven(yard, side)
-  prove after.is_driven(yard, side.other())
   prove after.may_stay(yard, side)
   prove after.may_stay(yard, side.other())
 }

@@ -129,7 +129,6 @@ fn parse_moves(lines: [Line], yard: Yard) -> List<Move> {
   var moves = List<Move>(), boxes = Set<Text>()
   for line in lines {
     invariant every move in moves { boxes.has(move.box) and yard.is_possible(move) }
-    invariant has_unique_boxes(moves)
 
     if not line.begins_with(:move) { continue }
     [_, box, "from", from, "to", to, "due", due] = line.words else fail line.misshapen(:move)
