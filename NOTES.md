@@ -20,6 +20,8 @@ SPEC.md is a short brief. These are the choices that the owner is most likely to
    A trip that goes nowhere isn't work, and no trip, lift or set-down is drawn out to hide a wait.
 5. No crane is asked to leave the block, jump, beat its speed or cut short a lift or a set-down.
 6. Every late box is reported once, and no box that's on time is.
+7. A crane's empty travel is all the distance that it goes without a box, including to back away.
+8. Every yard that's accepted gets a plan.
 
 ## Other rules
 - A trip is rounded up to a whole second, and the crane goes slightly slower to fill it.

@@ -86,24 +86,46 @@ Lines may come in any order, and `#` starts a comment. Names are single words.
 
 ## What's proved, checked and tested
 
-**Checked on every run.** Before a plan is printed, code that's separate from the planner checks it.
-If a check failed, the program would stop with 101 and print no plan. It's proved that the checks
-can't be skipped, and that in any plan that passes them:
+**Proved of the planner,** for every yard that's accepted and every effort:
+- It never deadlocks, and it comes to an end. That includes the moves that it adds while a schedule
+  is partly carried out, and the schedules that it judges on a shortened copy of the timelines.
 - The cranes keep their minimum distance at every moment, including between whole seconds while they
   travel. Neither timeline has a hole or a jump.
+- Until the plan ends, at least one crane is always moving, lifting or setting down. No trip takes a
+  whole second more than it needs, so a wait can't be passed off as work.
+- Each crane keeps to the block, its speeds and its handling times, and stands over the place of
+  each lift and set-down.
+
+The rules about how the cranes move are also checked on every run.
+
+**Checked on every run.** That the planner keeps track of the boxes isn't proved. Separate code
+follows them through the plan, and if that check failed, the program would stop with 101 and print
+no plan. It's proved that the check can't be skipped, and that in any plan that passes it:
 - Each box is in one place. It's lifted only from where it rests, after any set-down there has ended.
-  It stays on that crane until it's set down, in a free space or at its destination, and it ends at
-  its destination. A crane holds one box, and so does a space.
-- There's no stretch of time in which both cranes are waiting or parked.
+  It stays on that crane until it's set down, in a free space or at its destination. A crane holds
+  one box, and so does a space.
+- Each box is delivered exactly once, at its destination.
 
-The checks also hold each crane to the block, its speeds and its handling times. That part of them
-is only tested.
+**Proved of the input and the report.**
+- A file is accepted only if the cranes start the gap apart, both reach every space, every move can
+  be done, and no box has two moves.
+- The late list has each box that's delivered after its due time once, with its right times, and no
+  other box. The total lateness, the count of handovers and each crane's empty travel are exact.
+- The report that's printed is for that plan and those figures. Each crane's section has its own
+  empty travel, and the late section has the total and a row with each box's name and lateness.
 
-**Proved.** The list of late boxes has exactly those whose final set-down ends after their due time.
+**Where the proofs stop.** They're about runs that finish, so they don't quite say that a plan is
+always printed. The check of the boxes could fail, or memory could run out: a move takes up to about
+2.5 KB. Overflow of times and totals, and some indexes outside the search, are checked as the program
+runs, and would stop it with 101.
 
-**Only tested.** That the planner always finds a plan that passes the checks, how good its plans are,
-reading the file, the totals, and the printed text. One test acts out the printed plans for generated
-yards, a second at a time. Another compares the search with trying every schedule for three moves.
+**Only tested.**
+- That the planner passes the check of the boxes, and how good its plans are. One test compares the
+  search with trying every schedule for three moves.
+- That the file's words and numbers are read rightly, and that every valid file is accepted.
+- The rest of the text: the timelines' rows, the summary, how numbers are written and how tables are
+  laid out. One test acts out the printed plans for generated yards, from 1 cm to 10 km long and with
+  any gap, speeds and times within the limits above.
 
 ## The code
 
@@ -115,4 +137,5 @@ All of it is in src/.
 | Choosing what to do | `planner` takes moves from the `backlog` into a `schedule`, which `search` improves |
 | Working out when | `dispatch` decides who goes first, and `track` times the trips to make a `plan` |
 | The checks | `motion`, `boxes` |
-| The output | `report`, `main` |
+| The output | `tally` works out the figures for `report`, which `main` prints |
+| Proofs that never run | `deadlock` for the order of stops, and `paths` and `track_proofs` for their timing |
