@@ -64,6 +64,19 @@ test "over many rounds, the search rescues boxes that due order would make late"
   expect late_count(yard, make_plan(yard, 2000)) == 0
 }
 
+// A ship's boxes, which share a cut-off, and then 20 boxes that aren't due until tomorrow.
+fn ship_and_tomorrow(ship_boxes: Size, cutoff: Str, later_path: Str) -> Yard {
+  ship = List.filled_by(ship_boxes, box => "move S{box} from ship to 20 due {cutoff}")
+  later = List.filled_by(20, box => "move L{box} from {later_path} due 24:00")
+  small_yard((ship + later).join("\n"))
+}
+
+test "the search doesn't make boxes late that are on time without it" {
+  yard = ship_and_tomorrow(30, "0:26", "truck to 20")
+  expect late_count(yard, make_plan(yard, 0)) == 0
+  expect late_count(yard, make_plan(yard, 200)) == 0
+}
+
 fn late_count(yard: Yard, plan: Plan) -> Int {
   plan.legs().count(
     leg => leg.action is :set_down(:slot(_))
