@@ -8,6 +8,7 @@ import ./motion
 import ./plan { Plan }
 import ./schedule { Schedule }
 import ./search
+import ./tally { Figures }
 import ./yard { Yard }
 
 // `effort` is how many changes to the schedule are tried in each round.
@@ -22,6 +23,16 @@ pub fn make_plan(yard: Yard, effort: Size) -> Plan {
   if not motion.is_safe(yard, plan) { panic("the plan doesn't move the cranes safely") }
   if not boxes.is_safe(yard, plan.legs()) { panic("the plan loses track of a box") }
   plan
+}
+
+// No effort gives a plan that's later in total than with no search, or as late and finished later.
+pub proof fn searching_never_hurts(yard: Yard, effort: Size) {
+  require yard.is_plannable()
+
+  spec searched = make_plan(yard, effort)
+  spec unsearched = make_plan(yard, 0)
+  claim (Figures.of(yard, searched).total_lateness, searched.finish)
+    <= (Figures.of(yard, unsearched).total_lateness, unsearched.finish)
 }
 
 // Works in rounds. Each adds moves to the schedule, improves it, and carries out its first part.
