@@ -22,6 +22,7 @@ SPEC.md is a short brief. These are the choices that the owner is most likely to
 6. Every late box is reported once, and no box that's on time is.
 7. A crane's empty travel is all the distance that it goes without a box, including to back away.
 8. Every yard that's accepted gets a plan.
+9. No effort gives a worse plan than effort 0.
 
 ## Other rules
 - A trip is rounded up to a whole second, and the crane goes slightly slower to fill it.

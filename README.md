@@ -95,6 +95,8 @@ Lines may come in any order, and `#` starts a comment. Names are single words.
   whole second more than it needs, so a wait can't be passed off as work.
 - Each crane keeps to the block, its speeds and its handling times, and stands over the place of
   each lift and set-down.
+- The plan is never worse than with `--effort 0`: it has no more lateness in total, and if it has
+  the same, it finishes no later.
 
 The rules about how the cranes move are also checked on every run.
 

@@ -3,13 +3,16 @@ must only panic explicitly
 
 import ./backlog { Backlog }
 import ./boxes
-import ./dispatch { Dispatcher }
+import ./dispatch { Cost, Dispatcher }
 import ./motion
 import ./plan { Plan }
 import ./schedule { Schedule }
 import ./search
 import ./tally { Figures }
 import ./yard { Yard }
+
+// A whole plan that has passed the checks.
+type Candidate { plan: Plan, figures: Figures }
 
 // `effort` is how many changes to the schedule are tried in each round.
 pub fn make_plan(yard: Yard, effort: Size) -> Plan {
@@ -19,20 +22,44 @@ pub fn make_plan(yard: Yard, effort: Size) -> Plan {
 
   claim terminates
 
-  plan = propose(yard, effort)
-  if not motion.is_safe(yard, plan) { panic("the plan doesn't move the cranes safely") }
-  if not boxes.is_safe(yard, plan.legs()) { panic("the plan loses track of a box") }
-  plan
+  // The search sees only a few moves at a time, so it can harm the ones that come after them.
+  unsearched = candidate(yard, 0)
+  if effort == 0 { return unsearched.plan }
+  better(candidate(yard, effort), unsearched).plan
 }
 
 // No effort gives a plan that's later in total than with no search, or as late and finished later.
 pub proof fn searching_never_hurts(yard: Yard, effort: Size) {
   require yard.is_plannable()
 
-  spec searched = make_plan(yard, effort)
-  spec unsearched = make_plan(yard, 0)
-  claim (Figures.of(yard, searched).total_lateness, searched.finish)
-    <= (Figures.of(yard, unsearched).total_lateness, unsearched.finish)
+  claim if make_plan(yard, effort) returns searched {
+    if make_plan(yard, 0) returns unsearched {
+      (Figures.of(yard, searched).total_lateness, searched.finish)
+        <= (Figures.of(yard, unsearched).total_lateness, unsearched.finish)
+    }
+  }
+}
+
+fn candidate(yard: Yard, effort: Size) -> Candidate {
+  proved require yard.is_plannable()
+
+  plan = propose(yard, effort)
+  if not motion.is_safe(yard, plan) { panic("the plan doesn't move the cranes safely") }
+  if not boxes.is_safe(yard, plan.legs()) { panic("the plan loses track of a box") }
+  Candidate { plan, figures: Figures.of(yard, plan) }
+}
+
+// The first wins a tie.
+fn better(take first: Candidate, take second: Candidate) -> Candidate {
+  if first.cost() <= second.cost() { first } else { second }
+}
+
+fn Candidate.cost(self) -> Cost {
+  Cost {
+    lateness: @figures.total_lateness,
+    finish: @plan.finish,
+    empty_travel: @figures.total_empty_travel(),
+  }
 }
 
 // Works in rounds. Each adds moves to the schedule, improves it, and carries out its first part.

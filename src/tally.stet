@@ -34,6 +34,10 @@ pub fn Figures.of(yard: Yard, plan: Plan) -> Figures {
   }
 }
 
+pub fn Figures.total_empty_travel(self) -> Int {
+  @empty_travel.sea.total + @empty_travel.land.total
+}
+
 // `legs` are both cranes'.
 pub spec fn Figures.are_true_of(self, yard: Yard, plan: Plan, legs: [Leg]) -> Bool {
   measures(@empty_travel.sea, plan.timelines.sea)
