@@ -77,6 +77,11 @@ test "the search doesn't make boxes late that are on time without it" {
   expect late_count(yard, make_plan(yard, 200)) == 0
 }
 
+test "handovers that aren't due until tomorrow don't make a ship's boxes late" {
+  yard = ship_and_tomorrow(40, "0:35", "truck to ship")
+  expect late_count(yard, make_plan(yard, each(200, 0))) == 0
+}
+
 fn late_count(yard: Yard, plan: Plan) -> Int {
   plan.legs().count(
     leg => leg.action is :set_down(:slot(_))
