@@ -82,6 +82,35 @@ test "handovers that aren't due until tomorrow don't make a ship's boxes late" {
   expect late_count(yard, make_plan(yard, each(200, 0))) == 0
 }
 
+// Parts of the small yard, in meters.
+table Zone  | low: Int | high: Int {
+  ship      | 0        | 0
+  sea_half  | 10       | 50
+  land_half | 50       | 90
+  truck     | 100      | 100
+}
+
+// Draws the start of a move's line, for boxes that all go from one zone to another.
+fn drawn_moves(prefix: Str, count: Size, from: Zone, to: Zone) -> List<Text> {
+  var rng = random.new(1)
+  List.filled_by(count, box => {
+    path = "from {rng.between(from.low, from.high)} to {rng.between(to.low, to.high)}"
+    "move {prefix}{box} {path}"
+  })
+}
+
+fn due_at(moves: [Text], due: Int) -> Text {
+  moves.map(move => "{move} due {format_time(due)}\n").join("")
+}
+
+test "a rush that has 5 minutes to spare isn't made late by any work that's due tomorrow" {
+  rush = drawn_moves("R", 60, each(Zone.all), each(Zone.all))
+  later = drawn_moves("L", 30, each(Zone.all), each(Zone.all))
+  cutoff = make_plan(small_yard(due_at(rush, 0)), 0).finish + 300
+  yard = small_yard(due_at(rush, cutoff) + due_at(later, 24 * 3600))
+  expect late_count(yard, make_plan(yard, 50)) == 0
+}
+
 fn late_count(yard: Yard, plan: Plan) -> Int {
   plan.legs().count(
     leg => leg.action is :set_down(:slot(_))
