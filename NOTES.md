@@ -27,7 +27,8 @@ SPEC.md is a short brief. These are the choices that the owner is most likely to
 ## Other rules
 - A trip is rounded up to a whole second, and the crane goes slightly slower to fill it.
 - A box is delivered when its set-down ends. It's on time if that's exactly its due time.
-- Boxes may be delivered early. A crane doesn't stand idle because a move isn't due yet.
+- Boxes may be delivered early. But if a plan has late boxes, a second is made that holds back the
+  moves that are due after them, even if a crane then stands idle. The better plan is printed.
 - A crane that has to wait does so where it is, and then makes its trip without stopping.
 - A crane backs away as soon as it's free, and only as far as it has to. If its own next stop is far
   enough, it goes there instead. It may back away with a box, which isn't counted as empty travel.

@@ -56,9 +56,10 @@ Its plan is:
     3 moves, 1 handover, finished at 08:04:32
 
 It looks for the least total lateness, then the earliest finish, then the least empty travel. The
-plan is a good one, but it may not be the best. A shift of 400 moves takes about 3 seconds.
-`--effort N` trades time for quality: the default is 20000, and 0 does the moves in due order. The
-same file and effort always give the same plan.
+plan is a good one, but it may not be the best. A shift of 400 moves takes a few seconds, or twice
+as long if boxes are late. `--effort N` trades time for quality: the default is 20000, and 0 skips
+the search, so that each crane starts its own moves in due order. The same file and effort always
+give the same plan.
 
 It exits with 0 when it prints a plan, even one with late boxes. It exits with 1 for a mistake in the
 file or a move that can't be done, 2 for a wrong option or a file that can't be read, and 3 if the
@@ -123,7 +124,8 @@ runs, and would stop it with 101.
 
 **Only tested.**
 - That the planner passes the check of the boxes, and how good its plans are. One test compares the
-  search with trying every schedule for three moves.
+  search with trying every schedule for three moves. Another tries that work which is due tomorrow
+  doesn't make a rush late.
 - That the file's words and numbers are read rightly, and that every valid file is accepted.
 - The rest of the text: the timelines' rows, the summary, how numbers are written and how tables are
   laid out. One test acts out the printed plans for generated yards, from 1 cm to 10 km long and with

@@ -9,7 +9,7 @@ fn rush_near_the_ship() -> Yard {
 
 test "each crane gets its most urgent moves, however busy the other is" {
   yard = rush_near_the_ship()
-  var backlog = Backlog.new(yard), queues = Schedule { sea: [], land: [] }
+  var backlog = Backlog.new(yard, []), queues = Schedule { sea: [], land: [] }
   backlog.top_up(yard, edit queues)
   expect queues.sea.map(haul => haul.box) == List.filled_by(window, index => 39 - index)
   expect queues.land.map(haul => haul.box) == [40]
@@ -17,7 +17,7 @@ test "each crane gets its most urgent moves, however busy the other is" {
 
 test "a crane is topped up once enough of its moves are delivered, by either crane" {
   yard = rush_near_the_ship()
-  var backlog = Backlog.new(yard), queues = Schedule { sea: [], land: [] }
+  var backlog = Backlog.new(yard, []), queues = Schedule { sea: [], land: [] }
   backlog.top_up(yard, edit queues)
   queues.land = replace(edit queues.sea, [])
   backlog.forget_delivered(queues)
@@ -28,4 +28,14 @@ test "a crane is topped up once enough of its moves are delivered, by either cra
   expect backlog.needs_top_up()
   backlog.top_up(yard, edit queues)
   expect queues.sea.size == window - low_mark and not backlog.needs_top_up()
+}
+
+test "a move that's due after a cut-off waits until all that are due by then are in" {
+  yard = rush_near_the_ship()
+  hours = each(16, 17)
+  var backlog = Backlog.new(yard, [99 * 3600, hours * 3600])
+  var queues = Schedule { sea: [], land: [] }
+  backlog.top_up(yard, edit queues)
+  expect queues.sea.size == 16 and not backlog.needs_top_up()
+  expect queues.land.map(haul => haul.box) == if hours == 16 { [40] } else { [] }
 }

@@ -30,7 +30,7 @@ type Effort = Int where 0 <= it <= 1_000_000_000
 // Shares container moves between two yard cranes that can't pass each other.
 data Options {
   file: cli.FileOrDash?,    // the yard and its moves (standard input if it's left out)
-  effort: Effort = 20_000,  // how hard to search, where 0 does the moves in due order
+  effort: Effort = 20_000,  // how hard to search, where 0 skips the search
 }
 
 Options is cli.Cli { file as "FILE", effort as "--effort N" }

@@ -9,6 +9,7 @@ import ./plan { Plan }
 import ./schedule { Schedule }
 import ./search
 import ./tally { Figures }
+import ./units { ClockTime }
 import ./yard { Yard }
 
 // A whole plan that has passed the checks.
@@ -23,9 +24,9 @@ pub fn make_plan(yard: Yard, effort: Size) -> Plan {
   claim terminates
 
   // The search sees only a few moves at a time, so it can harm the ones that come after them.
-  unsearched = candidate(yard, 0)
+  unsearched = plan_with_retry(yard, 0)
   if effort == 0 { return unsearched.plan }
-  better(candidate(yard, effort), unsearched).plan
+  better(plan_with_retry(yard, effort), unsearched).plan
 }
 
 // No effort gives a plan that's later in total than with no search, or as late and finished later.
@@ -40,10 +41,21 @@ pub proof fn searching_never_hurts(yard: Yard, effort: Size) {
   }
 }
 
-fn candidate(yard: Yard, effort: Size) -> Candidate {
+// The first try keeps both cranes busy. If boxes are late, then less urgent moves may have got in
+// their way, so the second holds those back. That can leave a crane idle, so it may do worse.
+fn plan_with_retry(yard: Yard, effort: Size) -> Candidate {
   proved require yard.is_plannable()
 
-  plan = propose(yard, effort)
+  first = candidate(yard, effort, [])
+  if first.figures.late.is_empty() { return first }
+  second = candidate(yard, effort, first.figures.late.map(entry => entry.due))
+  better(first, second)
+}
+
+fn candidate(yard: Yard, effort: Size, cutoffs: [ClockTime]) -> Candidate {
+  proved require yard.is_plannable()
+
+  plan = propose(yard, effort, cutoffs)
   if not motion.is_safe(yard, plan) { panic("the plan doesn't move the cranes safely") }
   if not boxes.is_safe(yard, plan.legs()) { panic("the plan loses track of a box") }
   Candidate { plan, figures: Figures.of(yard, plan) }
@@ -63,11 +75,11 @@ fn Candidate.cost(self) -> Cost {
 }
 
 // Works in rounds. Each adds moves to the schedule, improves it, and carries out its first part.
-fn propose(yard: Yard, effort: Size) -> Plan {
+fn propose(yard: Yard, effort: Size, cutoffs: [ClockTime]) -> Plan {
   proved require yard.is_plannable()
   claim motion.moves_safely(yard, result)
 
-  var backlog = Backlog.new(yard), dispatcher = Dispatcher.new(yard)
+  var backlog = Backlog.new(yard, cutoffs), dispatcher = Dispatcher.new(yard)
   var queues = Schedule { sea: [], land: [] }
   loop {
     // The schedule is always free of deadlock, so no step finds one.
