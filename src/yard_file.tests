@@ -41,6 +41,11 @@ test "lines may come in any order, with CR LF and a byte-order mark" {
   expect parse("\u{feff}" + sample.lines().reversed().join("\r\n")) == parse(sample)
 }
 
+test "a comment ends at a lone CR" {
+  export = "# today's moves\rmove B from 1 to 2 due 9:00\r"
+  expect parse("{sample}\n{export}").moves.size == 2
+}
+
 expect parse(sample.replace("start 08:00", "")).start == 0
 
 test "a line that's missing, repeated or misshapen is refused" {
