@@ -46,6 +46,30 @@ test "a comment ends at a lone CR" {
   expect parse("{sample}\n{export}").moves.size == 2
 }
 
+table Ending          | text: Str {
+  lf                  | "\n"
+  cr_lf               | "\r\n"
+  cr                  | "\r"
+  next_line           | "\u{85}"
+  line_separator      | "\u{2028}"
+  paragraph_separator | "\u{2029}"
+}
+
+test "every line is read and counted, however the lines end" (lines: List<(Bool, Ending)>) {
+  var text = "{sample}\n", boxes: List<Text> = ["A"]
+  for index, (is_move, ending) in lines {
+    if is_move {
+      text += "move B{index} from 1 to 2 due 9:00 "
+      boxes.push("B{index}")
+    }
+
+    text += "# a comment{ending.text}"
+  }
+
+  expect parse(text).moves.map(move => move.box) == boxes
+  expect parse(text + "oops") fails Mistake { line_number: 8 + lines.size, .. }
+}
+
 expect parse(sample.replace("start 08:00", "")).start == 0
 
 test "a line that's missing, repeated or misshapen is refused" {
