@@ -38,4 +38,5 @@ SPEC.md is a short brief. These are the choices that the owner is most likely to
 - A space is a slot of its own, so a move may start or end at the same distance along the track.
 - The search sees only the 16 most urgent moves for each crane at a time.
 - The cranes stay where they finish. They don't return to their ends.
+- A line, and so a comment, ends at LF, CR LF, CR or one of Unicode's line endings, in any mix.
 - The whole file is refused if a space is out of either crane's reach, or if any move can't be done.

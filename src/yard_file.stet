@@ -1,4 +1,5 @@
 // Reads the planner's file, which README.md describes. It refuses any yard that can't be planned.
+import unicode
 import ./units { Centimeters, ClockTime, HandlingTime, Speed, format_meters }
 import ./yard { Crane, Move, PerCrane, Side, Space, Yard }
 
@@ -46,7 +47,7 @@ spec fn has_unique_boxes(moves: [Move]) -> Bool {
 
 fn split_lines(text: Str) -> List<Line> {
   var lines = List<Line>()
-  for index, content in text.trim_prefix("\u{feff}").lines() {
+  for index, content in lines_as_shown(text.trim_prefix("\u{feff}")) {
     line = Line { number: index + 1, words: content.cut('#').0.words().list() }
     first = line.words.first() else continue
     if Keyword.from_name(first) is none {
@@ -57,6 +58,13 @@ fn split_lines(text: Str) -> List<Line> {
   }
 
   lines
+}
+
+// An editor may show any of these as the end of a line, so a comment mustn't run on past one.
+fn lines_as_shown(text: Str) -> List<Str> {
+  text.lines().flat_map(
+    line => unicode.split_where(line, c => c is '\r' | '\u{85}' | '\u{2028}' | '\u{2029}')
+  )
 }
 
 fn optional_line(lines: [Line], keyword: Keyword) -> Line? {
