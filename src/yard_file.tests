@@ -121,6 +121,11 @@ test "a name can't be used twice" {
   expect mistake_after("start 08:00", "move A from 1 to 2 due 9:00") == "7: A already has a move"
 }
 
+test "a no-break space after its name doesn't let a box have two moves" {
+  expect mistake_after("start 08:00", "move A\u{a0} from 1 to 2 due 9:00")
+    == "7: A already has a move"
+}
+
 // The sea crane reaches 0 to 4 m less the gap, and the land crane from the gap to 4 m.
 test "in a small block with no space, a move is accepted just if one crane reaches both its ends" {
   gap = each(1..=4)
