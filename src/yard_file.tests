@@ -126,6 +126,35 @@ test "a no-break space after its name doesn't let a box have two moves" {
     == "7: A already has a move"
 }
 
+// Spaces, format characters, fillers and control characters, none of which a reader can make out.
+const unseen: List<Text> = [
+  "",
+  "\u{a0}",
+  "\u{2009}",
+  "\u{3000}",
+  "\u{ad}",
+  "\u{200b}",
+  "\u{200e}",
+  "\u{feff}",
+  "\u{3164}",
+  "\u{1}",
+  "\u{7f}",
+]
+
+test "two names are refused just if they read the same" {
+  (keyword, rest) = each(("move", "from 1 to 2 due 9:00"), ("space", "at 99"))
+  letter = each("\u{c5}", "A\u{30a}", "A")  // The first two are ways to write the same one.
+  extra = each(unseen)
+  name = each("{extra}{letter}1", "{letter}{extra}1", "{letter}1{extra}")
+  names = each(["\u{c5}1", name], [name, "\u{c5}1"])
+  text = "{sample}\n{keyword} {names[0]} {rest}\n{keyword} {names[1]} {rest}"
+  if letter == "A" {
+    expect parse(text) succeeds
+  } else {
+    expect parse(text) fails Mistake { line_number: 9, .. }
+  }
+}
+
 // The sea crane reaches 0 to 4 m less the gap, and the land crane from the gap to 4 m.
 test "in a small block with no space, a move is accepted just if one crane reaches both its ends" {
   gap = each(1..=4)
