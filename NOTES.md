@@ -39,4 +39,6 @@ SPEC.md is a short brief. These are the choices that the owner is most likely to
 - The search sees only the 16 most urgent moves for each crane at a time.
 - The cranes stay where they finish. They don't return to their ends.
 - A line, and so a comment, ends at LF, CR LF, CR or one of Unicode's line endings, in any mix.
+- Two names are the same if they differ only in characters that can't be seen, such as a no-break
+  space, or in how an accent is encoded.
 - The whole file is refused if a space is out of either crane's reach, or if any move can't be done.

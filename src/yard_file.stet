@@ -117,12 +117,13 @@ fn parse_spaces(lines: [Line], yard: Yard) -> List<Space> {
     if not line.begins_with(:space) { continue }
     [_, name, "at", meters] = line.words else fail line.misshapen(:space)
     position = line.meters(meters)
-    if names.has(name) { fail line.mistake("there's already a space named {name}") }
+    key = name_as_shown(name)
+    if names.has(key) { fail line.mistake("there's already a space named {key}") }
     if Side.all.find_where(side => not yard.reaches(side, position)) is some(at) {
       fail line.mistake("the {Side.all[at].name} crane can't reach space {name}")
     }
 
-    names.add(name)
+    names.add(key)
     spaces.push(Space { name, position })
   }
 
@@ -136,7 +137,9 @@ fn parse_moves(lines: [Line], yard: Yard) -> List<Move> {
 
   var moves = List<Move>(), boxes = Set<Text>()
   for line in lines {
-    invariant every move in moves { boxes.has(move.box) and yard.is_possible(move) }
+    invariant every move in moves {
+      boxes.has(name_as_shown(move.box)) and yard.is_possible(move)
+    }
 
     if not line.begins_with(:move) { continue }
     [_, box, "from", from, "to", to, "due", due] = line.words else fail line.misshapen(:move)
@@ -147,7 +150,8 @@ fn parse_moves(lines: [Line], yard: Yard) -> List<Move> {
       due: line.time(due),
     }
 
-    if boxes.has(box) { fail line.mistake("{box} already has a move") }
+    key = name_as_shown(box)
+    if boxes.has(key) { fail line.mistake("{key} already has a move") }
     for position in [move.from, move.to] {
       if not Side.all.any(side => yard.reaches(side, position)) {
         fail line.mistake("neither crane can reach {format_meters(position)} and keep the gap")
@@ -158,11 +162,21 @@ fn parse_moves(lines: [Line], yard: Yard) -> List<Move> {
       fail line.mistake("{box} needs both cranes, but there's no space to hand it over")
     }
 
-    boxes.add(box)
+    boxes.add(key)
     moves.push(move)
   }
 
   moves
+}
+
+// Names are compared by this, so that two can't differ only in something that nobody can see.
+fn name_as_shown(name: Str) -> Text {
+  var shown = ""
+  for c in name.chars {
+    if unicode.is_printable(c) and not unicode.is_default_ignorable(c) { shown.push_char(c) }
+  }
+
+  unicode.nfc(shown)
 }
 
 fn Line.begins_with(self, keyword: Keyword) -> Bool { @words[0] == keyword.name }
