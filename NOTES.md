@@ -4,10 +4,21 @@
 SPEC.md is a short brief. These are the choices that the owner is most likely to want changed.
 - **What makes one plan better than another?** Less lateness in total comes first, then finishing
   sooner, then less empty travel. So one very late box is preferred to two that add up to more.
+- **Is it good enough when a long rush meets other deadlines?** The search sees only a few moves
+  ahead, so it can miss a much better plan. One yard had 80 ship's boxes, then 20 handovers due 50
+  minutes later, and then 100 truck boxes. It got over 4 hours of lateness in total, though a plan
+  with 52 minutes exists. Mending that needs an estimate of the moves that the search can't see.
+- **Should a due time that's long before the start be refused?** It's accepted. So in a shift that
+  starts at 23:55, a box due at `00:30` (and not `24:30`) is ranked as the most urgent, and reported
+  as over 23 hours late. The alternatives are to refuse it, or to read it as the next day's.
+- **Are `msku101` and `MSKU101` the same box?** They're taken as two, so each may have a move. The
+  alternative is to ignore case, and refuse the second move.
 - **May a box have two moves in one plan?** It's refused. A box that goes from a ship to a truck is
   one move, and the planner adds the handover.
 - **Is every box ready at the start?** Yes. There are no arrival times for ships or trucks, and no
-  box is buried under another. A move's own slots are taken to be usable at any time.
+  box is buried under another. A move's own slots are taken to be usable at any time. So if one
+  box goes to 100 m and another leaves from there, the first may arrive before the second is lifted.
+  If a distance means a single stack, that buries the second, and the file needs a way to say so.
 - **Do the cranes accelerate?** No. Each trip is at one steady speed, so the minimum distance that
   the planner supplies has to include any allowance for braking.
 

@@ -63,7 +63,7 @@ give the same plan.
 
 It exits with 0 when it prints a plan, even one with late boxes. It exits with 1 for a mistake in the
 file or a move that can't be done, 2 for a wrong option or a file that can't be read, and 3 if the
-output can't be written.
+plan can't be written. A closed pipe, as with `| head`, ends it quietly with 141.
 
 ## The file
 
@@ -93,7 +93,7 @@ Lines may come in any order, and `#` starts a comment. Names are single words.
 - The cranes keep their minimum distance at every moment, including between whole seconds while they
   travel. Neither timeline has a hole or a jump.
 - Until the plan ends, at least one crane is always moving, lifting or setting down. No trip takes a
-  whole second more than it needs, so a wait can't be passed off as work.
+  whole second more than it needs. It isn't proved that every trip is needed.
 - Each crane keeps to the block, its speeds and its handling times, and stands over the place of
   each lift and set-down.
 - The plan is never worse than with `--effort 0`: it has no more lateness in total, and if it has
@@ -111,7 +111,7 @@ no plan. It's proved that the check can't be skipped, and that in any plan that 
 
 **Proved of the input and the report.**
 - A file is accepted only if the cranes start the gap apart, both reach every space, every move can
-  be done, and no box has two moves.
+  be done, and no two moves have exactly the same box name.
 - The late list has each box that's delivered after its due time once, with its right times, and no
   other box. The total lateness, the count of handovers and each crane's empty travel are exact.
 - The report that's printed is for that plan and those figures. Each crane's section has its own
@@ -126,10 +126,12 @@ runs, and would stop it with 101.
 - That the planner passes the check of the boxes, and how good its plans are. One test compares the
   search with trying every schedule for three moves. Another tries that work which is due tomorrow
   doesn't make a rush late.
-- That the file's words and numbers are read rightly, and that every valid file is accepted.
-- The rest of the text: the timelines' rows, the summary, how numbers are written and how tables are
-  laid out. One test acts out the printed plans for generated yards, from 1 cm to 10 km long and with
-  any gap, speeds and times within the limits above.
+- That every line of the file is read, that its words and numbers are read rightly, that two names
+  which only look the same are refused, and that every valid file is accepted.
+- The rest of the text: the timelines' rows, a late box's due and delivery times, the distance spent
+  backing away, the summary, how numbers are written and how tables are laid out. One test acts out
+  the printed plans for generated yards, from 1 cm to 10 km long and with any gap, speeds and times
+  within the limits above.
 
 ## The code
 
@@ -138,7 +140,7 @@ All of it is in src/.
 | Job | Modules |
 |-|-|
 | The input | `units`, `yard`, `yard_file` |
-| Choosing what to do | `planner` takes moves from the `backlog` into a `schedule`, which `search` improves |
+| Choosing what to do | `planner` takes moves from the `backlog` into a `schedule`, which `search` improves, and keeps the best of up to four plans |
 | Working out when | `dispatch` decides who goes first, and `track` times the trips to make a `plan` |
 | The checks | `motion`, `boxes` |
 | The output | `tally` works out the figures for `report`, which `main` prints |
