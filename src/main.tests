@@ -66,6 +66,59 @@ test "a mistake in the yard exits with 1" with scenarios {
   })
 }
 
+// Runs the tool on a block and its cranes, which take three lines, and then these lines.
+fn run_with(lines: [Str]) -> CommandResult {
+  pace = "empty 4 loaded 3 lift 25 set 20"
+  block = "block 300 gap 30\nsea at ship {pace}\nland at truck {pace}\n"
+  run_command("", input: block + lines.join("\n"))
+}
+
+fn refusal(message: Str) -> CommandResult {
+  CommandResult { exit_code: 1, stderr: "cranes: {message}\n" }
+}
+
+test "a due time from the wrong day is refused" with scenarios {
+  with_tool(() => {
+    why = "is more than 12 hours before the start; "
+      + "after midnight, keep counting, so that 01:30 is 25:30"
+    expect run_with(["start 23:55", "move A from ship to 90 due 00:30"])
+      == refusal("line 5: due 00:30:00 {why}")
+    expect run_with([
+      "move A from ship to 90 due 48:30",
+      "move B from truck to 210 due 35:54:59",
+      "start 47:55",
+    ]) == refusal("line 5: due 35:54:59 {why}")
+  })
+}
+
+test "a box may be due after midnight, or be overdue by up to 12 hours" with scenarios {
+  with_tool(() => {
+    overdue = """
+      Late boxes
+        A  due 11:55:00  delivered 23:56:15  late by 12:01:15
+      1 box late, by 12:01:15 in total
+      """
+    (due, late_section) = each(("24:30", "No late boxes"), ("11:55", overdue))
+    stdout = """
+      Sea crane
+        23:55:00-23:55:25  0 m          lift A from the ship end
+        23:55:25-23:55:55  0 m -> 90 m  carry A
+        23:55:55-23:56:15  90 m         set down A at the stack
+      Empty travel: 0 m
+
+      Land crane
+        23:55:00-23:56:15  300 m  park
+      Empty travel: 0 m
+
+      {late_section}
+
+      1 move, 0 handovers, finished at 23:56:15
+
+      """
+    expect run_with(["start 23:55", "move A from ship to 90 due {due}"]) == CommandResult { stdout }
+  })
+}
+
 test "a missing file or a wrong option exits with 2" with scenarios {
   with_tool(() => {
     expect run_command("x")
