@@ -22,6 +22,11 @@ claim before print_report(yard, plan, figures) {
     and figures.are_true_of(yard, plan, plan.legs())
 }
 
+// No plan is printed if a box is due more than 12 hours before the start.
+claim before print_report(yard, _, _) {
+  every move in yard.moves { yard.start - move.due <= 12 * 60 * 60 }
+}
+
 // All other output is about the command line, such as its help.
 claim never uses Stdout except [print_report, cli.read, cli.report]
 

@@ -116,6 +116,24 @@ test "a move that can't be done is refused" {
   }
 }
 
+test "a file is refused just if a box is due over 12 hours before its start, on any day" {
+  start = each(0, 43_200, 43_201, 86_100, 87_000, 172_500, 35_999_999)
+  overdue = each(-86_400, 0, 1, 43_199, 43_200, 43_201, 86_400, 90_000, start)
+  due = ClockTime.of(start - overdue) else return
+  var lines = List.filled_by(3, box => "move B{box} from 1 to 2 due {units.format_time(start)}")
+  move_at = each(0..3)
+  lines[move_at] = "move A from 1 to 2 due {units.format_time(due)}"
+  start_at = each(0..=3)
+  lines.insert(start_at, "start {units.format_time(start)}")
+  text = lines.join("\n") + "\n" + sample.replace("start", "#").replace("move", "#")
+  if overdue <= 43_200 {
+    expect parse(text).moves[move_at].due == due
+  } else {
+    lines_above = if start_at <= move_at { move_at + 1 } else { move_at }
+    expect parse(text) fails Mistake { line_number: lines_above + 1, .. }
+  }
+}
+
 test "a name can't be used twice" {
   expect mistake_after("start 08:00", "space H1 at 99") == "6: there's already a space named H1"
   expect mistake_after("start 08:00", "move A from 1 to 2 due 9:00") == "7: A already has a move"
