@@ -8,9 +8,6 @@ SPEC.md is a short brief. These are the choices that the owner is most likely to
   ahead, so it can miss a much better plan. One yard had 80 ship's boxes, then 20 handovers due 50
   minutes later, and then 100 truck boxes. It got over 4 hours of lateness in total, though a plan
   with 52 minutes exists. Mending that needs an estimate of the moves that the search can't see.
-- **Should a due time that's long before the start be refused?** It's accepted. So in a shift that
-  starts at 23:55, a box due at `00:30` (and not `24:30`) is ranked as the most urgent, and reported
-  as over 23 hours late. The alternatives are to refuse it, or to read it as the next day's.
 - **Are `msku101` and `MSKU101` the same box?** They're taken as two, so each may have a move. The
   alternative is to ignore case, and refuse the second move.
 - **May a box have two moves in one plan?** It's refused. A box that goes from a ship to a truck is
@@ -34,6 +31,7 @@ SPEC.md is a short brief. These are the choices that the owner is most likely to
 7. A crane's empty travel is all the distance that it goes without a box, including to back away.
 8. Every yard that's accepted gets a plan.
 9. No effort gives a worse plan than effort 0.
+10. No plan is printed for a file with a due time more than 12 hours before its start.
 
 ## Other rules
 - A trip is rounded up to a whole second, and the crane goes slightly slower to fill it.

@@ -83,7 +83,10 @@ Lines may come in any order, and `#` starts a comment. Names are single words.
 - Distances go up to 10,000 m and speeds up to 100 m/s, with two decimals. A lift or a set-down takes
   whole seconds, up to a day.
 - A TIME is `HH:MM` or `HH:MM:SS`. **After midnight, keep counting,** up to hour 9999: half past one
-  the next morning is `25:30`. A due time that's before the start means that the box is already late.
+  the next morning is `25:30`.
+- A due time may be **at most 12 hours before the start,** and that box is already late. If one is any
+  earlier, the whole file is refused, since it can't say which day was meant. For a box that's overdue
+  from before midnight, count the start on too, as in `start 24:10` with `due 23:50`.
 
 ## What's proved, checked and tested
 
@@ -112,6 +115,7 @@ no plan. It's proved that the check can't be skipped, and that in any plan that 
 **Proved of the input and the report.**
 - A file is accepted only if the cranes start the gap apart, both reach every space, every move can
   be done, and no two moves have exactly the same box name.
+- No plan is printed if a box is due more than 12 hours before the start.
 - The late list has each box that's delivered after its due time once, with its right times, and no
   other box. The total lateness, the count of handovers and each crane's empty travel are exact.
 - The report that's printed is for that plan and those figures. Each crane's section has its own

@@ -38,7 +38,9 @@ pub fn Extreme.text(self) -> Text {
   gap = @gap.within(1, if @is_gap_narrow { max(length / 2, 1) } else { length })
   sea_home = @homes[0].within(0, length - gap)
   land_home = @homes[1].within(sea_home + gap, length)
-  var text = "block {hundredths(length)} gap {hundredths(gap)}\nstart {clock(@start)}\n"
+  start = @start.within(0, last_time)
+  earliest_due = max(start - 12 * 3600, 0)
+  var text = "block {hundredths(length)} gap {hundredths(gap)}\nstart {clock(start)}\n"
   text += "sea at {hundredths(sea_home)} {crane_text(@paces[..4])}\n"
   text += "land at {hundredths(land_home)} {crane_text(@paces[4..])}\n"
 
@@ -52,7 +54,7 @@ pub fn Extreme.text(self) -> Text {
   for index, (from, to, due) in @moves {
     goal = if has_spaces { to } else { Spot { ..to, side: from.side } }
     path = "{from.text_in(length, gap)} to {goal.text_in(length, gap)}"
-    text += "move B{index} from {path} due {clock(due)}\n"
+    text += "move B{index} from {path} due {clock(due.within(earliest_due, last_time))}\n"
   }
 
   text
@@ -72,7 +74,6 @@ fn crane_text(paces: [Pick]) -> Text {
 
 fn hundredths(number: Int) -> Text { "{number / 100}.{(number % 100).zero_pad(2)}" }
 
-fn clock(pick: Pick) -> Text {
-  time = pick.within(0, last_time)
+fn clock(time: Int) -> Text {
   "{time / 3600}:{(time / 60 % 60).zero_pad(2)}:{(time % 60).zero_pad(2)}"
 }

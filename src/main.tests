@@ -171,10 +171,10 @@ test "so does the plan for a yard that's at every limit at once" with scenarios 
       sea at 0 {each(slow, fast)}
       land at 10000 {each(slow, fast)}
       space H at 5000
-      move A from 0 to 10000 due 0:00
+      move A from 0 to 10000 due 9987:59:59
       move B from 10000 to 0 due 9999:59:59
       move C from 9999.99 to 0.01 due 9999:59:59
-      move D from 5000 to 5000 due 0:00
+      move D from 5000 to 5000 due 9987:59:59
       """
     result = run_command("--effort 30", input: input)
     expect result.exit_code == 0

@@ -1,7 +1,10 @@
 // Reads the planner's file, which README.md describes. It refuses any yard that can't be planned.
 import unicode
-import ./units { Centimeters, ClockTime, HandlingTime, Speed, format_meters }
+import ./units { Centimeters, ClockTime, HandlingTime, Speed, format_meters, format_time }
 import ./yard { Crane, Move, PerCrane, Side, Space, Yard }
+
+// A due time that's further before the start than this was probably meant for the next day.
+const max_hours_overdue = 12
 
 // A mistake in the file. It has no line number if something is missing.
 pub data Mistake { line_number: Int?, message: Text }
@@ -20,6 +23,7 @@ table Keyword | usage: Str {
 
 pub fn parse(text: Str) -> Yard {
   claim if succeeds { result.is_plannable() and has_unique_boxes(result.moves) }
+  claim if succeeds { has_no_wrong_day(result.moves, result.start) }
 
   lines = split_lines(text)
   (length, gap) = parse_block(required_line(lines, :block))
@@ -43,6 +47,10 @@ spec fn has_unique_boxes(moves: [Move]) -> Bool {
   every j in 0..moves.size {
     every i in 0..j { moves[i].box != moves[j].box }
   }
+}
+
+spec fn has_no_wrong_day(moves: [Move], start: ClockTime) -> Bool {
+  every move in moves { start - move.due <= max_hours_overdue * 3600 }
 }
 
 fn split_lines(text: Str) -> List<Line> {
@@ -135,6 +143,8 @@ fn parse_moves(lines: [Line], yard: Yard) -> List<Move> {
     has_unique_boxes(result) and every move in result { yard.is_possible(move) }
   }
 
+  claim if succeeds { has_no_wrong_day(result, yard.start) }
+
   var moves = List<Move>(), boxes = Set<Text>()
   for line in lines {
     invariant every move in moves {
@@ -160,6 +170,13 @@ fn parse_moves(lines: [Line], yard: Yard) -> List<Move> {
 
     if yard.needs_handover(move) and yard.spaces.is_empty() {
       fail line.mistake("{box} needs both cranes, but there's no space to hand it over")
+    }
+
+    if yard.start - move.due > max_hours_overdue * 3600 {
+      fail line.mistake(
+        "due {format_time(move.due)} is more than {max_hours_overdue} hours before the start; "
+          + "after midnight, keep counting, so that 01:30 is 25:30"
+      )
     }
 
     boxes.add(key)

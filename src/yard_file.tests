@@ -120,11 +120,11 @@ test "a file is refused just if a box is due over 12 hours before its start, on 
   start = each(0, 43_200, 43_201, 86_100, 87_000, 172_500, 35_999_999)
   overdue = each(-86_400, 0, 1, 43_199, 43_200, 43_201, 86_400, 90_000, start)
   due = ClockTime.of(start - overdue) else return
-  var lines = List.filled_by(3, box => "move B{box} from 1 to 2 due {units.format_time(start)}")
+  var lines = List.filled_by(3, box => "move B{box} from 1 to 2 due {format_time(start)}")
   move_at = each(0..3)
-  lines[move_at] = "move A from 1 to 2 due {units.format_time(due)}"
+  lines[move_at] = "move A from 1 to 2 due {format_time(due)}"
   start_at = each(0..=3)
-  lines.insert(start_at, "start {units.format_time(start)}")
+  lines.insert(start_at, "start {format_time(start)}")
   text = lines.join("\n") + "\n" + sample.replace("start", "#").replace("move", "#")
   if overdue <= 43_200 {
     expect parse(text).moves[move_at].due == due

@@ -34,7 +34,7 @@ yard 100000 10 25 | "$PROGRAM" --effort 20 > plan
 grep -q '^100,000 moves, 0 handovers' plan
 
 # The longest block and the slowest cranes, starting at the last second that the clock allows. Each
-# box crosses the whole block, and the plan runs for centuries.
+# box is as overdue as it may be and crosses the whole block, and the plan runs for centuries.
 awk 'BEGIN {
   print "block 10000 gap 0.01"
   print "start 9999:59:59"
@@ -43,7 +43,7 @@ awk 'BEGIN {
   print "space H1 at 0.01"
   print "space H2 at 9999.99"
   for (i = 0; i < 20000; i++) {
-    printf "move B%d from %s due 0:00\n", i, i % 3 ? "ship to truck" : "truck to ship"
+    printf "move B%d from %s due 9987:59:59\n", i, i % 3 ? "ship to truck" : "truck to ship"
   }
 }' | "$PROGRAM" --effort 20 > plan
 grep -q '^20,000 boxes late' plan
