@@ -119,6 +119,54 @@ test "a box may be due after midnight, or be overdue by up to 12 hours" with sce
   })
 }
 
+test "a name can't be used again with other capitals" with scenarios {
+  with_tool(() => {
+    expect run_with([
+      "start 23:55",
+      "move MSKU101 from ship to 90 due 24:30",
+      "move msku101 from truck to 210 due 24:30",
+    ]) == refusal("line 6: msku101 already has a move")
+    expect run_with(["start 23:55", "space h1 at 150", "space H1 at 160"])
+      == refusal("line 6: there's already a space named H1")
+    expect run_with([
+      "start 23:55",
+      "move \u{c5}SA1 from ship to 90 due 24:30",
+      "move a\u{30a}sa\u{200b}1 from truck to 210 due 24:30",
+    ]) == refusal("line 6: \u{e5}sa1 already has a move")
+  })
+}
+
+test "names are printed as written, also for a box that's overdue from yesterday" with scenarios {
+  with_tool(() => {
+    stdout = """
+      Sea crane
+        24:10:00-24:10:25  0 m          lift Msku101 from the ship end
+        24:10:25-24:10:55  0 m -> 90 m  carry Msku101
+        24:10:55-24:11:15  90 m         set down Msku101 at the stack
+        24:11:15-24:11:40  90 m         lift msKU102 from the stack
+        24:11:40-24:12:10  90 m -> 0 m  carry msKU102
+        24:12:10-24:12:30  0 m          set down msKU102 at the ship end
+      Empty travel: 0 m
+
+      Land crane
+        24:10:00-24:12:30  300 m  park
+      Empty travel: 0 m
+
+      Late boxes
+        Msku101  due 23:50:00  delivered 24:11:15  late by 00:21:15
+      1 box late, by 00:21:15 in total
+
+      2 moves, 0 handovers, finished at 24:12:30
+
+      """
+    expect run_with([
+      "start 24:10",
+      "move Msku101 from ship to 90 due 23:50",
+      "move msKU102 from 90 to ship due 25:30",
+    ]) == CommandResult { stdout }
+  })
+}
+
 test "a missing file or a wrong option exits with 2" with scenarios {
   with_tool(() => {
     expect run_command("x")
