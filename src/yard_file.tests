@@ -159,18 +159,73 @@ const unseen: List<Text> = [
   "\u{7f}",
 ]
 
-test "two names are refused just if they read the same" {
-  (keyword, rest) = each(("move", "from 1 to 2 due 9:00"), ("space", "at 99"))
-  letter = each("\u{c5}", "A\u{30a}", "A")  // The first two are ways to write the same one.
+// Expects two boxes, or two spaces, to be refused in either order just if the names are the same.
+fn check_names(first: Str, second: Str, are_same: Bool) {
+  for (keyword, rest) in [("move", "from 1 to 2 due 9:00"), ("space", "at 99")] {
+    for (earlier, later) in [(first, second), (second, first)] {
+      text = "{sample}\n{keyword} {earlier} {rest}\n{keyword} {later} {rest}"
+      if are_same {
+        expect parse(text) fails Mistake { line_number: 9, .. }
+      } else {
+        expect parse(text) succeeds
+      }
+    }
+  }
+}
+
+test "two names are refused just if they read the same, whatever their capitals" {
+  letter = each("\u{c5}", "A\u{30a}", "\u{e5}", "a\u{30a}", "A", "a")  // Four have a ring above.
   extra = each(unseen)
   name = each("{extra}{letter}1", "{letter}{extra}1", "{letter}1{extra}")
-  names = each(["\u{c5}1", name], [name, "\u{c5}1"])
-  text = "{sample}\n{keyword} {names[0]} {rest}\n{keyword} {names[1]} {rest}"
-  if letter == "A" {
-    expect parse(text) succeeds
-  } else {
-    expect parse(text) fails Mistake { line_number: 9, .. }
+  check_names("\u{c5}1", name, are_same: letter is not "A" | "a")
+}
+
+test "every letter of every alphabet is the same as its capital, however it's encoded" {
+  for code in 0..=0x10ffff {
+    c = Char.of(u32(code)) else continue
+    if c == '\u{345}' { continue }  // This is the accent in ᾳ, and not a letter.
+    for other in [unicode.upper_char(c), unicode.lower_char(c), unicode.title_char(c)] {
+      if other == c { continue }
+      check_names("{c}1", "{other}1", are_same: true)
+      check_names("{c}1", unicode.nfd("{other}1"), are_same: true)
+    }
   }
+}
+
+test "capitals are matched in whole words, where a letter has several forms" {
+  (first, second) = each(
+    ("ΟΔΟΣ", "οδος"),
+    ("STRAẞE", "straße"),
+    ("J\u{30c}", "ǰ"),  // Only the small letter has a character of its own.
+    ("İ", "i\u{307}"),
+    ("KIRIKKALE-İÎ", "kırıkkale-iî"),  // In Turkish, the capitals of ı and i are I and İ.
+  )
+  check_names(first, second, are_same: true)
+}
+
+test "names with different letters or accents aren't the same" {
+  (first, second) = each(
+    ("STRASSE", "straße"),
+    ("FF", "ﬀ"),
+    ("É", "e"),
+    ("É", "è"),
+    ("ᾳ", "αι"),
+    ("ı", "i"),
+    ("İ", "I"),
+    ("İ", "ı"),
+    ("ıI", "Iİ"),
+  )
+  check_names(first, second, are_same: false)
+}
+
+test "a box may have a space's name" {
+  expect mistake_after("move A", each("move H1", "move h1")) == "accepted"
+}
+
+test "keywords, ship and truck are in lower case only" {
+  word =
+    each("block", "gap", "start", "sea", "land", "space", "move", "from", "due", "ship", "truck")
+  expect mistake_after(word, word.upper_ascii()) != "accepted"
 }
 
 // The sea crane reaches 0 to 4 m less the gap, and the land crane from the gap to 4 m.
