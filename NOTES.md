@@ -8,8 +8,6 @@ SPEC.md is a short brief. These are the choices that the owner is most likely to
   ahead, so it can miss a much better plan. One yard had 80 ship's boxes, then 20 handovers due 50
   minutes later, and then 100 truck boxes. It got over 4 hours of lateness in total, though a plan
   with 52 minutes exists. Mending that needs an estimate of the moves that the search can't see.
-- **Are `msku101` and `MSKU101` the same box?** They're taken as two, so each may have a move. The
-  alternative is to ignore case, and refuse the second move.
 - **May a box have two moves in one plan?** It's refused. A box that goes from a ship to a truck is
   one move, and the planner adds the handover.
 - **Is every box ready at the start?** Yes. There are no arrival times for ships or trucks, and no
@@ -32,6 +30,7 @@ SPEC.md is a short brief. These are the choices that the owner is most likely to
 8. Every yard that's accepted gets a plan.
 9. No effort gives a worse plan than effort 0.
 10. No plan is printed for a file with a due time more than 12 hours before its start.
+11. One container never gets two moves, and no two spaces share a name, whatever capitals are used.
 
 ## Other rules
 - A trip is rounded up to a whole second, and the crane goes slightly slower to fill it.
@@ -48,6 +47,8 @@ SPEC.md is a short brief. These are the choices that the owner is most likely to
 - The search sees only the 16 most urgent moves for each crane at a time.
 - The cranes stay where they finish. They don't return to their ends.
 - A line, and so a comment, ends at LF, CR LF, CR or one of Unicode's line endings, in any mix.
-- Two names are the same if they differ only in characters that can't be seen, such as a no-break
-  space, or in how an accent is encoded.
+- Case is matched letter for letter, so `ß` isn't `SS`. Turkish capitals count too: `İ` matches `i`
+  and `I` matches `ı`, but `ı` isn't `i`, and `İ` isn't `I`. Two names have to match throughout by
+  either the usual capitals or the Turkish ones.
+- The message for a repeated name has the later line's capitals, without its unseen characters.
 - The whole file is refused if a space is out of either crane's reach, or if any move can't be done.

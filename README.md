@@ -67,7 +67,8 @@ plan can't be written. A closed pipe, as with `| head`, ends it quietly with 141
 
 ## The file
 
-Lines may come in any order, and `#` starts a comment. Names are single words.
+Lines may come in any order, and `#` starts a comment. Keywords, `ship` and `truck` are in lower
+case only.
 
 | Line | Meaning |
 |-|-|
@@ -78,6 +79,10 @@ Lines may come in any order, and `#` starts a comment. Names are single words.
 | `space NAME at METERS` | A free space for one box, which both cranes can reach. There may be any number. |
 | `move BOX from PLACE to PLACE due TIME` | A box to move. There may be any number. |
 
+- A NAME or a BOX is a single word, which the plan prints as it was written. The file is refused if
+  two boxes, or two spaces, have the same name. Names are the same if they differ only in upper and
+  lower case, in characters that can't be seen, such as a no-break space, or in how an accent is
+  encoded. So `MSKU101` is `msku101`, but `É1` isn't `E1`.
 - A PLACE is `ship` (0 m), `truck` (the block's length) or meters from the ship end. Each crane
   reaches everything but the last `gap` meters at the other's end.
 - Distances go up to 10,000 m and speeds up to 100 m/s, with two decimals. A lift or a set-down takes
@@ -131,7 +136,7 @@ runs, and would stop it with 101.
   search with trying every schedule for three moves. Another tries that work which is due tomorrow
   doesn't make a rush late.
 - That every line of the file is read, that its words and numbers are read rightly, that two names
-  which only look the same are refused, and that every valid file is accepted.
+  which differ only in case or only look the same are refused, and that every valid file is accepted.
 - The rest of the text: the timelines' rows, a late box's due and delivery times, the distance spent
   backing away, the summary, how numbers are written and how tables are laid out. One test acts out
   the printed plans for generated yards, from 1 cm to 10 km long and with any gap, speeds and times

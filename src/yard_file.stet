@@ -12,6 +12,9 @@ pub data Mistake { line_number: Int?, message: Text }
 // A line that isn't blank, without its comment.
 type Line { number: Int, words: List<Str> }
 
+// A name as it's compared, by one of the two ways to pair capitals with small letters.
+type NameKey = usual(Text) | turkish(Text)
+
 table Keyword | usage: Str {
   block       | "block METERS gap METERS"
   start       | "start TIME"
@@ -120,18 +123,21 @@ fn parse_crane(line: Line, keyword: Keyword, length: Centimeters) -> Crane {
 fn parse_spaces(lines: [Line], yard: Yard) -> List<Space> {
   claim if succeeds { yard.has_valid_spaces(result) }
 
-  var spaces = List<Space>(), names = Set<Text>()
+  var spaces = List<Space>(), names = Set<NameKey>()
   for line in lines {
     if not line.begins_with(:space) { continue }
     [_, name, "at", meters] = line.words else fail line.misshapen(:space)
     position = line.meters(meters)
-    key = name_as_shown(name)
-    if names.has(key) { fail line.mistake("there's already a space named {key}") }
+    keys = name_keys(name)
+    if keys.any(key => names.has(key)) {
+      fail line.mistake("there's already a space named {name_as_shown(name)}")
+    }
+
     if Side.all.find_where(side => not yard.reaches(side, position)) is some(at) {
       fail line.mistake("the {Side.all[at].name} crane can't reach space {name}")
     }
 
-    names.add(key)
+    names.extend(keys)
     spaces.push(Space { name, position })
   }
 
@@ -145,10 +151,11 @@ fn parse_moves(lines: [Line], yard: Yard) -> List<Move> {
 
   claim if succeeds { has_no_wrong_day(result, yard.start) }
 
-  var moves = List<Move>(), boxes = Set<Text>()
+  var moves = List<Move>(), boxes = Set<NameKey>()
   for line in lines {
+    invariant every move in moves { yard.is_possible(move) }
     invariant every move in moves {
-      boxes.has(name_as_shown(move.box)) and yard.is_possible(move)
+      every key in name_keys(move.box) { boxes.has(key) }
     }
 
     if not line.begins_with(:move) { continue }
@@ -160,8 +167,11 @@ fn parse_moves(lines: [Line], yard: Yard) -> List<Move> {
       due: line.time(due),
     }
 
-    key = name_as_shown(box)
-    if boxes.has(key) { fail line.mistake("{key} already has a move") }
+    keys = name_keys(box)
+    if keys.any(key => boxes.has(key)) {
+      fail line.mistake("{name_as_shown(box)} already has a move")
+    }
+
     for position in [move.from, move.to] {
       if not Side.all.any(side => yard.reaches(side, position)) {
         fail line.mistake("neither crane can reach {format_meters(position)} and keep the gap")
@@ -179,14 +189,32 @@ fn parse_moves(lines: [Line], yard: Yard) -> List<Move> {
       )
     }
 
-    boxes.add(key)
+    boxes.extend(keys)
     moves.push(move)
   }
 
   moves
 }
 
-// Names are compared by this, so that two can't differ only in something that nobody can see.
+// Two names are the same if they share a key. It takes two, because I is the capital of i in most
+// alphabets, but in Turkish the capital of i is İ, and I is that of ı.
+fn name_keys(name: Str) -> [NameKey; 2] {
+  shown = name_as_shown(name)
+  [:usual(fold_case(shown)), :turkish(fold_case(shown.replace("I", "ı").replace("İ", "i")))]
+}
+
+// Accents are split off first, since some accented letters have no capital that's one character.
+// Unicode would fold the accent in ᾳ to the letter ι, so that one is left alone.
+fn fold_case(name: Str) -> Text {
+  var folded = ""
+  for c in unicode.nfd(name).chars {
+    folded.push_char(if c == '\u{345}' { c } else { unicode.fold_char(c) })
+  }
+
+  folded
+}
+
+// The name without anything that nobody can see, and with its accents encoded in one way.
 fn name_as_shown(name: Str) -> Text {
   var shown = ""
   for c in name.chars {

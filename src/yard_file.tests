@@ -186,8 +186,8 @@ test "every letter of every alphabet is the same as its capital, however it's en
     if c == '\u{345}' { continue }  // This is the accent in ᾳ, and not a letter.
     for other in [unicode.upper_char(c), unicode.lower_char(c), unicode.title_char(c)] {
       if other == c { continue }
-      check_names("{c}1", "{other}1", are_same: true)
-      check_names("{c}1", unicode.nfd("{other}1"), are_same: true)
+      check_names("{c}2", "{other}2", are_same: true)
+      check_names("{c}2", unicode.nfd("{other}2"), are_same: true)
     }
   }
 }
