@@ -119,7 +119,8 @@ no plan. It's proved that the check can't be skipped, and that in any plan that 
 
 **Proved of the input and the report.**
 - A file is accepted only if the cranes start the gap apart, both reach every space, every move can
-  be done, and no two moves have exactly the same box name.
+  be done, and no two boxes or two spaces have the same name. That covers every pair of names in the
+  file, but which different spellings count as the same is only tested.
 - No plan is printed if a box is due more than 12 hours before the start.
 - The late list has each box that's delivered after its due time once, with its right times, and no
   other box. The total lateness, the count of handovers and each crane's empty travel are exact.

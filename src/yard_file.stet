@@ -26,6 +26,7 @@ table Keyword | usage: Str {
 
 pub fn parse(text: Str) -> Yard {
   claim if succeeds { result.is_plannable() and has_unique_boxes(result.moves) }
+  claim if succeeds { has_unique_spaces(result.spaces) }
   claim if succeeds { has_no_wrong_day(result.moves, result.start) }
 
   lines = split_lines(text)
@@ -48,8 +49,18 @@ pub fn parse(text: Str) -> Yard {
 
 spec fn has_unique_boxes(moves: [Move]) -> Bool {
   every j in 0..moves.size {
-    every i in 0..j { moves[i].box != moves[j].box }
+    every i in 0..j { are_different(moves[i].box, moves[j].box) }
   }
+}
+
+spec fn has_unique_spaces(spaces: [Space]) -> Bool {
+  every j in 0..spaces.size {
+    every i in 0..j { are_different(spaces[i].name, spaces[j].name) }
+  }
+}
+
+spec fn are_different(first: Str, second: Str) -> Bool {
+  first != second and every key in name_keys(first) { not name_keys(second).has(key) }
 }
 
 spec fn has_no_wrong_day(moves: [Move], start: ClockTime) -> Bool {
@@ -121,10 +132,14 @@ fn parse_crane(line: Line, keyword: Keyword, length: Centimeters) -> Crane {
 }
 
 fn parse_spaces(lines: [Line], yard: Yard) -> List<Space> {
-  claim if succeeds { yard.has_valid_spaces(result) }
+  claim if succeeds { yard.has_valid_spaces(result) and has_unique_spaces(result) }
 
   var spaces = List<Space>(), names = Set<NameKey>()
   for line in lines {
+    invariant every space in spaces {
+      every key in name_keys(space.name) { names.has(key) }
+    }
+
     if not line.begins_with(:space) { continue }
     [_, name, "at", meters] = line.words else fail line.misshapen(:space)
     position = line.meters(meters)
