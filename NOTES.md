@@ -1,21 +1,8 @@
 # Notes
 
 ## Open questions
-SPEC.md is a short brief. These are the choices that the owner is most likely to want changed.
-- **What makes one plan better than another?** Less lateness in total comes first, then finishing
-  sooner, then less empty travel. So one very late box is preferred to two that add up to more.
-- **Is it good enough when a long rush meets other deadlines?** The search sees only a few moves
-  ahead, so it can miss a much better plan. One yard had 80 ship's boxes, then 20 handovers due 50
-  minutes later, and then 100 truck boxes. It got over 4 hours of lateness in total, though a plan
-  with 52 minutes exists. Mending that needs an estimate of the moves that the search can't see.
-- **May a box have two moves in one plan?** It's refused. A box that goes from a ship to a truck is
-  one move, and the planner adds the handover.
-- **Is every box ready at the start?** Yes. There are no arrival times for ships or trucks, and no
-  box is buried under another. A move's own slots are taken to be usable at any time. So if one
-  box goes to 100 m and another leaves from there, the first may arrive before the second is lifted.
-  If a distance means a single stack, that buries the second, and the file needs a way to say so.
-- **Do the cranes accelerate?** No. Each trip is at one steady speed, so the minimum distance that
-  the planner supplies has to include any allowance for braking.
+- **Is every box ready at the start?** The program takes it that it is. There are no arrival times
+  for ships or trucks, and no box is buried under another.
 
 ## Rules that must always hold
 1. The cranes are never closer than their minimum distance, whether they're standing or traveling.
@@ -33,6 +20,17 @@ SPEC.md is a short brief. These are the choices that the owner is most likely to
 11. One container never gets two moves, and no two spaces share a name, whatever capitals are used.
 
 ## Other rules
+The owner has decided these:
+- Plans are ranked by total lateness, then the finish, then empty travel. So one very late box is
+  preferred to two that add up to more.
+- A good plan that isn't the best will do, also for a long rush.
+- A box has one move in a plan. A box that goes from a ship to a truck is one move, and the planner
+  adds the handover.
+- A distance is a bay of several stacks. So a box may be set down at a distance from which another
+  has yet to be lifted.
+- The cranes don't accelerate, and the gap includes any allowance for braking.
+
+These are the program's own choices:
 - A trip is rounded up to a whole second, and the crane goes slightly slower to fill it.
 - A box is delivered when its set-down ends. It's on time if that's exactly its due time.
 - Boxes may be delivered early. But if a plan has late boxes, a second is made that holds back the

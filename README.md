@@ -61,6 +61,10 @@ as long if boxes are late. `--effort N` trades time for quality: the default is 
 the search, so that each crane starts its own moves in due order. The same file and effort always
 give the same plan.
 
+**A long rush can get much more lateness than it needs to,** when it meets other deadlines, because
+the search sees only a few moves ahead. One yard of 200 moves got over 4 hours of lateness in total,
+though a plan with 52 minutes exists.
+
 It exits with 0 when it prints a plan, even one with late boxes. It exits with 1 for a mistake in the
 file or a move that can't be done, 2 for a wrong option or a file that can't be read, and 3 if the
 plan can't be written. A closed pipe, as with `| head`, ends it quietly with 141.
