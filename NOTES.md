@@ -30,7 +30,7 @@ The owner has decided these:
   has yet to be lifted.
 - The cranes don't accelerate, and the gap includes any allowance for braking.
 
-These are the program's own choices:
+And these also hold:
 - A trip is rounded up to a whole second, and the crane goes slightly slower to fill it.
 - A box is delivered when its set-down ends. It's on time if that's exactly its due time.
 - Boxes may be delivered early. But if a plan has late boxes, a second is made that holds back the

@@ -93,9 +93,10 @@ case only.
   whole seconds, up to a day.
 - A TIME is `HH:MM` or `HH:MM:SS`. **After midnight, keep counting,** up to hour 9999: half past one
   the next morning is `25:30`.
-- A due time may be **at most 12 hours before the start,** and that box is already late. If one is any
-  earlier, the whole file is refused, since it can't say which day was meant. For a box that's overdue
-  from before midnight, count the start on too, as in `start 24:10` with `due 23:50`.
+- A due time may be **up to 12 hours before the start,** and that box is already late. If one is any
+  earlier, the whole file is refused, since it can't say which day was meant.
+- For a box that's overdue from before midnight, count the start on too, as in `start 24:10` with
+  `due 23:50`. With `start 00:10`, that box wouldn't be due until the coming night.
 
 ## What's proved, checked and tested
 
