@@ -1,8 +1,7 @@
 # Notes
 
 ## Open questions
-- **Is every box ready at the start?** The program takes it that it is. There are no arrival times
-  for ships or trucks, and no box is buried under another.
+None.
 
 ## Rules that must always hold
 1. The cranes are never closer than their minimum distance, whether they're standing or traveling.
@@ -10,14 +9,20 @@
    a time, and a handover space holds one. A box is delivered once, and isn't lifted again.
 3. A handover is lifted only after it's been set down.
 4. The cranes never wait for each other at the same time, and every box reaches its destination.
+   They're both idle only while a ready time holds one of them back, in a `wait to lift`.
    A trip that goes nowhere isn't work, and no trip, lift or set-down is drawn out to hide a wait.
 5. No crane is asked to leave the block, jump, beat its speed or cut short a lift or a set-down.
 6. Every late box is reported once, and no box that's on time is.
 7. A crane's empty travel is all the distance that it goes without a box, including to back away.
 8. Every yard that's accepted gets a plan.
 9. No effort gives a worse plan than effort 0.
-10. No plan is printed for a file with a due time more than 12 hours before its start.
+10. No plan is printed for a file with a due time or a ready time more than 12 hours before its
+    start, or with a due time more than 12 hours before one of its move's ready times.
 11. One container never gets two moves, and no two spaces share a name, whatever capitals are used.
+12. No box is lifted before it's there, or set down at its destination before that's ready.
+13. A box doesn't hang on a crane while its truck is awaited. The crane that delivers it lifts it no
+    sooner than the destination's ready time, less that crane's lift time and loaded trip time.
+14. A file with no ready times gets the same plan as it did before there were any.
 
 ## Other rules
 The owner has decided these:
@@ -29,6 +34,13 @@ The owner has decided these:
 - A distance is a bay of several stacks. So a box may be set down at a distance from which another
   has yet to be lifted.
 - The cranes don't accelerate, and the gap includes any allowance for braking.
+- No box is buried under another.
+- A crane that's too early waits empty where it is, and leaves so as to arrive just when the lift
+  may begin. Any further wait, for the other crane, is a row of its own.
+- The first crane of a handover needn't wait for the destination. The box then sits in its space,
+  which stays taken.
+- Moves that aren't ready mustn't crowd out work that is, and one crane's long wait mustn't keep the
+  other from work that it could do meanwhile.
 
 And these also hold:
 - A trip is rounded up to a whole second, and the crane goes slightly slower to fill it.
@@ -37,12 +49,13 @@ And these also hold:
   moves that are due after them, even if a crane then stands idle. The better plan is printed.
 - A crane that has to wait does so where it is, and then makes its trip without stopping.
 - A crane backs away as soon as it's free, and only as far as it has to. If its own next stop is far
-  enough, it goes there instead. It may back away with a box, which isn't counted as empty travel.
+  enough, it goes there instead, unless it would be too early. It may back away with a box, which
+  isn't counted as empty travel.
 - A box is handed over at most once, at a space between where it starts and its destination. A move
   that one crane could do is handed over too, if that makes a better plan.
 - A move that ends where it starts is still a lift and a set-down.
 - A space is a slot of its own, so a move may start or end at the same distance along the track.
-- The search sees only the 16 most urgent moves for each crane at a time.
+- The search sees only 16 moves for each crane at a time, which are the next in `--effort 0`'s order.
 - The cranes stay where they finish. They don't return to their ends.
 - A line, and so a comment, ends at LF, CR LF, CR or one of Unicode's line endings, in any mix.
 - Case is matched letter for letter, so `ß` isn't `SS`. Turkish capitals count too: `İ` matches `i`
