@@ -27,6 +27,17 @@ claim before print_report(yard, _, _) {
   every move in yard.moves { yard.start - move.due <= 12 * 60 * 60 }
 }
 
+// Nor if a ready time is more than 12 hours before the start, or 12 hours after its due time.
+claim before print_report(yard, _, _) {
+  every move in yard.moves {
+    every time in [move.from_ready, move.to_ready] {
+      if time is some(ready) {
+        yard.start - 12 * 60 * 60 <= ready <= move.due + 12 * 60 * 60
+      }
+    }
+  }
+}
+
 // All other output is about the command line, such as its help.
 claim never uses Stdout except [print_report, cli.read, cli.report]
 

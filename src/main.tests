@@ -91,6 +91,16 @@ test "a due time from the wrong day is refused" with scenarios {
   })
 }
 
+test "a ready time from the wrong day is refused" with scenarios {
+  with_tool(() => {
+    advice = "after midnight, keep counting, so that 01:30 is 25:30"
+    expect run_with(["start 23:55", "move A from 210 to truck ready 00:20 due 24:30"])
+      == refusal("line 5: ready 00:20:00 is more than 12 hours before the start; {advice}")
+    expect run_with(["start 08:00", "move A from truck ready 23:50 to 210 due 00:30"])
+      == refusal("line 5: due 00:30:00 is more than 12 hours before its ready time; {advice}")
+  })
+}
+
 test "a box may be due after midnight, or be overdue by up to 12 hours" with scenarios {
   with_tool(() => {
     overdue = """

@@ -28,7 +28,20 @@ pub data Crane {
 // A free space where one crane can leave one box for the other.
 pub data Space { name: Text, position: Centimeters }
 
-pub data Move { box: Text, from: Centimeters, to: Centimeters, due: ClockTime }
+// A place with no ready time is ready from the start.
+pub data Move {
+  box: Text,
+  from: Centimeters,
+  to: Centimeters,
+  due: ClockTime,
+  from_ready: ClockTime? = none,  // When the box is there to be lifted.
+  to_ready: ClockTime? = none,    // When its destination can take it.
+}
+
+pub fn Move.last_ready(self) -> ClockTime? {
+  first = @from_ready else return @to_ready
+  max(first, @to_ready else first)
+}
 
 // Each box has one move, so the rest of the program refers to a box by its index in `moves`.
 pub data Yard {

@@ -3,8 +3,9 @@ import unicode
 import ./units { Centimeters, ClockTime, HandlingTime, Speed, format_meters, format_time }
 import ./yard { Crane, Move, PerCrane, Side, Space, Yard }
 
-// A due time that's further before the start than this was probably meant for the next day.
-const max_hours_overdue = 12
+// A time that's further than this before one that it should follow was probably meant for the next
+// day.
+const max_hours_before = 12
 
 // A mistake in the file. It has no line number if something is missing.
 pub data Mistake { line_number: Int?, message: Text }
@@ -21,7 +22,7 @@ table Keyword | usage: Str {
   sea         | "sea at PLACE empty SPEED loaded SPEED lift SECONDS set SECONDS"
   land        | "land at PLACE empty SPEED loaded SPEED lift SECONDS set SECONDS"
   space       | "space NAME at METERS"
-  move        | "move BOX from PLACE to PLACE due TIME"
+  move        | "move BOX from PLACE [ready TIME] to PLACE [ready TIME] due TIME"
 }
 
 pub fn parse(text: Str) -> Yard {
@@ -64,7 +65,14 @@ spec fn are_different(first: Str, second: Str) -> Bool {
 }
 
 spec fn has_no_wrong_day(moves: [Move], start: ClockTime) -> Bool {
-  every move in moves { start - move.due <= max_hours_overdue * 3600 }
+  every move in moves { is_on_right_day(move, start) }
+}
+
+spec fn is_on_right_day(move: Move, start: ClockTime) -> Bool {
+  limit = max_hours_before * 3600
+  start - move.due <= limit and every time in [move.from_ready, move.to_ready] {
+    if time is some(ready) { start - ready <= limit and ready - move.due <= limit }
+  }
 }
 
 fn split_lines(text: Str) -> List<Line> {
@@ -174,14 +182,8 @@ fn parse_moves(lines: [Line], yard: Yard) -> List<Move> {
     }
 
     if not line.begins_with(:move) { continue }
-    [_, box, "from", from, "to", to, "due", due] = line.words else fail line.misshapen(:move)
-    move = Move {
-      box,
-      from: line.place(from, yard.length),
-      to: line.place(to, yard.length),
-      due: line.time(due),
-    }
-
+    move = parse_move(line, yard.length)
+    box = move.box
     keys = name_keys(box)
     if keys.any(key => boxes.has(key)) {
       fail line.mistake("{name_as_shown(box)} already has a move")
@@ -197,18 +199,50 @@ fn parse_moves(lines: [Line], yard: Yard) -> List<Move> {
       fail line.mistake("{box} needs both cranes, but there's no space to hand it over")
     }
 
-    if yard.start - move.due > max_hours_overdue * 3600 {
-      fail line.mistake(
-        "due {format_time(move.due)} is more than {max_hours_overdue} hours before the start; "
-          + "after midnight, keep counting, so that 01:30 is 25:30"
-      )
-    }
-
+    check_days(line, move, yard.start)
     boxes.extend(keys)
     moves.push(move)
   }
 
   moves
+}
+
+fn parse_move(line: Line, length: Centimeters) -> Move {
+  [_, box, "from", from, ..] = line.words else fail line.misshapen(:move)
+  (from_ready, rest) = split_ready(line.words[4..])
+  ["to", to, ..] = rest else fail line.misshapen(:move)
+  (to_ready, ["due", due]) = split_ready(rest[2..]) else fail line.misshapen(:move)
+  Move {
+    box,
+    from: line.place(from, length),
+    from_ready: from_ready.map(word => line.time(word)),
+    to: line.place(to, length),
+    to_ready: to_ready.map(word => line.time(word)),
+    due: line.time(due),
+  }
+}
+
+// The TIME, if the words begin with `ready TIME`, and the rest of them.
+fn split_ready(words: [Str]) -> (Str?, [Str]) {
+  if words is ["ready", time, ..] { (time, words[2..]) } else { (none, words) }
+}
+
+fn check_days(line: Line, move: Move, start: ClockTime) {
+  claim succeeds == is_on_right_day(move, start)
+
+  line.check_day("due", move.due, "the start", start)
+  if move.from_ready is some(ready) { line.check_day("ready", ready, "the start", start) }
+  if move.to_ready is some(ready) { line.check_day("ready", ready, "the start", start) }
+  if move.last_ready() is some(ready) { line.check_day("due", move.due, "its ready time", ready) }
+}
+
+fn Line.check_day(self, name: Str, time: ClockTime, other_name: Str, other: ClockTime) {
+  if other - time > max_hours_before * 3600 {
+    fail @mistake(
+      "{name} {format_time(time)} is more than {max_hours_before} hours before {other_name}; "
+        + "after midnight, keep counting, so that 01:30 is 25:30"
+    )
+  }
 }
 
 // Two names are the same if they share a key. It takes two, because I is the capital of i in most

@@ -72,10 +72,13 @@ test "every line is read and counted, however the lines end" (lines: List<(Bool,
 
 expect parse(sample.replace("start 08:00", "")).start == 0
 
+const misshapen_move =
+  "7: expected: move BOX from PLACE [ready TIME] to PLACE [ready TIME] due TIME"
+
 test "a line that's missing, repeated or misshapen is refused" {
   expect mistake_after("block", "#") == "0: a line is missing: block METERS gap METERS"
   expect mistake_after("land", "sea") == "5: there's already a sea line"
-  expect mistake_after(" due", "") == "7: expected: move BOX from PLACE to PLACE due TIME"
+  expect mistake_after(" due", "") == misshapen_move
   expect mistake_after(" gap", "") == "1: expected: block METERS gap METERS"
   expect mistake_after("08:00", "08:00 am") == "2: expected: start TIME"
   expect mistake_after(" set 10", "").starts_with("5: expected: land at PLACE empty SPEED")
@@ -132,6 +135,59 @@ test "a file is refused just if a box is due over 12 hours before its start, on 
     lines_above = if start_at <= move_at { move_at + 1 } else { move_at }
     expect parse(text) fails Mistake { line_number: lines_above + 1, .. }
   }
+}
+
+test "either place, or both, may have a ready time" {
+  from_ready: ClockTime? = each(none, 27_000)
+  to_ready: ClockTime? = each(none, 32_401)
+  from = if from_ready is none { "ship" } else { "ship ready 7:30" }
+  to = if to_ready is none { "truck" } else { "truck ready 9:00:01" }
+  expect parse(sample.replace("A from ship to truck", "ready from {from} to {to}")).moves
+    == [Move { box: "ready", from: 0, to: 30_000, due: 29_130, from_ready, to_ready }]
+}
+
+test "a ready time that's misplaced or isn't a time is refused" {
+  expect mistake_after(
+    "ship to truck due 08:05:30",
+    each(
+      "ship ready to truck due 9:00",
+      "ship to truck ready due 9:00",
+      "ship to truck ready 9:00",
+      "ship to truck due 9:00 ready 9:00",
+      "ready 9:00 ship to truck due 9:00",
+      "ship ready 9:00 ready 9:00 to truck due 9:00",
+      "ship READY 9:00 to truck due 9:00",
+      "ship ready soon to truck",
+    ),
+  ) == misshapen_move
+  expect mistake_after("ship to truck", each("0 ready soon to 9", "0 to 9 ready soon"))
+    .starts_with("7: 'soon' isn't a time")
+}
+
+// The start of the message for a move with these times, in a file that starts at 24:00.
+fn day_mistake(from_ready: Str, to_ready: Str, due: Str) -> Text {
+  move = "move A from 1 ready {from_ready} to 2 ready {to_ready} due {due}"
+  _ = parse(sample.replace("move", "#").replace("08:00", "24:00") + "\n{move}") catch e {
+    return e.message.cut(';').0
+  }
+
+  "accepted"
+}
+
+test "a ready time may be up to 12 hours before the start, or after the due time" {
+  expect day_mistake(each("12:00", "37:00"), each("12:00", "37:00"), "25:00") == "accepted"
+  (from, to) = each(("11:59:59", "24:00"), ("24:00", "11:59:59"))
+  expect day_mistake(from, to, "25:00") == "ready 11:59:59 is more than 12 hours before the start"
+  (late_from, late_to) = each(("37:00:01", "24:00"), ("24:00", "37:00:01"))
+  expect day_mistake(late_from, late_to, "25:00")
+    == "due 25:00:00 is more than 12 hours before its ready time"
+}
+
+test "of several times from the wrong day, the due time is compared with the start first" {
+  expect day_mistake("1:00", "40:00", "2:00")
+    .starts_with("due 02:00:00 is more than 12 hours before the")
+  expect day_mistake("40:00", "1:00", "25:00").starts_with("ready 01:00:00")
+  expect day_mistake("2:00", "1:00", "25:00").starts_with("ready 02:00:00")
 }
 
 test "a name can't be used twice" {
