@@ -22,6 +22,10 @@ pub data Cost { lateness: TotalLateness, finish: Int, empty_travel: Int }
 
 pub Cost is Ordered
 
+// A crane's next stop, as it would be if the other crane weren't there. If it's too early for a
+// lift, it waits for `wait` seconds before it leaves.
+data Stop { position: Centimeters, wait: Int, arrival: Int }
+
 pub fn Dispatcher.new(yard: Yard) -> Dispatcher { Dispatcher { track: Track.new(yard) } }
 
 pub spec fn Dispatcher.work(self, schedule: Schedule, side: Side) -> Work {
@@ -82,8 +86,9 @@ inline fn Dispatcher.make_stop(edit self, yard: Yard, edit schedule: Schedule, s
   claim @work(schedule, side.other()) == other.after_stop_by(one)
 
   haul = schedule.of(side)[0]
-  position = yard.position_of(@next_place(side, haul))
+  Stop { position, wait, .. } = @next_stop(yard, side, haul)
   if not @track.is_clear(yard, side, position) { @give_way(yard, schedule, side.other(), position) }
+  @track.wait_to_lift(side, haul.box, wait)
   @track.travel(yard, side, position)
 
   if @is_loaded(side) {
@@ -147,6 +152,15 @@ fn Dispatcher.next_place(self, side: Side, haul: Haul) -> Place {
   if @is_loaded(side) { haul.to } else { haul.from }
 }
 
+fn Dispatcher.next_stop(self, yard: Yard, side: Side, haul: Haul) -> Stop {
+  proved require haul.is_feasible(yard, side)
+
+  position = yard.position_of(@next_place(side, haul))
+  soonest = @track.cranes.of(side).time + @track.trip_time(yard, side, position)
+  wait = if @is_loaded(side) { 0 } else { max(haul.earliest_lift(yard, side) - soonest, 0) }
+  Stop { position, wait, arrival: soonest + wait }
+}
+
 // Of the cranes that can make a stop, the one that has right of way or else can arrive first.
 fn Dispatcher.next_crane(self, yard: Yard, schedule: Schedule) -> Side? {
   proved require @is_ready(yard, schedule)
@@ -164,8 +178,7 @@ fn Dispatcher.rank(self, yard: Yard, schedule: Schedule, side: Side) -> (Bool, I
   haul = try schedule.of(side).first()
   place = @next_place(side, haul)
   if place is :space(space) and not @is_space_ready(side, space, haul.box) { return none }
-  arrival = @track.cranes.of(side).time + @track.trip_time(yard, side, yard.position_of(place))
-  (not haul.has_right_of_way, arrival)
+  (not haul.has_right_of_way, @next_stop(yard, side, haul).arrival)
 }
 
 // A set-down needs an empty space, and a lift needs its box to be there.
@@ -178,7 +191,8 @@ fn Dispatcher.is_space_ready(self, side: Side, space: Int, box: Int) -> Bool {
   }
 }
 
-// Gets a crane out of the way of `wanted`. If its own next stop is far enough, it just goes there.
+// Gets a crane out of the way of `wanted`. If its own next stop is far enough, and it wouldn't be
+// too early, it just goes there.
 fn Dispatcher.give_way(edit self, yard: Yard, schedule: Schedule, side: Side, wanted: Centimeters) {
   proved require @is_ready(yard, schedule) and yard.reaches(side.other(), wanted)
   proved require not @track.is_clear(yard, side.other(), wanted)
@@ -186,8 +200,10 @@ fn Dispatcher.give_way(edit self, yard: Yard, schedule: Schedule, side: Side, wa
   claim @track.ends_apart(yard) and @track.is_clear(yard, side.other(), wanted)
 
   if schedule.of(side).first() is some(haul) {
-    next = yard.position_of(@next_place(side, haul))
-    if has_room(yard, side, next, wanted) { return @track.travel(yard, side, next) }
+    Stop { position, wait, .. } = @next_stop(yard, side, haul)
+    if wait == 0 and has_room(yard, side, position, wanted) {
+      return @track.travel(yard, side, position)
+    }
   }
 
   @track.back_away(yard, side, wanted)

@@ -1,5 +1,5 @@
 import ./plan { Plan }
-import ./samples { small_yard, timeline }
+import ./samples { Step, small_yard, timeline }
 import ./schedule { Route, append_move }
 
 fn schedule_of(yard: Yard, routes: [Route]) -> Schedule {
@@ -44,6 +44,33 @@ test "the crane that can arrive first goes first, unless the other has right of 
 
   // The first crane clears the way by going about its own work.
   expect not plan.legs().any(leg => leg.action is :back_away)
+}
+
+test "a crane that's too early waits to lift, and then for the other crane if it has to" {
+  yard = small_yard("move A from ship to truck ready 0:01:50 due 1:00")
+  plan = carry_out(yard, schedule_of(yard, [:handover(0)])) else panic("it deadlocked")
+  expect plan.timelines.land[..3] == timeline(yard, :land, [
+    (:wait_to_lift(0), 25, 100, none),
+    (:wait, 50, 100, none),
+    (:travel, 75, 50, none),
+  ])
+}
+
+test "a crane that's in the way goes to its own next stop only if it wouldn't be too early" {
+  ready = each(20, 21)
+  var yard =
+    small_yard("move A from 0 ready 0:00:{ready} to 5 due 1:00\nmove B from 40 to 100 due 1:00")
+  yard.cranes.sea.home = 4000
+  yard.cranes.land.home = 5000
+  plan =
+    carry_out(yard, schedule_of(yard, [:direct(:sea), :direct(:land)])) else panic("it deadlocked")
+  steps: List<Step> = if ready == 20 {
+    [(:travel, 20, 0, none)]
+  } else {
+    [(:back_away, 5, 30, none), (:wait_to_lift(0), 6, 30, none), (:travel, 21, 0, none)]
+  }
+
+  expect plan.timelines.sea[..steps.size] == timeline(yard, :sea, steps)
 }
 
 test "two boxes that would cross in one space are a deadlock" {

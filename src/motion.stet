@@ -3,7 +3,8 @@ import ./plan { Leg, Plan }
 import ./units { Centimeters }
 import ./yard { Crane, Place, Side, Yard }
 
-// Whether the cranes can drive the plan, keep their distance, and never both stand idle.
+// Whether the cranes can drive the plan, keep their distance, and never both stand idle unless one
+// is waiting to lift.
 pub fn is_safe(yard: Yard, plan: Plan) -> Bool {
   claim result == moves_safely(yard, plan)
 
@@ -51,7 +52,7 @@ pub spec fn can_perform(yard: Yard, crane: Crane, leg: Leg) -> Bool {
   speed = if leg.load is not none { crane.loaded_speed } else { crane.empty_speed }
   leg.to <= yard.length and match leg.action {
     :travel | :back_away => speed * (seconds - 1) < distance <= speed * seconds
-    :wait | :park => distance == 0
+    :wait | :wait_to_lift(_) | :park => distance == 0
     :lift(place) => stands_over(yard, leg, place) and seconds == crane.lift_time
     :set_down(place) => stands_over(yard, leg, place) and seconds == crane.set_down_time
   }
@@ -64,18 +65,19 @@ spec fn stands_over(yard: Yard, leg: Leg, place: Place) -> Bool {
   }
 }
 
-// Whatever the leg is called, the crane is really moving, or it's handling a box.
-pub spec fn is_at_work(leg: Leg) -> Bool {
-  leg.from != leg.to or leg.action is :lift(_) | :set_down(_)
+// Whatever the leg is called, the crane is really moving, or it's handling a box or waiting until
+// one may be lifted.
+pub spec fn is_occupied(leg: Leg) -> Bool {
+  leg.from != leg.to or leg.action is :lift(_) | :set_down(_) | :wait_to_lift(_)
 }
 
-// If two legs overlap, then one of the cranes is at work, and they're at least `gap` apart at every
-// moment that the legs share. A moment is any fraction of seconds, `ticks / rate`.
+// If two legs overlap, then one of the cranes is occupied, and they're at least `gap` apart at
+// every moment that the legs share. A moment is any fraction of seconds, `ticks / rate`.
 pub spec fn are_compatible(sea: Leg, land: Leg, gap: Int) -> Bool {
   first = max(sea.start, land.start)
   last = min(sea.end, land.end)
   if first >= last { return true }
-  (is_at_work(sea) or is_at_work(land)) and every ticks: Int, rate: Int {
+  (is_occupied(sea) or is_occupied(land)) and every ticks: Int, rate: Int {
     if rate > 0 and first * rate <= ticks <= last * rate {
       clearance(sea, land, gap, ticks, rate) >= 0
     }
@@ -122,7 +124,7 @@ fn is_within_limits(yard: Yard, leg: Leg) -> Bool {
   speed = if leg.load is none { crane.empty_speed } else { crane.loaded_speed }
   leg.to <= yard.length and match leg.action {
     :travel | :back_away => leg.duration() == leg.distance().ceil_div(speed)
-    :wait | :park => leg.from == leg.to
+    :wait | :wait_to_lift(_) | :park => leg.from == leg.to
     :lift(place) => is_over(yard, leg, place) and leg.duration() == crane.lift_time
     :set_down(place) => is_over(yard, leg, place) and leg.duration() == crane.set_down_time
   }
@@ -167,7 +169,7 @@ fn can_coincide(sea: Leg, land: Leg, gap: Centimeters) -> Bool {
   first = max(sea.start, land.start)
   last = min(sea.end, land.end)
   if first >= last { return true }
-  if sea.is_idle() and land.is_idle() { return false }
+  if sea.is_stalled() and land.is_stalled() { return false }
   proof both_ends_are_enough(sea, land, gap)
   are_apart_at(sea, land, gap, first) and are_apart_at(sea, land, gap, last)
 }
@@ -187,7 +189,7 @@ pub proof fn both_ends_are_enough(sea: Leg, land: Leg, gap: Int) {
   spec last = min(sea.end, land.end)
   spec is_apart =
     clearance(sea, land, gap, first, 1) >= 0 and clearance(sea, land, gap, last, 1) >= 0
-  claim if is_apart and (is_at_work(sea) or is_at_work(land)) { are_compatible(sea, land, gap) }
+  claim if is_apart and (is_occupied(sea) or is_occupied(land)) { are_compatible(sea, land, gap) }
 
   if first < last and is_apart {
     prove every ticks: Int, rate: Int {

@@ -3,10 +3,11 @@ import ./units { Centimeters }
 import ./yard { PerCrane, Place, Side }
 
 pub type Action =
-  | travel     // On the way to a lift or a set-down.
-  | back_away  // Making room for the other crane.
-  | wait       // Held up by the other crane.
-  | park       // Nothing is left to do.
+  | travel             // On the way to a lift or a set-down.
+  | back_away          // Making room for the other crane.
+  | wait               // Held up by the other crane.
+  | wait_to_lift(Int)  // Held back by a ready time of this box's.
+  | park               // Nothing is left to do.
   | lift(Place)
   | set_down(Place)
 
@@ -26,7 +27,10 @@ pub fn Leg.duration(self) -> Int { @end - @start }
 
 pub fn Leg.distance(self) -> Int { (@to - @from).abs() }
 
-pub fn Leg.is_idle(self) -> Bool { @from == @to and @action is not :lift(_) | :set_down(_) }
+// The crane stands idle, and not because of a ready time.
+pub fn Leg.is_stalled(self) -> Bool {
+  @from == @to and @action is not :lift(_) | :set_down(_) | :wait_to_lift(_)
+}
 
 // Both timelines run from the yard's start to `finish`.
 pub data Plan { timelines: PerCrane<List<Leg>>, finish: Int }

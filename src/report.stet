@@ -46,6 +46,7 @@ fn describe(yard: Yard, leg: Leg) -> Text {
     :travel => if leg.load is none { "travel empty" } else { "carry {box}" }
     :back_away => "back away for {other}{holding}"
     :wait => "wait for {other}{holding}"
+    :wait_to_lift(index) => "wait to lift {yard.moves[index].box}"
     :park => "park"
     :lift(place) => "lift {box} from {place_name(yard, place)}"
     :set_down(place) => "set down {box} at {place_name(yard, place)}"

@@ -11,6 +11,22 @@ pub data Haul {
   has_right_of_way: Bool = false,  // It goes first even if the other crane could get there sooner.
 }
 
+// The box has to be there. And if this haul delivers it, it mustn't get there before its
+// destination is ready.
+pub fn Haul.earliest_lift(self, yard: Yard, side: Side) -> Int {
+  proved require @is_feasible(yard, side)
+
+  move = yard.moves[@box]
+  var earliest: Int = yard.start
+  if @from is :slot(_) and move.from_ready is some(ready) { earliest = max(earliest, ready) }
+  if @to is :slot(to) and move.to_ready is some(ready) {
+    earliest =
+      max(earliest, ready - yard.cranes.of(side).time_to_bring(yard.position_of(@from), to))
+  }
+
+  earliest
+}
+
 // The hauls that each crane has still to finish, in order.
 pub type Schedule = PerCrane<List<Haul>>
 

@@ -65,6 +65,16 @@ pub fn Track.trip_time(self, yard: Yard, side: Side, to: Centimeters) -> Int {
   (to - state.position).abs().ceil_div(speed)
 }
 
+// Keeps the crane where it is for that many seconds, because it's too early for the box.
+pub fn Track.wait_to_lift(edit self, side: Side, box: Int, duration: Int) {
+  proved require duration >= 0
+  claim every yard: Yard {
+    if (old self).is_sound(yard) { @is_sound(yard) }
+  }
+
+  @add(side, :wait_to_lift(box), duration, @cranes.of(side).position)
+}
+
 // Sends the crane to `to`. It first waits where it is until it can get there without stopping.
 pub fn Track.travel(edit self, yard: Yard, side: Side, to: Centimeters) {
   proved require @is_clear(yard, side, to) and yard.reaches(side, to)

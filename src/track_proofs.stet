@@ -27,12 +27,13 @@ spec fn Track.is_driven(self, yard: Yard, side: Side) -> Bool {
     and every leg in legs { leg.crane == side and motion.can_perform(yard, crane, leg) }
 }
 
-// From the end of this crane's timeline on, the other crane keeps its distance and never waits.
+// From the end of this crane's timeline on, the other crane keeps its distance and never waits for
+// this one.
 spec fn Track.may_stay(self, yard: Yard, side: Side) -> Bool {
   state = @cranes.of(side)
   every leg in @timelines.of(side.other()) {
     paths.leaves_room(limit_of(yard, side, leg), advance(side, state.position), state.time)
-      and (leg.end <= state.time or motion.is_at_work(leg))
+      and (leg.end <= state.time or motion.is_occupied(leg))
   }
 }
 
@@ -82,13 +83,14 @@ pub spec fn Track.is_trip_time(
     and speed * (seconds - 1) < distance <= speed * seconds
 }
 
-// What a new leg has to do for the track to stay sound. A crane may only be idle during a time for
-// which the other crane's work is already planned, so they never wait for each other.
+// What a new leg has to do for the track to stay sound. Unless it's waiting to lift, a crane may
+// only be idle during a time that's already planned for the other, so they never wait for each
+// other.
 spec fn Track.may_add(self, yard: Yard, side: Side, leg: Leg) -> Bool {
   leg.start < leg.end
     and motion.can_perform(yard, yard.cranes.of(side), leg)
     and @is_clear(yard, side, leg.to)
-    and (motion.is_at_work(leg) or leg.end <= @cranes.of(side.other()).time)
+    and (motion.is_occupied(leg) or leg.end <= @cranes.of(side.other()).time)
     and every other in @timelines.of(side.other()) {
       is_timed(yard, side, trip_of(side, leg), other)
     }
@@ -137,7 +139,7 @@ spec fn can_overlap(yard: Yard, side: Side, leg: Leg, other: Leg) -> Bool {
 
 proof fn behind_is_apart(yard: Yard, side: Side, leg: Leg, other: Leg) {
   require paths.stays_behind(trip_of(side, leg), limit_of(yard, side, other))
-  require other.end <= leg.start or motion.is_at_work(other)
+  require other.end <= leg.start or motion.is_occupied(other)
   claim can_overlap(yard, side, leg, other)
 
   same_clearance(yard, side, leg, other, max(leg.start, other.start))

@@ -25,6 +25,11 @@ pub data Crane {
   set_down_time: HandlingTime,
 }
 
+// The whole seconds that the crane needs to lift a box and carry it that far.
+pub fn Crane.time_to_bring(self, from: Centimeters, to: Centimeters) -> Int {
+  @lift_time + (to - from).abs().ceil_div(@loaded_speed)
+}
+
 // A free space where one crane can leave one box for the other.
 pub data Space { name: Text, position: Centimeters }
 
