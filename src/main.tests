@@ -405,3 +405,44 @@ test "a crane with a wait ahead of it backs away for the other" with scenarios {
     """
   expect_plan(input, stdout)
 }
+
+test "a late box's row has its later ready time, if it has any" with scenarios {
+  input = """
+    block 300 gap 30
+    start 08:00
+    sea at ship empty 4 loaded 3 lift 25 set 20
+    land at truck empty 4 loaded 3 lift 25 set 20
+    move A from ship ready 08:10 to 90 ready 08:02 due 08:05
+    move B from truck to 210 due 08:01
+    move C from 210 ready 07:30 to truck ready 08:06 due 08:06
+    """
+  stdout = """
+    Sea crane
+      08:00:00-08:10:00  0 m          wait to lift A
+      08:10:00-08:10:25  0 m          lift A from the ship end
+      08:10:25-08:10:55  0 m -> 90 m  carry A
+      08:10:55-08:11:15  90 m         set down A at the stack
+    Empty travel: 0 m
+
+    Land crane
+      08:00:00-08:00:25  300 m           lift B from the truck end
+      08:00:25-08:00:55  300 m -> 210 m  carry B
+      08:00:55-08:01:15  210 m           set down B at the stack
+      08:01:15-08:05:05  210 m           wait to lift C
+      08:05:05-08:05:30  210 m           lift C from the stack
+      08:05:30-08:06:00  210 m -> 300 m  carry C
+      08:06:00-08:06:20  300 m           set down C at the truck end
+      08:06:20-08:11:15  300 m           park
+    Empty travel: 0 m
+
+    Late boxes
+      B  due 08:01:00  delivered 08:01:15  late by 00:00:15
+      C  due 08:06:00  delivered 08:06:20  late by 00:00:20  ready 08:06:00
+      A  due 08:05:00  delivered 08:11:15  late by 00:06:15  ready 08:10:00
+    3 boxes late, by 00:06:50 in total
+
+    3 moves, 0 handovers, finished at 08:11:15
+
+    """
+  expect_plan(input, stdout)
+}

@@ -84,11 +84,15 @@ fn late_table(yard: Yard, late: [LateBox]) -> Text {
 }
 
 fn late_row(yard: Yard, entry: LateBox) -> List<Text> {
-  [
+  move = yard.moves[entry.box]
+  var row: List<Text> = [
     "",
-    yard.moves[entry.box].box,
+    move.box,
     "due {format_time(entry.due)}",
     "delivered {format_time(entry.delivered)}",
     "late by {format_time(entry.lateness)}",
   ]
+
+  if move.last_ready() is some(ready) { row.push("ready {format_time(ready)}") }
+  row
 }

@@ -17,6 +17,16 @@ test "a box that's set down at its due time is on time, and one second later is 
     """)
 }
 
+test "a ready time is shown for a late box even if it held nothing up, and only for a late box" {
+  moves =
+    "start 1:00\nmove A from 0 ready 0:30 to 20 due 1:00\nmove B from 100 ready 1:10 to 80 due 2:00"
+  expect report_for(moves).contains("""
+    Late boxes
+      A  due 01:00:00  delivered 01:00:40  late by 00:00:40  ready 00:30:00
+    1 box late
+    """)
+}
+
 test "a box isn't delivered, or late twice, by being handed over" {
   expect report_for("move A from 0 to 100 due 0:00").contains("1 box late, by 00:02:25 in total")
 }
