@@ -8,6 +8,7 @@ import ./boxes
 import ./motion
 import ./plan { Plan }
 import ./planner
+import ./readiness
 import ./report
 import ./tally { Figures }
 import ./yard { Yard }
@@ -19,6 +20,7 @@ claim before print_report(yard, plan, figures) {
     and parsed == yard
     and motion.moves_safely(yard, plan)
     and boxes.handles_safely(yard, plan.legs())
+    and readiness.respects_ready_times(yard, plan)
     and figures.are_true_of(yard, plan, plan.legs())
 }
 

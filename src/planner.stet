@@ -6,6 +6,7 @@ import ./boxes
 import ./dispatch { Cost, Dispatcher }
 import ./motion
 import ./plan { Plan }
+import ./readiness
 import ./schedule { Schedule }
 import ./search
 import ./tally { Figures }
@@ -20,6 +21,7 @@ pub fn make_plan(yard: Yard, effort: Size) -> Plan {
   proved require yard.is_plannable()
   claim motion.moves_safely(yard, result)
   claim boxes.handles_safely(yard, result.legs())
+  claim readiness.is_kept(yard, result)
 
   claim terminates
 
@@ -58,6 +60,7 @@ fn candidate(yard: Yard, effort: Size, cutoffs: [ClockTime]) -> Candidate {
   plan = propose(yard, effort, cutoffs)
   if not motion.is_safe(yard, plan) { panic("the plan doesn't move the cranes safely") }
   if not boxes.is_safe(yard, plan.legs()) { panic("the plan loses track of a box") }
+  if not readiness.is_kept(yard, plan) { panic("the plan doesn't keep to a ready time") }
   Candidate { plan, figures: Figures.of(yard, plan) }
 }
 
