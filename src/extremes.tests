@@ -1,5 +1,6 @@
 // Generates yards from the whole of the ranges that README.md gives. The limits are written out
 // here, and the text is made without the program's code, so that a slip there isn't repeated.
+import ./samples { in_turn }
 import ./yard { Side }
 
 // A number from a range, which is mostly at one of its ends or next to one.
@@ -28,6 +29,7 @@ pub data Extreme {
   paces: [Pick; 8],
   spaces: List<Pick>,
   moves: List<(Spot, Spot, Pick)>,
+  ready_times: List<[Pick?; 2]>?,  // The moves take these in turn.
 }
 
 const last_time = 10_000 * 3600 - 1
@@ -39,7 +41,7 @@ pub fn Extreme.text(self) -> Text {
   sea_home = @homes[0].within(0, length - gap)
   land_home = @homes[1].within(sea_home + gap, length)
   start = @start.within(0, last_time)
-  earliest_due = max(start - 12 * 3600, 0)
+  earliest = max(start - 12 * 3600, 0)
   var text = "block {hundredths(length)} gap {hundredths(gap)}\nstart {clock(start)}\n"
   text += "sea at {hundredths(sea_home)} {crane_text(@paces[..4])}\n"
   text += "land at {hundredths(land_home)} {crane_text(@paces[4..])}\n"
@@ -53,8 +55,16 @@ pub fn Extreme.text(self) -> Text {
 
   for index, (from, to, due) in @moves {
     goal = if has_spaces { to } else { Spot { ..to, side: from.side } }
-    path = "{from.text_in(length, gap)} to {goal.text_in(length, gap)}"
-    text += "move B{index} from {path} due {clock(due.within(earliest_due, last_time))}\n"
+    due_time = due.within(earliest, last_time)
+    latest = min(due_time + 12 * 3600, last_time)
+    ready = in_turn(@ready_times, index).map(time => if time is some(pick) {
+      " ready {clock(pick.within(earliest, latest))}"
+    } else {
+      ""
+    })
+
+    path = "{from.text_in(length, gap)}{ready[0]} to {goal.text_in(length, gap)}{ready[1]}"
+    text += "move B{index} from {path} due {clock(due_time)}\n"
   }
 
   text

@@ -13,16 +13,19 @@ type Row { start: Int, end: Int, from: F64, to: F64, words: List<Text> }
 
 type Driver { settings: List<Text>, rows: List<Row>, holding: Text = "", position: F64 }
 
+// A line of the file. A ready time is 0 if it has none.
+type Job { from: F64, from_ready: Int, to: F64, to_ready: Int, due: Int, is_timed: Bool }
+
 // A box's place is "slot 20", "space H1" or "crane".
 type World { places: Map<Text, Text>, spaces: Map<Text, F64>, delivered_at: Map<Text, Int> }
 
 pub fn check(input: Str, output: Str) {
   sections = output.split_text("\n\n").list()
   block = lines_of(input, "block")[0]
-  moves = lines_of(input, "move")
+  jobs = Map.of(lines_of(input, "move"), words => (words[1], parse_job(words)))
   var drivers = [driver(input, "sea", sections[0]), driver(input, "land", sections[1])]
   var world = World {
-    places: Map.of(moves, move => (move[1], "slot {number(move[3])}")),
+    places: Map.of_pairs(jobs.map((box, job) => (box, "slot {job.from}"))),
     spaces: Map.of(lines_of(input, "space"), space => (space[1], number(space[3]))),
     delivered_at: Map(),
   }
@@ -34,7 +37,7 @@ pub fn check(input: Str, output: Str) {
     rows = drivers.map(crane => row_at(crane, second))
     left = min(rows[0].end, rows[1].end) - second
     stride = if left > longest_walk { left / 2 } else { 1 }
-    expect rows.any(row => row.words[0] is not "wait" | "park")
+    expect rows.any(row => row.words[0] is not "wait" | "park" or row.words is [_, "to", "lift", _])
     for index, row in rows {
       if row.start == second { begin(edit world, edit drivers[index], row) }
     }
@@ -56,14 +59,59 @@ pub fn check(input: Str, output: Str) {
     expect crane.rows.all(row => start <= row.start < row.end <= finish)
     empty = crane.rows.filter(row => is_empty_trip(row)).sum(row => (row.to - row.from).abs())
     expect (number(lines_of(sections[index], "Empty")[0][2]) - empty).abs() < tolerance
+    check_ready_times(jobs, crane)
   }
 
-  for move in moves {
-    expect world.places[move[1]] == "slot {number(move[5])}"
-    lateness = world.delivered_at[move[1]] - seconds(move[7])
-    reported = lines_of(sections[2], move[1]).map(words => seconds(words[7]))
-    expect reported == if lateness > 0 { [lateness] } else { [] }
+  for box, job in jobs {
+    expect world.places[box] == "slot {job.to}"
+    lateness = world.delivered_at[box] - job.due
+    reported = lines_of(sections[2], box)
+    expect reported.map(words => seconds(words[7])) == if lateness > 0 { [lateness] } else { [] }
+    if reported is [words] {
+      expect words.size == if job.is_timed { 10 } else { 8 }
+      expect not job.is_timed or seconds(words[9]) == max(job.from_ready, job.to_ready)
+    }
   }
+}
+
+fn check_ready_times(jobs: Map<Text, Job>, crane: Driver) {
+  for at, row in crane.rows {
+    later = crane.rows[at + 1..]
+    match row.words {
+      ["lift", ..] => expect row.start >= earliest_lift(jobs, crane, row, later)
+      ["set", "down", box, "at", "the", ..] => expect row.start >= jobs[box].to_ready
+      ["wait", "to", "lift", box] => {
+        // Only a wait for the other crane, and the trip, may come before the lift.
+        lift_at = later.find_where(next => next.words[0] == "lift") else panic("it never lifts")
+        lift = later[lift_at]
+        steps = later[..lift_at].map(next => next.words[..2].join(" ")).join(", ")
+        expect lift.words[1] == box
+        expect steps is "" | "wait for" | "travel empty" | "wait for, travel empty"
+        expect row.end + trip_time(row.to, lift.from, crane.settings[4])
+          == earliest_lift(jobs, crane, lift, later[lift_at + 1..])
+      }
+      else => {}
+    }
+  }
+}
+
+fn earliest_lift(jobs: Map<Text, Job>, crane: Driver, lift: Row, later: [Row]) -> Int {
+  job = jobs[lift.words[1]]
+  set_down = later.first_where(row => row.words[0] == "set") else panic("it never sets down")
+  there = if lift.words[3] == "space" { 0 } else { job.from_ready }
+  if set_down.words[4] == "space" { return there }
+  max(
+    there,
+    job.to_ready - trip_time(lift.from, job.to, crane.settings[6]) - (lift.end - lift.start),
+  )
+}
+
+fn trip_time(from: F64, to: F64, speed: Str) -> Int {
+  hundredths((to - from).abs()).ceil_div(hundredths(number(speed)))
+}
+
+fn hundredths(value: F64) -> Int {
+  (value * 100.0).round().to_int() else panic("it's too large")
 }
 
 fn begin(edit world: World, edit crane: Driver, row: Row) {
@@ -130,6 +178,18 @@ fn driver(input: Str, side: Str, section: Str) -> Driver {
   settings = lines_of(input, side)[0]
   rows = section.lines().filter(line => line.starts_with(" ")).map(line => parse_row(line))
   Driver { settings, rows, position: number(settings[2]) }
+}
+
+fn parse_job(words: [Text]) -> Job {
+  to_at = if words[4] == "ready" { 7 } else { 5 }
+  Job {
+    from: number(words[3]),
+    from_ready: if words[4] == "ready" { seconds(words[5]) } else { 0 },
+    to: number(words[to_at]),
+    to_ready: if words[to_at + 1] == "ready" { seconds(words[to_at + 2]) } else { 0 },
+    due: seconds(words[words.size - 1]),
+    is_timed: words.size > 8,
+  }
 }
 
 fn parse_row(line: Str) -> Row {

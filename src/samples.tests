@@ -41,6 +41,7 @@ pub data Sketch {
   paces: [Pace; 8],
   spaces: List<Tenths>,
   moves: List<(Tenths, Tenths, Minutes)>,
+  ready_times: List<[Minutes?; 2]>?,  // The moves take these in turn.
 }
 
 // The sketch as a planner's file. The gap is at most half the block, so every move can be done.
@@ -57,10 +58,18 @@ pub fn Sketch.text(self) -> Text {
   }
 
   for index, (from, to, due) in @moves {
-    text += "move B{index} from {from * 10} to {to * 10} due 0:{due.zero_pad(2)}\n"
+    ready = in_turn(@ready_times, index)
+      .map(time => if time is some(minutes) { " ready 0:{minutes.zero_pad(2)}" } else { "" })
+    path = "{from * 10}{ready[0]} to {to * 10}{ready[1]}"
+    text += "move B{index} from {path} due 0:{due.zero_pad(2)}\n"
   }
 
   text
+}
+
+// The two ready times of the move with this index.
+pub fn in_turn<T: Copy>(ready_times: List<[T?; 2]>?, index: Int) -> [T?; 2] {
+  if ready_times is some(list) and list.size > 0 { list[index % list.size] } else { [none, none] }
 }
 
 fn crane_text(paces: [Pace]) -> Text {
