@@ -142,6 +142,15 @@ pub fn Dispatcher.forecast(self, yard: Yard, schedule: Schedule) -> Cost? {
   }
 }
 
+// When each crane is expected to have finished its part of the schedule.
+pub fn Dispatcher.free_times(self, yard: Yard, schedule: Schedule) -> PerCrane<Int> {
+  proved require @is_ready(yard, schedule)
+
+  var trial = @recent(), left = copy schedule
+  _ = trial.run(yard, edit left)
+  PerCrane { sea: trial.track.cranes.sea.time, land: trial.track.cranes.land.time }
+}
+
 pub fn Dispatcher.is_loaded(self, side: Side) -> Bool { @track.cranes.of(side).load is not none }
 
 fn Dispatcher.is_done(self, schedule: Schedule, side: Side) -> Bool {

@@ -92,7 +92,7 @@ fn propose(yard: Yard, effort: Size, cutoffs: [ClockTime]) -> Plan {
     invariant dispatcher.track.is_sound(yard)
     decreases (backlog.waiting_count(), if backlog.needs_top_up() { 0 } else { 1 })
 
-    backlog.top_up(yard, edit queues)
+    backlog.top_up(yard, dispatcher, edit queues)
     queues = search.improve(yard, dispatcher.recent(), queues, effort)
     while not backlog.needs_top_up() {
       // Each step keeps both of those true.

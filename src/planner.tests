@@ -111,6 +111,34 @@ test "a rush that has 5 minutes to spare isn't made late by any work that's due 
   expect late_count(yard, make_plan(yard, 50)) == 0
 }
 
+// A block of 300 m with so many of each move. It has a space if any move is from the ship.
+fn yard_with(groups: [(Size, Str)]) -> Yard {
+  pace = "empty 4 loaded 3 lift 25 set 20"
+  var text = "block 300 gap 30\nstart 08:00\nsea at ship {pace}\nland at truck {pace}\n"
+  for group, (count, move) in groups {
+    for box in 0..count { text += "move B{group}-{box} from {move}\n" }
+  }
+
+  if text.contains("from ship") { text += "space H at 150" }
+  yard_file.parse(text)
+}
+
+test "moves that aren't ready don't crowd out those that are" {
+  yard = yard_with([(30, "truck ready 09:00 to 210 due 09:50"), (30, "210 to truck due 09:51")])
+  expect late_count(yard, make_plan(yard, each(0, 20_000))) == 0
+}
+
+test "one crane's long wait doesn't keep the other from its work" {
+  awaited = each(
+    "ship ready 12:00 to truck due 13:00",
+    "ship to truck ready 12:00 due 13:00",
+    "ship ready 12:00 to 200 due 13:00",
+  )
+  meanwhile = each("210 to truck due 13:01", "truck to 40 due 13:01", "truck to ship due 13:01")
+  yard = yard_with([(20, awaited), (40, meanwhile)])
+  expect late_count(yard, make_plan(yard, each(0, 500))) == 0
+}
+
 fn late_count(yard: Yard, plan: Plan) -> Int {
   plan.legs().count(
     leg => leg.action is :set_down(:slot(_))

@@ -79,6 +79,22 @@ pub fn Route.suits(self, yard: Yard, move: Move) -> Bool {
   }
 }
 
+// The soonest that the move can begin and then go straight through, with no wait for a ready time.
+pub fn Route.earliest_start(self, yard: Yard, box: Int) -> Int {
+  proved require @is_feasible(yard, box)
+
+  move = yard.moves[box]
+  first = @first_crane(move)
+  whole = Haul { box, from: :slot(move.from), to: :slot(move.to) }
+  :handover(space) = self else return whole.earliest_lift(yard, first)
+  crane = yard.cranes.of(first)
+  lead = crane.time_to_bring(move.from, yard.spaces[space].position) + crane.set_down_time
+  max(
+    Haul { ..whole, to: :space(space) }.earliest_lift(yard, first),
+    Haul { ..whole, from: :space(space) }.earliest_lift(yard, first.other()) - lead,
+  )
+}
+
 // A first guess, which avoids a handover if it can. It gives the move to the crane whose end of the
 // block is nearer, or else uses the space that's nearest to the middle.
 pub fn usual_route(yard: Yard, move: Move) -> Route {
