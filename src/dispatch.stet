@@ -187,7 +187,24 @@ fn Dispatcher.rank(self, yard: Yard, schedule: Schedule, side: Side) -> (Bool, I
   haul = try schedule.of(side).first()
   place = @next_place(side, haul)
   if place is :space(space) and not @is_space_ready(side, space, haul.box) { return none }
-  (not haul.has_right_of_way, @next_stop(yard, side, haul).arrival)
+  stop = @next_stop(yard, side, haul)
+  goes_first = haul.has_right_of_way and not @can_let_past(yard, schedule, side, stop)
+  (not goes_first, stop.arrival)
+}
+
+// Whether the other crane could make its next stop, and get clear, while this one is kept waiting
+// by a ready time. Right of way would then only hold up the other crane.
+fn Dispatcher.can_let_past(self, yard: Yard, schedule: Schedule, side: Side, stop: Stop) -> Bool {
+  proved require @is_ready(yard, schedule)
+
+  if stop.wait == 0 { return false }
+  haul = schedule.of(side.other()).first() else return false
+  other_stop = @next_stop(yard, side.other(), haul)
+  other = yard.cranes.of(side.other())
+  overlap = max(track.overlap(yard, side, stop.position, other_stop.position), 0)
+  slowest = min(yard.cranes.of(side).empty_speed, min(other.empty_speed, other.loaded_speed))
+  handling = if @is_loaded(side.other()) { other.set_down_time } else { other.lift_time }
+  other_stop.arrival + handling + overlap.ceil_div(slowest) <= stop.arrival
 }
 
 // A set-down needs an empty space, and a lift needs its box to be there.

@@ -73,6 +73,19 @@ test "a crane that's in the way goes to its own next stop only if it wouldn't be
   expect plan.timelines.sea[..steps.size] == timeline(yard, :sea, steps)
 }
 
+test "a crane that's waiting to lift has right of way only if the other could hold it up" {
+  // The land crane's lift would end at 35 s, and it would then need 10 s to get clear.
+  ready = each(44, 45)
+  yard =
+    small_yard("move A from 50 ready 0:00:{ready} to 0 due 1:00\nmove B from 50 to 100 due 1:00")
+  var queues = schedule_of(yard, [:direct(:sea), :direct(:land)])
+  queues.sea[0].has_right_of_way = true
+  plan = carry_out(yard, queues) else panic("it deadlocked")
+  lifts = plan.legs().filter(leg => leg.action is :lift(_))
+  expect lifts.map(leg => leg.load else -1) == if ready == 44 { [0, 1] } else { [1, 0] }
+  expect lifts.any(leg => leg.load == 0 and leg.start == ready)
+}
+
 test "two boxes that would cross in one space are a deadlock" {
   yard = small_yard("move A from ship to truck due 1:00\nmove B from truck to ship due 1:00")
   var queues = schedule_of(yard, [:handover(0), :handover(0)])

@@ -139,6 +139,17 @@ test "one crane's long wait doesn't keep the other from its work" {
   expect late_count(yard, make_plan(yard, each(0, 500))) == 0
 }
 
+test "a crane backs away during a long wait, even if staying would save empty travel" {
+  var yard = yard_with([
+    (1, "200 ready 08:30 to ship due 08:35"),
+    (1, "120 to truck due 12:00"),
+    (1, "truck ready 11:00 to truck due 12:00"),
+  ])
+  yard.cranes.sea.home = 20_000
+  plan = make_plan(yard, 2000)
+  expect not plan.timelines.land.any(leg => leg.action is :wait and leg.duration() > 60)
+}
+
 fn late_count(yard: Yard, plan: Plan) -> Int {
   plan.legs().count(
     leg => leg.action is :set_down(:slot(_))

@@ -43,7 +43,12 @@ pub fn has_room(
   position: Centimeters,
   other_position: Centimeters,
 ) -> Bool {
-  advance(side, position) <= advance(side, other_position) - yard.gap
+  overlap(yard, side, position, other_position) <= 0
+}
+
+// How much closer than the gap the cranes would be there.
+pub fn overlap(yard: Yard, side: Side, position: Centimeters, other_position: Centimeters) -> Int {
+  advance(side, position) - advance(side, other_position) + yard.gap
 }
 
 // A position as a crane sees it, where more is always toward the other crane.
