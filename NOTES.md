@@ -51,6 +51,8 @@ And these also hold:
 - A crane backs away as soon as it's free, and only as far as it has to. If its own next stop is far
   enough, it goes there instead, unless it would be too early. It may back away with a box, which
   isn't counted as empty travel.
+- A box for a handover isn't lifted while a ready time keeps its space taken. Its crane waits empty
+  for the other crane, until it could reach the space as that one's last wait to lift ends.
 - A box is handed over at most once, at a space between where it starts and its destination. A move
   that one crane could do is handed over too, if that makes a better plan.
 - A move that ends where it starts is still a lift and a set-down.

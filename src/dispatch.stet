@@ -11,6 +11,7 @@ import ./yard { PerCrane, Place, Side, Yard }
 
 pub type Dispatcher {
   pub track: Track,
+  has_ready_times: Bool,  // Some move has one that's after the start.
   to_collect: PerCrane<List<Handover>> = PerCrane { sea: [], land: [] },
   lateness: TotalLateness = 0,  // For the boxes delivered so far.
 }
@@ -26,7 +27,10 @@ pub Cost is Ordered
 // lift, it waits for `wait` seconds before it leaves.
 data Stop { position: Centimeters, wait: Int, arrival: Int }
 
-pub fn Dispatcher.new(yard: Yard) -> Dispatcher { Dispatcher { track: Track.new(yard) } }
+pub fn Dispatcher.new(yard: Yard) -> Dispatcher {
+  has_ready_times = yard.moves.any(move => move.last_ready() is some(time) and time > yard.start)
+  Dispatcher { track: Track.new(yard), has_ready_times }
+}
 
 pub spec fn Dispatcher.work(self, schedule: Schedule, side: Side) -> Work {
   Work {
@@ -89,7 +93,7 @@ inline fn Dispatcher.make_stop(edit self, yard: Yard, edit schedule: Schedule, s
   Stop { position, wait, .. } = @next_stop(yard, side, haul)
   if not @track.is_clear(yard, side, position) { @give_way(yard, schedule, side.other(), position) }
   @track.wait_to_lift(side, haul.box, wait)
-  @track.travel(yard, side, position)
+  @track.travel(yard, side, position, not_before: @first_useful_lift(yard, side, haul))
 
   if @is_loaded(side) {
     @track.set_down(yard, side, haul.to)
@@ -125,7 +129,7 @@ pub fn Dispatcher.recent(self) -> Dispatcher {
   // Its times may be wrong, but it deadlocks on just the same schedules.
   claim every schedule: Schedule { result.can_complete(schedule) == @can_complete(schedule) }
 
-  Dispatcher { track: @track.recent(), to_collect: @to_collect, lateness: @lateness }
+  Dispatcher { ..self, track: @track.recent() }
 }
 
 // What the plan would cost with this schedule for the rest of it, or none if it would deadlock.
@@ -170,6 +174,21 @@ fn Dispatcher.next_stop(self, yard: Yard, side: Side, haul: Haul) -> Stop {
   Stop { position, wait, arrival: soonest + wait }
 }
 
+// If the crane's next stop is to lift a box for a space, that space.
+fn Dispatcher.space_ahead(self, side: Side, haul: Haul) -> Int? {
+  if not @is_loaded(side) and haul.to is :space(space) { space } else { none }
+}
+
+// The space may stay taken for as long as the other crane waits to lift. A box that's lifted for it
+// before this time could hang on the crane until then.
+fn Dispatcher.first_useful_lift(self, yard: Yard, side: Side, haul: Haul) -> Int? {
+  proved require haul.is_feasible(yard, side)
+
+  space = yard.spaces[try @space_ahead(side, haul)]
+  lead = yard.cranes.of(side).time_to_bring(yard.position_of(haul.from), space.position)
+  @track.cranes.of(side.other()).held_until - lead
+}
+
 // Of the cranes that can make a stop, the one that has right of way or else can arrive first.
 fn Dispatcher.next_crane(self, yard: Yard, schedule: Schedule) -> Side? {
   proved require @is_ready(yard, schedule)
@@ -180,7 +199,7 @@ fn Dispatcher.next_crane(self, yard: Yard, schedule: Schedule) -> Side? {
 }
 
 // The lower rank goes first. A crane has none if it can't make a stop yet.
-fn Dispatcher.rank(self, yard: Yard, schedule: Schedule, side: Side) -> (Bool, Int)? {
+fn Dispatcher.rank(self, yard: Yard, schedule: Schedule, side: Side) -> (Bool, Bool, Int)? {
   proved require @is_ready(yard, schedule)
   claim (result is not none) == @work(schedule, side).can_stop(@work(schedule, side.other()))
 
@@ -189,7 +208,10 @@ fn Dispatcher.rank(self, yard: Yard, schedule: Schedule, side: Side) -> (Bool, I
   if place is :space(space) and not @is_space_ready(side, space, haul.box) { return none }
   stop = @next_stop(yard, side, haul)
   goes_first = haul.has_right_of_way and not @can_let_past(yard, schedule, side, stop)
-  (not goes_first, stop.arrival)
+
+  // `first_useful_lift` has to know the other crane's waits, up to when it clears the space.
+  goes_last = @has_ready_times and @space_ahead(side, haul) is some(space) and not @is_free(space)
+  (goes_last, not goes_first, stop.arrival)
 }
 
 // Whether the other crane could make its next stop, and get clear, while this one is kept waiting
@@ -209,12 +231,12 @@ fn Dispatcher.can_let_past(self, yard: Yard, schedule: Schedule, side: Side, sto
 
 // A set-down needs an empty space, and a lift needs its box to be there.
 fn Dispatcher.is_space_ready(self, side: Side, space: Int, box: Int) -> Bool {
-  if @is_loaded(side) {
-    not @to_collect.sea.any(left => left.space == space)
-      and not @to_collect.land.any(left => left.space == space)
-  } else {
-    @to_collect.of(side).has(Handover { space, box })
-  }
+  if @is_loaded(side) { @is_free(space) } else { @to_collect.of(side).has(Handover { space, box }) }
+}
+
+fn Dispatcher.is_free(self, space: Int) -> Bool {
+  not @to_collect.sea.any(left => left.space == space)
+    and not @to_collect.land.any(left => left.space == space)
 }
 
 // Gets a crane out of the way of `wanted`. If its own next stop is far enough, and it wouldn't be

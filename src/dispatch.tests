@@ -86,6 +86,26 @@ test "a crane that's waiting to lift has right of way only if the other could ho
   expect lifts.any(leg => leg.load == 0 and leg.start == ready)
 }
 
+test "a box isn't lifted for a space that stays taken until a truck comes" {
+  yard = small_yard("""
+    move A from ship to truck ready 1:00 due 2:00
+    move B from ship to truck ready 1:30 due 2:00
+    """)
+  plan =
+    carry_out(yard, schedule_of(yard, [:handover(0), :handover(0)])) else panic("it deadlocked")
+  expect plan.timelines.land[..1] == timeline(yard, :land, [(:wait_to_lift(0), 3515, 100, none)])
+  expect plan.timelines.sea[..8] == timeline(yard, :sea, [
+    (:lift(:slot(0)), 10, 0, 0),
+    (:travel, 60, 50, 0),
+    (:set_down(:space(0)), 70, 50, 0),
+    (:travel, 95, 0, none),
+    (:wait, 3455, 0, none),
+    (:lift(:slot(0)), 3465, 0, 1),
+    (:wait, 3510, 0, 1),
+    (:travel, 3560, 50, 1),
+  ])
+}
+
 test "two boxes that would cross in one space are a deadlock" {
   yard = small_yard("move A from ship to truck due 1:00\nmove B from truck to ship due 1:00")
   var queues = schedule_of(yard, [:handover(0), :handover(0)])
@@ -98,7 +118,7 @@ test "two boxes that would cross in one space are a deadlock" {
 
 test "the total lateness may be more than an Int holds" {
   yard = small_yard("move A from 0 to 20 due 0:00")
-  dispatcher = Dispatcher { track: Track.new(yard), lateness: Int.max_value() }
+  dispatcher = Dispatcher { ..Dispatcher.new(yard), lateness: Int.max_value() }
   cost = dispatcher.forecast(yard, schedule_of(yard, [:direct(:sea)]))
   expect cost?.lateness == i128(Int.max_value()) + 40
 }

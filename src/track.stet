@@ -15,7 +15,12 @@ import ./yard { PerCrane, Place, Side, Yard }
 const recent_legs = 32
 
 // How things stand at the end of a crane's timeline.
-pub data CraneState { time: Int, position: Centimeters, load: Int? }
+pub data CraneState {
+  time: Int,
+  position: Centimeters,
+  load: Int?,
+  held_until: Int,  // When its last wait to lift ended, or else the start.
+} where held_until <= time
 
 pub type Track {
   pub readonly cranes: PerCrane<CraneState>,
@@ -26,7 +31,8 @@ pub type Track {
 pub fn Track.new(yard: Yard) -> Track {
   claim if yard.is_plannable() { result.is_sound(yard) }
 
-  sea = CraneState { time: yard.start, position: yard.cranes.sea.home, load: none }
+  start = yard.start
+  sea = CraneState { time: start, position: yard.cranes.sea.home, load: none, held_until: start }
   land = CraneState { ..sea, position: yard.cranes.land.home }
   Track { cranes: PerCrane { sea, land }, timelines: PerCrane { sea: [], land: [] } }
 }
@@ -80,22 +86,34 @@ pub fn Track.wait_to_lift(edit self, side: Side, box: Int, duration: Int) {
   @add(side, :wait_to_lift(box), duration, @cranes.of(side).position)
 }
 
-// Sends the crane to `to`. It first waits where it is until it can get there without stopping.
-pub fn Track.travel(edit self, yard: Yard, side: Side, to: Centimeters) {
+// Sends the crane to `to`. It first waits where it is until it can get there without stopping,
+// and no sooner than any `not_before`.
+pub fn Track.travel(edit self, yard: Yard, side: Side, to: Centimeters, not_before: Int? = none) {
   proved require @is_clear(yard, side, to) and yard.reaches(side, to)
+  proved require if not_before is some(time) { time <= @cranes.of(side.other()).time }
   claim if (old self).is_sound(yard) { @is_sound(yard) }
 
   duration = @trip_time(yard, side, to)
-  @wait_for_room(yard, side, to, duration)
+  now = @cranes.of(side).time
+  soonest = if not_before is some(time) { max(time - duration, now) } else { now }
+  @wait_for_room(yard, side, to, duration, soonest)
   @drive(yard, side, :travel, to, duration)
 }
 
-fn Track.wait_for_room(edit self, yard: Yard, side: Side, to: Centimeters, duration: Int) {
-  proved require duration >= 0
+fn Track.wait_for_room(
+  edit self,
+  yard: Yard,
+  side: Side,
+  to: Centimeters,
+  duration: Int,
+  soonest: Int,
+) {
+  proved require duration >= 0 and @cranes.of(side).time <= soonest <= @finish_time()
   claim if (old self).is_sound(yard) { @is_sound(yard) and @may_leave(yard, side, to, duration) }
 
   state = @cranes.of(side)
-  @add(side, :wait, @earliest_departure(yard, side, to, duration) - state.time, state.position)
+  departure = @earliest_departure(yard, side, to, duration, soonest)
+  @add(side, :wait, departure - state.time, state.position)
 }
 
 fn Track.drive(edit self, yard: Yard, side: Side, action: Action, to: Centimeters, duration: Int) {
@@ -179,16 +197,26 @@ fn Track.add(edit self, side: Side, action: Action, duration: Int, to: Centimete
   }
 
   if duration == 0 { return }
-  CraneState { time, position, load } = @cranes.of(side)
+  CraneState { time, position, load, .. } = @cranes.of(side)
   if load is none { @empty_travel += (to - position).abs() }
   end = time + duration
   @timelines.of(side).push(Leg { crane: side, action, start: time, end, from: position, to, load })
-  @cranes.of(side) = CraneState { time: end, position: to, load }
+  held_until = if action is :wait_to_lift(_) { end } else { @cranes.of(side).held_until }
+  @cranes.of(side) = CraneState { time: end, position: to, load, held_until }
 }
 
-// The first second at which the crane can leave on a trip of `duration`, and stay at its end. The
-// cranes can only be closest where one of them starts or stops, so those are the moments to try.
-fn Track.earliest_departure(self, yard: Yard, side: Side, to: Centimeters, duration: Int) -> Int {
+// The first second from `soonest` on at which the crane can leave on a trip of `duration`, and stay
+// at its end. The cranes can only be closest where one of them starts or stops, so those are the
+// moments to try.
+fn Track.earliest_departure(
+  self,
+  yard: Yard,
+  side: Side,
+  to: Centimeters,
+  duration: Int,
+  soonest: Int,
+) -> Int {
+  proved require @cranes.of(side).time <= soonest <= @finish_time()
   spec now = @cranes.of(side).time
   spec others = @timelines.of(side.other())
   claim result >= now
@@ -200,7 +228,7 @@ fn Track.earliest_departure(self, yard: Yard, side: Side, to: Centimeters, durat
   proof if @is_sound(yard) { is_in_order(yard, self, side.other()) }
   origin = advance(side, @cranes.of(side).position)
   goal = advance(side, to)
-  var departure = @cranes.of(side).time
+  var departure = soonest
   if goal <= origin { return departure }
 
   for at, leg in reverse @timelines.of(side.other()) {

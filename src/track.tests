@@ -51,7 +51,7 @@ test "any visits are safe, and no wait could be a second shorter" (
 
     duration = track.trip_time(yard, side, to)
     state = track.cranes.of(side)
-    wait = track.earliest_departure(yard, side, to, duration) - state.time
+    wait = track.earliest_departure(yard, side, to, duration, state.time) - state.time
     if wait > 0 {
       var hasty = copy track
       hasty.add(side, :wait, wait - 1, state.position)
