@@ -27,6 +27,9 @@ pub Cost is Ordered
 // lift, it waits for `wait` seconds before it leaves.
 data Stop { position: Centimeters, wait: Int, arrival: Int }
 
+// Who goes first is decided by this, and then by who can arrive first.
+type Turn = first | usual | last
+
 pub fn Dispatcher.new(yard: Yard) -> Dispatcher {
   has_ready_times = yard.moves.any(move => move.last_ready() is some(time) and time > yard.start)
   Dispatcher { track: Track.new(yard), has_ready_times }
@@ -90,10 +93,13 @@ inline fn Dispatcher.make_stop(edit self, yard: Yard, edit schedule: Schedule, s
   claim @work(schedule, side.other()) == other.after_stop_by(one)
 
   haul = schedule.of(side)[0]
-  Stop { position, wait, .. } = @next_stop(yard, side, haul)
+  position = yard.position_of(@next_place(side, haul))
   if not @track.is_clear(yard, side, position) { @give_way(yard, schedule, side.other(), position) }
-  @track.wait_to_lift(side, haul.box, wait)
-  @track.travel(yard, side, position, not_before: @first_useful_lift(yard, side, haul))
+  if @has_ready_times {
+    @track.wait_to_lift(side, haul.box, @next_stop(yard, side, haul).wait)
+  }
+
+  @track.travel(yard, side, position, not_before: @useful_arrival(yard, side, haul))
 
   if @is_loaded(side) {
     @track.set_down(yard, side, haul.to)
@@ -165,23 +171,25 @@ fn Dispatcher.next_place(self, side: Side, haul: Haul) -> Place {
   if @is_loaded(side) { haul.to } else { haul.from }
 }
 
-fn Dispatcher.next_stop(self, yard: Yard, side: Side, haul: Haul) -> Stop {
+inline fn Dispatcher.next_stop(self, yard: Yard, side: Side, haul: Haul) -> Stop {
   proved require haul.is_feasible(yard, side)
 
   position = yard.position_of(@next_place(side, haul))
   soonest = @track.cranes.of(side).time + @track.trip_time(yard, side, position)
-  wait = if @is_loaded(side) { 0 } else { max(haul.earliest_lift(yard, side) - soonest, 0) }
+  may_be_early = @has_ready_times and not @is_loaded(side)
+  wait = if may_be_early { max(haul.earliest_lift(yard, side) - soonest, 0) } else { 0 }
   Stop { position, wait, arrival: soonest + wait }
 }
 
-// If the crane's next stop is to lift a box for a space, that space.
+// The space that the crane's next lift is for, unless there's no ready time that could keep a space
+// taken.
 fn Dispatcher.space_ahead(self, side: Side, haul: Haul) -> Int? {
-  if not @is_loaded(side) and haul.to is :space(space) { space } else { none }
+  if @has_ready_times and not @is_loaded(side) and haul.to is :space(space) { space } else { none }
 }
 
 // The space may stay taken for as long as the other crane waits to lift. A box that's lifted for it
 // before this time could hang on the crane until then.
-fn Dispatcher.first_useful_lift(self, yard: Yard, side: Side, haul: Haul) -> Int? {
+fn Dispatcher.useful_arrival(self, yard: Yard, side: Side, haul: Haul) -> Int? {
   proved require haul.is_feasible(yard, side)
 
   space = yard.spaces[try @space_ahead(side, haul)]
@@ -199,7 +207,7 @@ fn Dispatcher.next_crane(self, yard: Yard, schedule: Schedule) -> Side? {
 }
 
 // The lower rank goes first. A crane has none if it can't make a stop yet.
-fn Dispatcher.rank(self, yard: Yard, schedule: Schedule, side: Side) -> (Bool, Bool, Int)? {
+inline fn Dispatcher.rank(self, yard: Yard, schedule: Schedule, side: Side) -> (Int, Int)? {
   proved require @is_ready(yard, schedule)
   claim (result is not none) == @work(schedule, side).can_stop(@work(schedule, side.other()))
 
@@ -207,19 +215,24 @@ fn Dispatcher.rank(self, yard: Yard, schedule: Schedule, side: Side) -> (Bool, B
   place = @next_place(side, haul)
   if place is :space(space) and not @is_space_ready(side, space, haul.box) { return none }
   stop = @next_stop(yard, side, haul)
-  goes_first = haul.has_right_of_way and not @can_let_past(yard, schedule, side, stop)
 
-  // `first_useful_lift` has to know the other crane's waits, up to when it clears the space.
-  goes_last = @has_ready_times and @space_ahead(side, haul) is some(space) and not @is_free(space)
-  (goes_last, not goes_first, stop.arrival)
+  // `useful_arrival` has to know the other crane's waits, up to when it clears the space.
+  turn: Turn = if @space_ahead(side, haul) is some(space) and not @is_free(space) {
+    :last
+  } else if stop.wait > 0 and @can_let_past(yard, schedule, side, stop) {
+    :usual
+  } else {
+    if haul.has_right_of_way { :first } else { :usual }
+  }
+
+  (Int(turn), stop.arrival)
 }
 
-// Whether the other crane could make its next stop, and get clear, while this one is kept waiting
-// by a ready time. Right of way would then only hold up the other crane.
+// Whether the other crane could make its next stop, and get clear, before this one is allowed to
+// lift. Right of way would then only hold up the other crane.
 fn Dispatcher.can_let_past(self, yard: Yard, schedule: Schedule, side: Side, stop: Stop) -> Bool {
   proved require @is_ready(yard, schedule)
 
-  if stop.wait == 0 { return false }
   haul = schedule.of(side.other()).first() else return false
   other_stop = @next_stop(yard, side.other(), haul)
   other = yard.cranes.of(side.other())

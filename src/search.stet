@@ -34,7 +34,8 @@ pub fn improve(yard: Yard, dispatcher: Dispatcher, take first: Schedule, trials:
     }
 
     edit earlier_cost = history[trial % history.size]
-    if dispatcher.forecast(yard, candidate) is some(cost)
+    if candidate != current
+        and dispatcher.forecast(yard, candidate) is some(cost)
         and cost <= max(current_cost, earlier_cost) {
       current = candidate
       current_cost = cost

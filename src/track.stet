@@ -87,7 +87,7 @@ pub fn Track.wait_to_lift(edit self, side: Side, box: Int, duration: Int) {
 }
 
 // Sends the crane to `to`. It first waits where it is until it can get there without stopping,
-// and no sooner than any `not_before`.
+// and without arriving sooner than any `not_before`.
 pub fn Track.travel(edit self, yard: Yard, side: Side, to: Centimeters, not_before: Int? = none) {
   proved require @is_clear(yard, side, to) and yard.reaches(side, to)
   proved require if not_before is some(time) { time <= @cranes.of(side.other()).time }
@@ -201,8 +201,10 @@ fn Track.add(edit self, side: Side, action: Action, duration: Int, to: Centimete
   if load is none { @empty_travel += (to - position).abs() }
   end = time + duration
   @timelines.of(side).push(Leg { crane: side, action, start: time, end, from: position, to, load })
-  held_until = if action is :wait_to_lift(_) { end } else { @cranes.of(side).held_until }
-  @cranes.of(side) = CraneState { time: end, position: to, load, held_until }
+  edit state = @cranes.of(side)
+  state.time = end
+  state.position = to
+  if action is :wait_to_lift(_) { state.held_until = end }
 }
 
 // The first second from `soonest` on at which the crane can leave on a trip of `duration`, and stay
