@@ -70,6 +70,8 @@ pub fn Backlog.new(yard: Yard, cutoffs: [ClockTime]) -> Backlog {
 
 pub spec fn Backlog.waiting_count(self) -> Int { @waiting.sea.count() + @waiting.land.count() }
 
+pub fn Backlog.is_empty(self) -> Bool { Side.all.all(side => @waiting.of(side).next() is none) }
+
 // Adds moves to the end of the schedule, until each crane has its fill or has none that may enter.
 // `now` says how things stand before the schedule.
 pub fn Backlog.top_up(edit self, yard: Yard, now: Dispatcher, edit schedule: Schedule) {

@@ -19,7 +19,12 @@ pub type Dispatcher {
 pub type Progress = advanced | finished | deadlocked
 
 // Lower is better. The fields are compared in this order.
-pub data Cost { lateness: TotalLateness, finish: Int, empty_travel: Int }
+pub data Cost {
+  lateness: TotalLateness,
+  finish: Int,
+  other_finish: Int = 0,  // When the crane that's done first is done, if that counts.
+  empty_travel: Int,
+}
 
 pub Cost is Ordered
 
@@ -139,15 +144,21 @@ pub fn Dispatcher.recent(self) -> Dispatcher {
 }
 
 // What the plan would cost with this schedule for the rest of it, or none if it would deadlock.
-pub fn Dispatcher.forecast(self, yard: Yard, schedule: Schedule) -> Cost? {
+// `has_more` says that other moves will follow it.
+pub fn Dispatcher.forecast(self, yard: Yard, schedule: Schedule, has_more: Bool = false) -> Cost? {
   proved require @is_ready(yard, schedule)
   claim (result is not none) == @can_complete(schedule)
 
   var trial = copy self, left = copy schedule
   if trial.run(yard, edit left) is :deadlocked { return none }
+
+  // The crane that's done first could put off work until after a wait, with no effect on the
+  // finish. That would take the time from the moves that follow.
+  first_done = min(trial.track.cranes.sea.time, trial.track.cranes.land.time)
   Cost {
     lateness: trial.lateness,
     finish: trial.track.finish_time(),
+    other_finish: if has_more and @has_ready_times { first_done } else { 0 },
     empty_travel: trial.track.empty_travel,
   }
 }

@@ -128,6 +128,15 @@ test "moves that aren't ready don't crowd out those that are" {
   expect late_count(yard, make_plan(yard, each(0, 20_000))) == 0
 }
 
+test "the search doesn't put work off until after a wait, when the other crane finishes later" {
+  yard = yard_with([
+    (30, "truck ready 09:00 to 210 due 09:50"),
+    (30, "210 to truck due 09:51"),
+    (30, "ship ready 09:00 to 60 due 10:40"),
+  ])
+  expect late_count(yard, propose(yard, 5000, [])) == 0
+}
+
 test "one crane's long wait doesn't keep the other from its work" {
   awaited = each(
     "ship ready 12:00 to truck due 13:00",

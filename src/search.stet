@@ -11,16 +11,22 @@ import ./yard { Side, Yard }
 const max_changes = 40
 
 // Returns the best schedule that it finds in `trials` changes, which is never worse than `first`.
-// The dispatcher says how things stand beforehand.
+// The dispatcher says how things stand beforehand, and `has_more` whether other moves will follow.
 //
 // This is late-acceptance hill climbing: a change is kept if it's no worse than the schedule of
 // some trials ago, which lets the search get out of a dead end.
-pub fn improve(yard: Yard, dispatcher: Dispatcher, take first: Schedule, trials: Size) -> Schedule {
+pub fn improve(
+  yard: Yard,
+  dispatcher: Dispatcher,
+  take first: Schedule,
+  trials: Size,
+  has_more: Bool = false,
+) -> Schedule {
   proved require yard.is_plannable() and dispatcher.is_ready(yard, first)
   proved require dispatcher.can_complete(first)
   claim dispatcher.can_complete(result) and is_feasible(result, yard)
 
-  first_cost = dispatcher.forecast(yard, first) else never
+  first_cost = dispatcher.forecast(yard, first, has_more) else never
   var rng = random.new(1)  // The seed is fixed, so that the same yard always gets the same plan.
   var best = first, best_cost = first_cost, current = first, current_cost = first_cost
   var history = List.filled(trials / 200 + 1, first_cost)
@@ -35,7 +41,7 @@ pub fn improve(yard: Yard, dispatcher: Dispatcher, take first: Schedule, trials:
 
     edit earlier_cost = history[trial % history.size]
     if candidate != current
-        and dispatcher.forecast(yard, candidate) is some(cost)
+        and dispatcher.forecast(yard, candidate, has_more) is some(cost)
         and cost <= max(current_cost, earlier_cost) {
       current = candidate
       current_cost = cost
