@@ -58,6 +58,9 @@ And these also hold:
 - A move that ends where it starts is still a lift and a set-down.
 - A space is a slot of its own, so a move may start or end at the same distance along the track.
 - The search sees only 16 moves for each crane at a time, which are the next in `--effort 0`'s order.
+- With ready times, the search avoids having a crane wait 10 minutes or more for the other while it
+  has a move that's ready, even at the cost of empty travel. It may put off such a move until after
+  the crane's own wait to lift, if that makes a better plan.
 - The cranes stay where they finish. They don't return to their ends.
 - A line, and so a comment, ends at LF, CR LF, CR or one of Unicode's line endings, in any mix.
 - Case is matched letter for letter, so `ß` isn't `SS`. Turkish capitals count too: `İ` matches `i`

@@ -9,6 +9,9 @@ import ./track { Track, has_room }
 import ./units { Centimeters, TotalLateness }
 import ./yard { PerCrane, Place, Side, Yard }
 
+// In seconds. A crane shouldn't wait this long for the other while it has work that's ready.
+const long_wait = 600
+
 pub type Dispatcher {
   pub track: Track,
   has_ready_times: Bool,  // Some move has one that's after the start.
@@ -18,10 +21,12 @@ pub type Dispatcher {
 
 pub type Progress = advanced | finished | deadlocked
 
-// Lower is better. The fields are compared in this order.
+// Lower is better. The fields are compared in this order. The two with defaults only guide the
+// search, and only if there are ready times.
 pub data Cost {
   lateness: TotalLateness,
   finish: Int,
+  lifts_held_up: Int = 0,
   other_finish: Int = 0,  // When the crane that's done first is done, if that counts.
   empty_travel: Int,
 }
@@ -158,9 +163,29 @@ pub fn Dispatcher.forecast(self, yard: Yard, schedule: Schedule, has_more: Bool 
   Cost {
     lateness: trial.lateness,
     finish: trial.track.finish_time(),
+    lifts_held_up: if @has_ready_times { trial.lifts_held_up(yard, since: @track) } else { 0 },
     other_finish: if has_more and @has_ready_times { first_done } else { 0 },
     empty_travel: trial.track.empty_travel,
   }
+}
+
+// How many lifts come after a long wait for the other crane, though their moves had long been
+// ready.
+fn Dispatcher.lifts_held_up(self, yard: Yard, since: Track) -> Int {
+  var count = 0
+  for side in Side.all {
+    var cutoff: Int? = none
+    for leg in @track.timelines.of(side) {
+      if leg.start < since.cranes.of(side).time { continue }
+      if leg.action is :wait and leg.duration() >= long_wait { cutoff = leg.end - long_wait }
+      if cutoff is some(time) and leg.action is :lift(_) and leg.load is some(box) {
+        move = yard.moves.get(box) else panic("a crane lifts only the yard's boxes")
+        if (move.last_ready() else yard.start) <= time { count += 1 }
+      }
+    }
+  }
+
+  count
 }
 
 // When each crane is expected to have finished its part of the schedule.

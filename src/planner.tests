@@ -2,7 +2,7 @@ import random { Rng }
 import ./extremes { Extreme, Pick, Spot }
 import ./samples { Sketch, small_yard }
 import ./units { format_time }
-import ./yard { Side }
+import ./yard { Side, Space }
 import ./yard_file
 
 test "every yard that's accepted gets a plan that passes the checks" (sketch: Sketch) {
@@ -146,6 +146,21 @@ test "one crane's long wait doesn't keep the other from its work" {
   meanwhile = each("210 to truck due 13:01", "truck to 40 due 13:01", "truck to ship due 13:01")
   yard = yard_with([(20, awaited), (40, meanwhile)])
   expect late_count(yard, make_plan(yard, each(0, 500))) == 0
+}
+
+test "nor does it where putting the work off would save empty travel" {
+  var yard = yard_with([
+    (1, "truck ready 12:35:28 to 220 due 13:35"),
+    (1, "252 to truck ready 12:00 due 13:00"),
+    (1, "ship to 261 due 22:00"),
+    (1, "truck to ship due 22:00"),
+    (1, "52 to 155 due 22:00"),
+    (2, "ship to truck due 22:00"),
+    (1, "truck to truck due 22:00"),
+  ])
+  yard.spaces = [Space { name: "H1", position: 14_000 }, Space { name: "H2", position: 17_000 }]
+  plan = make_plan(yard, 20_000)
+  expect not plan.legs().any(leg => leg.action is :wait and leg.duration() > 600)
 }
 
 test "a crane backs away during a long wait, even if staying would save empty travel" {

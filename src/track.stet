@@ -25,7 +25,7 @@ pub data CraneState {
 pub type Track {
   pub readonly cranes: PerCrane<CraneState>,
   pub readonly empty_travel: Int = 0,  // By both cranes, in centimeters.
-  timelines: PerCrane<List<Leg>>,
+  pub readonly timelines: PerCrane<List<Leg>>,
 }
 
 pub fn Track.new(yard: Yard) -> Track {
