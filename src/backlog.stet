@@ -51,6 +51,8 @@ pub fn Backlog.new(yard: Yard, cutoffs: [ClockTime]) -> Backlog {
   in_order = cutoffs.sorted()
   var entries = List<Entry>()
   for box, move in yard.moves {
+    invariant every entry in entries { entry.route.is_feasible(yard, entry.box) }
+
     route = usual_route(yard, move)
     wave = in_order.partition_point(cutoff => cutoff < move.due)
     earliest_start = route.earliest_start(yard, box)
@@ -61,6 +63,8 @@ pub fn Backlog.new(yard: Yard, cutoffs: [ClockTime]) -> Backlog {
   empty = Pool { free_at: yard.start, ready: Heap(), coming: Deque() }
   var waiting = PerCrane { sea: empty, land: empty }
   for entry in entries {
+    invariant waiting.sea.is_feasible(yard) and waiting.land.is_feasible(yard)
+
     waiting.of(entry.route.first_crane(yard.moves[entry.box])).coming.push_back(entry)
   }
 
@@ -164,6 +168,14 @@ fn Pool.next(self) -> Entry? {
 }
 
 fn Pool.take_next(edit self) -> Entry {
+  proved require @count() > 0
+  claim @count() == (old self).count() - 1
+  claim every yard: Yard {
+    if (old self).is_feasible(yard) {
+      @is_feasible(yard) and result.route.is_feasible(yard, result.box)
+    }
+  }
+
   @ready.pop(is_more_urgent) else @coming.pop_front() else never
 }
 
@@ -176,8 +188,20 @@ fn Pool.waits_past(self, other: Pool) -> Bool {
 }
 
 fn Pool.expect_free_at(edit self, time: Int) {
+  claim @count() == (old self).count()
+  claim every yard: Yard {
+    if (old self).is_feasible(yard) { @is_feasible(yard) }
+  }
+
   @free_at = time
   while @coming.first() is some(entry) and entry.earliest_start <= time {
+    invariant @count() == (old self).count()
+    invariant every yard: Yard {
+      if (old self).is_feasible(yard) { @is_feasible(yard) }
+    }
+
+    decreases @coming.size
+
     @ready.push(@coming.pop_front() else never, is_more_urgent)
   }
 }

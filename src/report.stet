@@ -72,11 +72,16 @@ fn late_section(yard: Yard, late: [LateBox], total: TotalLateness) -> Text {
 }
 
 fn late_table(yard: Yard, late: [LateBox]) -> Text {
-  // Each late box has one row, which has its name and how late it is.
+  // Each late box has one row, which has its name, how late it is and any ready time.
   claim any unicode.format_table(rows, _) returned table_text {
     result == table_text and rows.size == late.size and every i, entry in late {
       rows[i].has(yard.moves[entry.box].box)
         and rows[i].has("late by {format_time(entry.lateness)}")
+        and if yard.moves[entry.box].last_ready() is some(ready) {
+          rows[i].last() == "ready {format_time(ready)}"
+        } else {
+          rows[i].size == 5
+        }
     }
   }
 

@@ -81,7 +81,7 @@ pub fn Route.suits(self, yard: Yard, move: Move) -> Bool {
 
 // The soonest that the move can begin and then go straight through, with no wait for a ready time.
 pub fn Route.earliest_start(self, yard: Yard, box: Int) -> Int {
-  proved require @is_feasible(yard, box)
+  proved require yard.is_plannable() and @is_feasible(yard, box)
 
   move = yard.moves[box]
   first = @first_crane(move)

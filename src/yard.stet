@@ -44,6 +44,11 @@ pub data Move {
 }
 
 pub fn Move.last_ready(self) -> ClockTime? {
+  claim result == @from_ready or result == @to_ready
+  claim every time in [@from_ready, @to_ready] {
+    if time is some(ready) { result is some(last) and last >= ready }
+  }
+
   first = @from_ready else return @to_ready
   max(first, @to_ready else first)
 }
