@@ -20,14 +20,21 @@ yard() {
   }'
 }
 
+# A file with no ready times has to get the plan that it got before there were any.
+expect_checksum() {
+  [ "$(cksum < plan)" = "$1" ] || { echo "the plan has changed"; exit 1; }
+}
+
 # A busy day at the usual effort.
 yard 1000 80 299 | "$PROGRAM" > plan
 grep -q '^No late boxes' plan
 grep -q '^1,000 moves' plan
+expect_checksum '1827085254 256900'
 
 # Far more than the cranes can keep up with.
 yard 100000 10 299 | "$PROGRAM" --effort 20 > plan
 grep -q '^100,000 moves' plan
+expect_checksum '2250462186 34658121'
 
 # Nothing that the land crane can reach, so its timeline falls ever further behind.
 yard 100000 10 25 | "$PROGRAM" --effort 20 > plan
