@@ -55,11 +55,52 @@ Its plan is:
 
     3 moves, 1 handover, finished at 08:04:32
 
+A move can say when its ship or truck will be there, as in examples/trucks.yard:
+
+    block 300 gap 30
+    start 08:00
+
+    sea   at ship   empty 4  loaded 3  lift 25  set 20
+    land  at truck  empty 4  loaded 3  lift 25  set 20
+
+    move MSKU404  from truck ready 08:10  to 210                due 08:15  # a truck brings it
+    move TGHU505  from 240                to truck ready 08:20  due 08:20  # a truck collects it
+
+The crane waits empty for each truck, and has the second box there just as its truck comes. That box
+is late, and the last column of its row shows that the truck is why:
+
+    Sea crane
+      08:00:00-08:20:20  0 m  park
+    Empty travel: 0 m
+
+    Land crane
+      08:00:00-08:10:00  300 m           wait to lift MSKU404
+      08:10:00-08:10:25  300 m           lift MSKU404 from the truck end
+      08:10:25-08:10:55  300 m -> 210 m  carry MSKU404
+      08:10:55-08:11:15  210 m           set down MSKU404 at the stack
+      08:11:15-08:19:07  210 m           wait to lift TGHU505
+      08:19:07-08:19:15  210 m -> 240 m  travel empty
+      08:19:15-08:19:40  240 m           lift TGHU505 from the stack
+      08:19:40-08:20:00  240 m -> 300 m  carry TGHU505
+      08:20:00-08:20:20  300 m           set down TGHU505 at the truck end
+    Empty travel: 30 m
+
+    Late boxes
+      TGHU505  due 08:20:00  delivered 08:20:20  late by 00:00:20  ready 08:20:00
+    1 box late, by 00:00:20 in total
+
+    2 moves, 0 handovers, finished at 08:20:20
+
 It looks for the least total lateness, then the earliest finish, then the least empty travel. The
 plan is a good one, but it may not be the best. A shift of 400 moves takes a few seconds, or twice
 as long if boxes are late. `--effort N` trades time for quality: the default is 20000, and 0 skips
 the search, so that each crane starts its own moves in due order. The same file and effort always
 give the same plan.
+
+With ready times, `--effort 0` has each crane start **the move that's due first of those that are
+ready** when it expects to be free. If none of its moves is, it takes the one that will be ready
+first, and a tie goes to the one that's due first. A move counts as ready once its box is there and
+could be carried straight through without reaching its destination early.
 
 **A long rush can get much more lateness than it needs to,** when it meets other deadlines, because
 the search sees only a few moves ahead. One yard of 200 moves got over 4 hours of lateness in total,
@@ -81,7 +122,7 @@ case only.
 | `sea at PLACE empty SPEED loaded SPEED lift SECONDS set SECONDS` | The crane that serves ships: where it starts, its speeds in m/s, and how long it takes to lift a box and to set one down. |
 | `land at …` | The same, for the crane that serves trucks. |
 | `space NAME at METERS` | A free space for one box, which both cranes can reach. There may be any number. |
-| `move BOX from PLACE to PLACE due TIME` | A box to move. There may be any number. |
+| `move BOX from PLACE [ready TIME] to PLACE [ready TIME] due TIME` | A box to move. There may be any number. The first ready time says when the box is there to be lifted, and the second when its destination can take it. A place with none is ready from the start. |
 
 - A NAME or a BOX is a single word, which the plan prints as it was written. The file is refused if
   two boxes, or two spaces, have the same name. Names are the same if they differ only in upper and
@@ -95,8 +136,21 @@ case only.
   the next morning is `25:30`.
 - A due time may be **up to 12 hours before the start,** and that box is already late. If one is any
   earlier, the whole file is refused, since it can't say which day was meant.
+- A ready time may be up to 12 hours before the start, and up to 12 hours after the due time, as for
+  a delayed ship. Beyond either, the whole file is refused. Lateness still counts from the due time.
 - For a box that's overdue from before midnight, count the start on too, as in `start 24:10` with
   `due 23:50`. With `start 00:10`, that box wouldn't be due until the coming night.
+
+## Waiting for a ready time
+
+- A box isn't lifted before its first ready time. The crane that delivers it lifts it no sooner than
+  the second, less that crane's lift time and loaded trip time, so the set-down never begins early.
+- A crane that's too early waits empty where it is, in a row that reads `wait to lift`. It leaves so
+  as to arrive just when the lift may begin, and still backs away if it's in the other's way. Only
+  during such a wait may both cranes stand idle.
+- The first crane of a handover needn't wait for the destination. The box then sits in its space,
+  which stays taken.
+- If a late box's move has a ready time, its row ends with that time, or the later of two.
 
 ## What's proved, checked and tested
 
@@ -105,8 +159,8 @@ case only.
   is partly carried out, and the schedules that it judges on a shortened copy of the timelines.
 - The cranes keep their minimum distance at every moment, including between whole seconds while they
   travel. Neither timeline has a hole or a jump.
-- Until the plan ends, at least one crane is always moving, lifting or setting down. No trip takes a
-  whole second more than it needs. It isn't proved that every trip is needed.
+- Until the plan ends, at least one crane is always moving, lifting, setting down or waiting to
+  lift. No trip takes a whole second more than it needs. It isn't proved that every trip is needed.
 - Each crane keeps to the block, its speeds and its handling times, and stands over the place of
   each lift and set-down.
 - The plan is never worse than with `--effort 0`: it has no more lateness in total, and if it has
@@ -114,33 +168,42 @@ case only.
 
 The rules about how the cranes move are also checked on every run.
 
-**Checked on every run.** That the planner keeps track of the boxes isn't proved. Separate code
-follows them through the plan, and if that check failed, the program would stop with 101 and print
-no plan. It's proved that the check can't be skipped, and that in any plan that passes it:
+**Checked on every run.** That the planner keeps track of the boxes, and keeps to the ready times,
+isn't proved. Separate code checks both, and if a check failed, the program would stop with 101 and
+print no plan. It's proved that the checks can't be skipped, and that in any plan that passes them:
 - Each box is in one place. It's lifted only from where it rests, after any set-down there has ended.
   It stays on that crane until it's set down, in a free space or at its destination. A crane holds
   one box, and so does a space.
 - Each box is delivered exactly once, at its destination.
+- No box is lifted before it's there, or set down at its destination before that's ready.
+- A crane waits to lift only while it's empty and one of that box's ready times is still to come.
+
+They also check that a box isn't lifted so soon that it would hang until its destination is ready,
+and that a wait to lift ends just when the crane has to leave. Those two checks are only tested.
 
 **Proved of the input and the report.**
 - A file is accepted only if the cranes start the gap apart, both reach every space, every move can
   be done, and no two boxes or two spaces have the same name. That covers every pair of names in the
   file, but which different spellings count as the same is only tested.
-- No plan is printed if a box is due more than 12 hours before the start.
+- No plan is printed if a due time or a ready time is more than 12 hours before the start, or a due
+  time is more than 12 hours before one of its ready times.
 - The late list has each box that's delivered after its due time once, with its right times, and no
   other box. The total lateness, the count of handovers and each crane's empty travel are exact.
 - The report that's printed is for that plan and those figures. Each crane's section has its own
-  empty travel, and the late section has the total and a row with each box's name and lateness.
+  empty travel, and the late section has the total and a row with each box's name, its lateness and
+  the later of any ready times.
 
 **Where the proofs stop.** They're about runs that finish, so they don't quite say that a plan is
-always printed. The check of the boxes could fail, or memory could run out: a move takes up to about
-2.5 KB. Overflow of times and totals, and some indexes outside the search, are checked as the program
+always printed. One of the checks could fail, or memory could run out: a move takes up to about
+2.7 KB. Overflow of times and totals, and some indexes outside the search, are checked as the program
 runs, and would stop it with 101.
 
 **Only tested.**
-- That the planner passes the check of the boxes, and how good its plans are. One test compares the
-  search with trying every schedule for three moves. Another tries that work which is due tomorrow
-  doesn't make a rush late.
+- That the planner passes the checks, and how good its plans are. One test compares the search with
+  trying every schedule for three moves. Others try that work which is due tomorrow doesn't make a
+  rush late, that moves which aren't ready don't crowd out those that are, and that one crane's long
+  wait doesn't hold up the other.
+- That a file with no ready times gets the same plan as before there were any.
 - That every line of the file is read, that its words and numbers are read rightly, that two names
   which differ only in case or only look the same are refused, and that every valid file is accepted.
 - The rest of the text: the timelines' rows, a late box's due and delivery times, the distance spent
@@ -157,6 +220,6 @@ All of it is in src/.
 | The input | `units`, `yard`, `yard_file` |
 | Choosing what to do | `planner` takes moves from the `backlog` into a `schedule`, which `search` improves, and keeps the best of up to four plans |
 | Working out when | `dispatch` decides who goes first, and `track` times the trips to make a `plan` |
-| The checks | `motion`, `boxes` |
+| The checks | `motion`, `boxes`, `readiness` |
 | The output | `tally` works out the figures for `report`, which `main` prints |
 | Proofs that never run | `deadlock` for the order of stops, and `paths` and `track_proofs` for their timing |
