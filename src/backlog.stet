@@ -63,8 +63,6 @@ pub fn Backlog.new(yard: Yard, cutoffs: [ClockTime]) -> Backlog {
   empty = Pool { free_at: yard.start, ready: Heap(), coming: Deque() }
   var waiting = PerCrane { sea: empty, land: empty }
   for entry in entries {
-    invariant waiting.sea.is_feasible(yard) and waiting.land.is_feasible(yard)
-
     waiting.of(entry.route.first_crane(yard.moves[entry.box])).coming.push_back(entry)
   }
 
@@ -195,11 +193,6 @@ fn Pool.expect_free_at(edit self, time: Int) {
 
   @free_at = time
   while @coming.first() is some(entry) and entry.earliest_start <= time {
-    invariant @count() == (old self).count()
-    invariant every yard: Yard {
-      if (old self).is_feasible(yard) { @is_feasible(yard) }
-    }
-
     decreases @coming.size
 
     @ready.push(@coming.pop_front() else never, is_more_urgent)

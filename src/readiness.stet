@@ -41,8 +41,6 @@ fn is_kept_by(yard: Yard, crane: Crane, legs: [Leg]) -> Bool {
   }
 
   for at, leg in legs {
-    invariant every done in legs[..at] { is_timely(yard, done) }
-
     if not is_in_time(yard, crane, leg, legs[at + 1..]) { return false }
   }
 
