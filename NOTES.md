@@ -1,7 +1,9 @@
 # Notes
 
 ## Open questions
-None.
+- **May work that's ready be put off to save empty travel?** Plans are ranked as before, so a crane
+  may leave such a move until after its own long wait, if the plan is no later for it. But it isn't
+  left idle for the other crane's long wait just to save travel, though that could rank higher.
 
 ## Rules that must always hold
 1. The cranes are never closer than their minimum distance, whether they're standing or traveling.
