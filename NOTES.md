@@ -1,9 +1,14 @@
 # Notes
 
 ## Open questions
-- **May work that's ready be put off to save empty travel?** Plans are ranked as before, so a crane
-  may leave such a move until after its own long wait, if the plan is no later for it. But it isn't
-  left idle for the other crane's long wait just to save travel, though that could rank higher.
+- **What if a parking place is in the other crane's way?** A crane can't both go there at once and
+  stay there, if the other still has a lift or a set-down within the gap of it, or beyond it. So it
+  waits where it is, backs away if it has to, and makes one trip to park after the last of those.
+  It could instead park at once and come out again, at the cost of more empty travel.
+- **What if a crane with no `park` line finishes in the way of the other's parking place?** It can't
+  stay there, so it backs away just far enough.
+- **Is it right to refuse parking places that no plan could end at?** A file is refused if a crane
+  can't reach its place, or if the land crane's isn't at least the gap past the sea crane's.
 
 ## Rules that must always hold
 1. The cranes are never closer than their minimum distance, whether they're standing or traveling.
@@ -25,6 +30,8 @@
 13. A box doesn't hang on a crane while its truck is awaited. The crane that delivers it lifts it no
     sooner than the destination's ready time, less that crane's lift time and loaded trip time.
 14. A file with no ready times gets the same plan as it did before there were any.
+15. A crane with a `park` line ends the plan at that place, with no box on it.
+16. A file with no `park` line gets the same plan as it did before there were any.
 
 ## Other rules
 The owner has decided these:
@@ -43,6 +50,12 @@ The owner has decided these:
   which stays taken.
 - Moves that aren't ready mustn't crowd out work that is, and one crane's long wait mustn't keep the
   other from work that it could do meanwhile.
+- Work that's ready may be put off until after the crane's own wait to lift, to save empty travel.
+  But the search avoids having a crane wait 10 minutes or more for the other while it has a move
+  that's ready, even at the cost of empty travel.
+- A crane with a `park` line goes there as soon as it has set down its last box, or at the start if
+  it has no moves, and stays until the plan ends. One with none stays where it finishes.
+- The trip to park counts in the empty travel and in the finish, also when plans are ranked.
 
 And these also hold:
 - A trip is rounded up to a whole second, and the crane goes slightly slower to fill it.
@@ -60,10 +73,8 @@ And these also hold:
 - A move that ends where it starts is still a lift and a set-down.
 - A space is a slot of its own, so a move may start or end at the same distance along the track.
 - The search sees only 16 moves for each crane at a time, which are the next in `--effort 0`'s order.
-- With ready times, the search avoids having a crane wait 10 minutes or more for the other while it
-  has a move that's ready, even at the cost of empty travel. It may put off such a move until after
-  the crane's own wait to lift, if that makes a better plan.
-- The cranes stay where they finish. They don't return to their ends.
+- A crane that's in the way of a trip to park gives way as it would for a lift or a set-down. If its
+  own work is done and it has a parking place, it goes there.
 - A line, and so a comment, ends at LF, CR LF, CR or one of Unicode's line endings, in any mix.
 - Case is matched letter for letter, so `ß` isn't `SS`. Turkish capitals count too: `İ` matches `i`
   and `I` matches `ı`, but `ı` isn't `i`, and `İ` isn't `I`. Two names have to match throughout by
