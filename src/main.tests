@@ -101,6 +101,18 @@ test "a ready time from the wrong day is refused" with scenarios {
   })
 }
 
+test "a park line that's repeated or wrong is refused" with scenarios {
+  with_tool(() => {
+    expect run_with(["start 08:00", "park sea at 20", "park sea at 20"])
+      == refusal("line 6: there's already a park line for the sea crane")
+    expect run_with(["start 08:00", "park both at 20"])
+      == refusal("line 5: expected: park sea|land at PLACE")
+    expect run_with(["start 08:00", "park land at 301"]) == refusal(
+      "line 5: '301' isn't ship, truck or a place from 0 to 300 m, with up to 2 decimals"
+    )
+  })
+}
+
 test "a box may be due after midnight, or be overdue by up to 12 hours" with scenarios {
   with_tool(() => {
     overdue = """

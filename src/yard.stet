@@ -23,6 +23,7 @@ pub data Crane {
   loaded_speed: Speed,
   lift_time: HandlingTime,
   set_down_time: HandlingTime,
+  parking: Centimeters? = none,  // Where it goes when its work is done.
 }
 
 // The whole seconds that the crane needs to lift a box and carry it that far.
@@ -98,11 +99,19 @@ pub fn Yard.needs_handover(self, move: Move) -> Bool {
 
 // What the planner relies on. It doesn't use the functions above, so that it checks them.
 pub spec fn Yard.is_plannable(self) -> Bool {
-  @has_valid_block() and @has_valid_spaces(@spaces) and every move in @moves { @is_possible(move) }
+  @has_valid_block()
+    and @has_valid_parking(@cranes.sea.parking, @cranes.land.parking)
+    and @has_valid_spaces(@spaces)
+    and every move in @moves { @is_possible(move) }
 }
 
 pub spec fn Yard.has_valid_block(self) -> Bool {
   @gap > 0 and @cranes.sea.home + @gap <= @cranes.land.home <= @length
+}
+
+// The cranes can both be parked at once. One with no parking place can go as far as its own end.
+pub spec fn Yard.has_valid_parking(self, sea: Centimeters?, land: Centimeters?) -> Bool {
+  (sea else 0) + @gap <= (land else @length) <= @length
 }
 
 pub spec fn Yard.has_valid_spaces(self, spaces: [Space]) -> Bool {

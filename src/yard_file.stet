@@ -23,6 +23,7 @@ table Keyword | usage: Str {
   land        | "land at PLACE empty SPEED loaded SPEED lift SECONDS set SECONDS"
   space       | "space NAME at METERS"
   move        | "move BOX from PLACE [ready TIME] to PLACE [ready TIME] due TIME"
+  park        | "park sea|land at PLACE"
 }
 
 pub fn parse(text: Str) -> Yard {
@@ -43,6 +44,9 @@ pub fn parse(text: Str) -> Yard {
   }
 
   var yard = Yard { length, gap, start, cranes: PerCrane { sea, land }, spaces: [], moves: [] }
+  parking = parse_parking(lines, yard)
+  yard.cranes.sea.parking = parking.sea
+  yard.cranes.land.parking = parking.land
   yard.spaces = parse_spaces(lines, yard)
   yard.moves = parse_moves(lines, yard)
   yard
@@ -81,7 +85,9 @@ fn split_lines(text: Str) -> List<Line> {
     line = Line { number: index + 1, words: content.cut('#').0.words().list() }
     first = line.words.first() else continue
     if Keyword.from_name(first) is none {
-      fail line.mistake("expected block, start, sea, land, space or move, but found '{first}'")
+      fail line.mistake(
+        "expected block, start, sea, land, space, move or park, but found '{first}'"
+      )
     }
 
     lines.push(line)
@@ -137,6 +143,35 @@ fn parse_crane(line: Line, keyword: Keyword, length: Centimeters) -> Crane {
     lift_time: line.handling_time(lift),
     set_down_time: line.handling_time(set_down),
   }
+}
+
+fn parse_parking(lines: [Line], yard: Yard) -> PerCrane<Centimeters?> {
+  proved require yard.has_valid_block()
+  claim if succeeds { yard.has_valid_parking(result.sea, result.land) }
+
+  var parking: PerCrane<Centimeters?> = PerCrane { sea: none, land: none }
+  for line in lines {
+    if not line.begins_with(:park) { continue }
+    [_, name, "at", place] = line.words else fail line.misshapen(:park)
+    side = Side.from_name(name) else fail line.misshapen(:park)
+    if parking.of(side) is not none {
+      fail line.mistake("there's already a park line for the {name} crane")
+    }
+
+    position = line.place(place, yard.length)
+    if not yard.reaches(side, position) {
+      fail line.mistake("the {name} crane can't reach {format_meters(position)} and keep the gap")
+    }
+
+    parking.of(side) = position
+    if parking.sea is some(sea) and parking.land is some(land) and land - sea < yard.gap {
+      fail line.mistake(
+        "the land crane has to park at least {format_meters(yard.gap)} past the sea crane"
+      )
+    }
+  }
+
+  parking
 }
 
 fn parse_spaces(lines: [Line], yard: Yard) -> List<Space> {

@@ -84,7 +84,7 @@ test "a line that's missing, repeated or misshapen is refused" {
   expect mistake_after(" set 10", "").starts_with("5: expected: land at PLACE empty SPEED")
   expect mistake_after("H1 ", "") == "6: expected: space NAME at METERS"
   expect mistake_after("space", "spot")
-    == "6: expected block, start, sea, land, space or move, but found 'spot'"
+    == "6: expected block, start, sea, land, space, move or park, but found 'spot'"
 }
 
 test "a number that's out of range is refused" {
@@ -107,6 +107,43 @@ test "both cranes have to reach a space" {
   expect mistake_after("150", each("30", "270")) == "accepted"
   expect mistake_after("150", "29.99") == "6: the land crane can't reach space H1"
   expect mistake_after("150", "270.01") == "6: the sea crane can't reach space H1"
+}
+
+test "either crane, or both, may have a park line, anywhere in the file" {
+  (sea_line, sea) =
+    each(("", none), ("park sea at ship", some(0)), ("park sea at 20.5", some(2050)))
+  (land_line, land) = each(("", none), ("park land at truck", some(30_000)))
+  cranes = parse("{land_line}\n{sample}\n{sea_line}").cranes
+  expect cranes.sea.parking == sea and cranes.land.parking == land
+}
+
+test "a park line that's misshapen is refused" {
+  line =
+    each("park", "park sea", "park sea 20", "park sea to 20", "park Sea at 2", "park sea at 2 m")
+  expect mistake_after("start 08:00", line) == "2: expected: park sea|land at PLACE"
+}
+
+test "a crane has one park line at most" {
+  side = each("sea", "land")
+  expect mistake_after("start 08:00", "park {side} at 90\npark {side} at 100")
+    == "3: there's already a park line for the {side} crane"
+}
+
+test "a crane has to reach its parking place" {
+  expect mistake_after("start 08:00", each("park sea at 270", "park land at 30")) == "accepted"
+  expect mistake_after("start 08:00", "park sea at 270.01")
+    == "2: the sea crane can't reach 270.01 m and keep the gap"
+  expect mistake_after("start 08:00", "park land at 29.99")
+    == "2: the land crane can't reach 29.99 m and keep the gap"
+}
+
+test "the cranes have to park in order, and the gap apart" {
+  land = each("130", "129.99", "100", "70")
+  var lines = ["park sea at 100", "park land at {land}"]
+  if each(false, true) { lines.reverse() }
+  message = "3: the land crane has to park at least 30 m past the sea crane"
+  expect mistake_after("start 08:00", lines.join("\n"))
+    == if land == "130" { "accepted" } else { message }
 }
 
 test "a move that can't be done is refused" {
