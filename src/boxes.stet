@@ -82,7 +82,8 @@ spec fn may_follow(yard: Yard, earlier: [Leg], leg: Leg) -> Bool {
       location(yard, earlier, box) == hook and is_vacant(yard, earlier, :resting(:space(space)))
     :set_down(:slot(position)) =>
       location(yard, earlier, box) == hook and position == yard.moves[box].to
-    :travel | :back_away | :wait | :wait_to_lift(_) | :park => location(yard, earlier, box) == hook
+    :travel | :travel_to_park | :back_away | :wait | :wait_to_lift(_) | :park =>
+      location(yard, earlier, box) == hook
   }
 }
 
@@ -126,7 +127,7 @@ fn Ledger.allows(self, yard: Yard, leg: Leg) -> Bool {
     :lift(place) => spot == :resting(place) and is_hook_empty
     :set_down(:space(space)) => is_held and @spaces.get(space) is some(none)
     :set_down(:slot(position)) => is_held and position == yard.moves[box].to
-    :travel | :back_away | :wait | :wait_to_lift(_) | :park => is_held
+    :travel | :travel_to_park | :back_away | :wait | :wait_to_lift(_) | :park => is_held
   }
 }
 
@@ -144,7 +145,7 @@ fn Ledger.record(edit self, leg: Leg) {
       @hooks.of(leg.crane) = none
       if place is :space(space) { @spaces[space] = box }
     }
-    :travel | :back_away | :wait | :wait_to_lift(_) | :park => {}
+    :travel | :travel_to_park | :back_away | :wait | :wait_to_lift(_) | :park => {}
   }
 }
 

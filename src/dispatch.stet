@@ -3,7 +3,10 @@
 //
 // Only the order of the stops at a space is tracked here, and not their times. The track keeps a
 // crane away from a space until the other crane has finished there and left.
+part dispatch_parking
+
 import ./deadlock { Work, can_finish }
+import ./plan { Plan }
 import ./schedule { Handover, Haul, Schedule, is_feasible }
 import ./track { Track, has_room }
 import ./units { Centimeters, TotalLateness }
@@ -14,7 +17,9 @@ const long_wait = 600
 
 pub type Dispatcher {
   pub track: Track,
-  has_ready_times: Bool,  // Some move has one that's after the start.
+  has_ready_times: Bool,     // Some move has one that's after the start.
+  has_parking: Bool,         // Some crane has a parking place.
+  visits: List<Visit> = [],  // The stops so far, if it has.
   to_collect: PerCrane<List<Handover>> = PerCrane { sea: [], land: [] },
   lateness: TotalLateness = 0,  // For the boxes delivered so far.
 }
@@ -42,7 +47,8 @@ type Turn = first | usual | last
 
 pub fn Dispatcher.new(yard: Yard) -> Dispatcher {
   has_ready_times = yard.moves.any(move => move.last_ready() is some(time) and time > yard.start)
-  Dispatcher { track: Track.new(yard), has_ready_times }
+  has_parking = Side.all.any(side => yard.cranes.of(side).parking is not none)
+  Dispatcher { track: Track.new(yard), has_ready_times, has_parking }
 }
 
 pub spec fn Dispatcher.work(self, schedule: Schedule, side: Side) -> Work {
@@ -103,8 +109,30 @@ inline fn Dispatcher.make_stop(edit self, yard: Yard, edit schedule: Schedule, s
   claim @work(schedule, side.other()) == other.after_stop_by(one)
 
   haul = schedule.of(side)[0]
+  other_haul = schedule.of(side.other()).first()
+  if @has_parking {
+    position = yard.position_of(@next_place(side, haul))
+    @visits.push(Visit { side, haul, position, other_haul })
+  }
+
+  @go_and_handle(yard, side, haul, other_haul)
+  if not @is_loaded(side) { _ = schedule.of(side).remove(0) }
+}
+
+// Takes the crane to its next stop, and lifts or sets down there. `other_haul` is the other crane's
+// next.
+inline fn Dispatcher.go_and_handle(
+  edit self,
+  yard: Yard,
+  side: Side,
+  haul: Haul,
+  other_haul: Haul?,
+) {
   position = yard.position_of(@next_place(side, haul))
-  if not @track.is_clear(yard, side, position) { @give_way(yard, schedule, side.other(), position) }
+  if not @track.is_clear(yard, side, position) {
+    @give_way(yard, side.other(), other_haul, position)
+  }
+
   if @has_ready_times {
     @track.wait_to_lift(side, haul.box, @next_stop(yard, side, haul).wait)
   }
@@ -117,8 +145,6 @@ inline fn Dispatcher.make_stop(edit self, yard: Yard, edit schedule: Schedule, s
       :space(space) => @to_collect.of(side.other()).push(Handover { space, box: haul.box })
       :slot(_) => @lateness += max(@track.cranes.of(side).time - yard.moves[haul.box].due, 0)
     }
-
-    _ = schedule.of(side).remove(0)
   } else {
     @track.lift(yard, side, haul.box, haul.from)
     if haul.from is :space(space) { @to_collect.of(side).retain(left => left.space != space) }
@@ -145,7 +171,7 @@ pub fn Dispatcher.recent(self) -> Dispatcher {
   // Its times may be wrong, but it deadlocks on just the same schedules.
   claim every schedule: Schedule { result.can_complete(schedule) == @can_complete(schedule) }
 
-  Dispatcher { ..self, track: @track.recent() }
+  Dispatcher { ..self, track: @track.recent(), visits: [] }
 }
 
 // What the plan would cost with this schedule for the rest of it, or none if it would deadlock.
@@ -290,13 +316,14 @@ fn Dispatcher.is_free(self, space: Int) -> Bool {
 
 // Gets a crane out of the way of `wanted`. If its own next stop is far enough, and it wouldn't be
 // too early, it just goes there.
-fn Dispatcher.give_way(edit self, yard: Yard, schedule: Schedule, side: Side, wanted: Centimeters) {
-  proved require @is_ready(yard, schedule) and yard.reaches(side.other(), wanted)
+fn Dispatcher.give_way(edit self, yard: Yard, side: Side, next: Haul?, wanted: Centimeters) {
+  proved require @track.ends_apart(yard) and yard.reaches(side.other(), wanted)
+  proved require if next is some(haul) { haul.is_feasible(yard, side) }
   proved require not @track.is_clear(yard, side.other(), wanted)
   claim if (old @track).is_sound(yard) { @track.is_sound(yard) }
   claim @track.ends_apart(yard) and @track.is_clear(yard, side.other(), wanted)
 
-  if schedule.of(side).first() is some(haul) {
+  if next is some(haul) {
     Stop { position, wait, .. } = @next_stop(yard, side, haul)
     if wait == 0 and has_room(yard, side, position, wanted) {
       return @track.travel(yard, side, position)

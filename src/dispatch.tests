@@ -1,6 +1,6 @@
 import ./plan { Plan }
 import ./samples { Step, small_yard, timeline }
-import ./schedule { Route, append_move }
+import ./schedule { Route, append_move, usual_route }
 
 fn schedule_of(yard: Yard, routes: [Route]) -> Schedule {
   var queues = Schedule { sea: [], land: [] }
@@ -11,7 +11,7 @@ fn schedule_of(yard: Yard, routes: [Route]) -> Schedule {
 fn carry_out(yard: Yard, take queues: Schedule) -> Plan? {
   var dispatcher = Dispatcher.new(yard), left = queues
   if dispatcher.run(yard, edit left) is :deadlocked { return none }
-  dispatcher.track.into_plan()
+  dispatcher.into_plan(yard)
 }
 
 test "the sea crane leaves a handover and backs away, and the land crane follows it in" {
@@ -132,4 +132,70 @@ test "a box that's left in a space for good is a deadlock too" {
   // Only the other crane collects a handover.
   queues.sea.push(Haul { ..haul, to: :slot(0) })
   expect carry_out(yard, queues) is none
+}
+
+fn usual_plan(yard: Yard) -> Plan {
+  routes = yard.moves.map(move => usual_route(yard, move))
+  carry_out(yard, schedule_of(yard, routes)) else panic("it deadlocked")
+}
+
+test "a crane that's done and in the way goes straight to park, and the other follows it in" {
+  yard = small_yard("park sea at 10\nmove A from ship to truck due 1:00")
+  plan = usual_plan(yard)
+  expect plan.timelines.sea == timeline(yard, :sea, [
+    (:lift(:slot(0)), 10, 0, 0),
+    (:travel, 60, 50, 0),
+    (:set_down(:space(0)), 70, 50, 0),
+    (:travel_to_park, 90, 10, none),
+    (:park, 145, 10, none),
+  ])
+  expect plan.timelines.land[..2]
+    == timeline(yard, :land, [(:wait, 50, 100, none), (:travel, 75, 50, none)])
+}
+
+test "a crane doesn't park until the other has made its last stop that needs the room" {
+  place = each(50, 51)
+  yard = small_yard(
+    "park sea at {place}\nmove A from truck to 60 due 1:00\nmove B from 90 to 95 due 1:00"
+  )
+  steps: List<Step> = if place == 50 {
+    [(:travel_to_park, 25, 50, none), (:park, 100, 50, none)]
+  } else {
+    [(:wait, 35, 0, none), (:travel_to_park, 61, 51, none), (:park, 100, 51, none)]
+  }
+
+  expect usual_plan(yard).timelines.sea == timeline(yard, :sea, steps)
+}
+
+test "a crane that's at its parking place too soon backs away, and comes back" {
+  var yard = small_yard("park sea at 60\nmove A from 50 to truck due 1:00")
+  yard.cranes.sea.home = 6000
+  expect usual_plan(yard).timelines.sea == timeline(yard, :sea, [
+    (:back_away, 10, 40, none),
+    (:wait, 45, 40, none),
+    (:travel_to_park, 55, 60, none),
+    (:park, 95, 60, none),
+  ])
+}
+
+test "a crane that's done makes room for the other to park, by parking too if it can" {
+  has_place = each(false, true)
+  var yard = small_yard("park sea at 60\n" + if has_place { "park land at 80" } else { "" })
+  yard.cranes.land.home = 5000
+  plan = usual_plan(yard)
+  expect plan.timelines.sea == timeline(yard, :sea, [(:travel_to_park, 30, 60, none)])
+  step: Step = if has_place { (:travel_to_park, 15, 80, none) } else { (:back_away, 10, 70, none) }
+  expect plan.timelines.land == timeline(yard, :land, [step, (:park, 30, step.2, none)])
+}
+
+test "a crane with a wait ahead of it backs away for the other to park" {
+  var yard = small_yard("park sea at 60\nmove A from truck ready 1:00 to 90 due 2:00")
+  yard.cranes.land.home = 5000
+  plan = usual_plan(yard)
+  expect plan.timelines.sea[..1] == timeline(yard, :sea, [(:travel_to_park, 30, 60, none)])
+  expect plan.timelines.land[..3] == timeline(yard, :land, [
+    (:back_away, 10, 70, none),
+    (:wait_to_lift(0), 3585, 70, none),
+    (:travel, 3600, 100, none),
+  ])
 }

@@ -458,3 +458,130 @@ test "a late box's row has its later ready time, if it has any" with scenarios {
     """
   expect_plan(input, stdout)
 }
+
+test "the trip to park counts in the empty travel and the finish" with scenarios {
+  input = """
+    block 300 gap 30
+    start 08:00
+    sea at ship empty 4 loaded 3 lift 25 set 20
+    land at truck empty 4 loaded 3 lift 25 set 20
+    park sea at ship
+    move A from ship to 90 due 09:00
+    move B from truck to 150 due 09:00
+    """
+  stdout = """
+    Sea crane
+      08:00:00-08:00:25  0 m          lift A from the ship end
+      08:00:25-08:00:55  0 m -> 90 m  carry A
+      08:00:55-08:01:15  90 m         set down A at the stack
+      08:01:15-08:01:38  90 m -> 0 m  travel empty to park
+    Empty travel: 90 m
+
+    Land crane
+      08:00:00-08:00:25  300 m           lift B from the truck end
+      08:00:25-08:01:15  300 m -> 150 m  carry B
+      08:01:15-08:01:35  150 m           set down B at the stack
+      08:01:35-08:01:38  150 m           park
+    Empty travel: 0 m
+
+    No late boxes
+
+    2 moves, 0 handovers, finished at 08:01:38
+
+    """
+  expect_plan(input, stdout)
+}
+
+test "a crane stays where it has parked, and has no trip if it's there already" with scenarios {
+  input = """
+    park land at truck
+    block 300 gap 30
+    start 08:00
+    sea at ship empty 4 loaded 3 lift 25 set 20
+    land at truck empty 4 loaded 3 lift 25 set 20
+    move A from ship to 60 due 09:00
+    move B from 180 to truck due 09:00
+    park sea at 20
+    """
+  stdout = """
+    Sea crane
+      08:00:00-08:00:25  0 m           lift A from the ship end
+      08:00:25-08:00:45  0 m -> 60 m   carry A
+      08:00:45-08:01:05  60 m          set down A at the stack
+      08:01:05-08:01:15  60 m -> 20 m  travel empty to park
+      08:01:15-08:01:55  20 m          park
+    Empty travel: 40 m
+
+    Land crane
+      08:00:00-08:00:30  300 m -> 180 m  travel empty
+      08:00:30-08:00:55  180 m           lift B from the stack
+      08:00:55-08:01:35  180 m -> 300 m  carry B
+      08:01:35-08:01:55  300 m           set down B at the truck end
+    Empty travel: 120 m
+
+    No late boxes
+
+    2 moves, 0 handovers, finished at 08:01:55
+
+    """
+  expect_plan(input, stdout)
+}
+
+test "a crane with no moves goes to park at the start" with scenarios {
+  input = """
+    block 300 gap 30
+    start 08:00
+    sea at ship empty 4 loaded 3 lift 25 set 20
+    land at truck empty 4 loaded 3 lift 25 set 20
+    park sea at 50
+    park land at 200
+    """
+  stdout = """
+    Sea crane
+      08:00:00-08:00:13  0 m -> 50 m  travel empty to park
+      08:00:13-08:00:25  50 m         park
+    Empty travel: 50 m
+
+    Land crane
+      08:00:00-08:00:25  300 m -> 200 m  travel empty to park
+    Empty travel: 100 m
+
+    No late boxes
+
+    0 moves, 0 handovers, finished at 08:00:25
+
+    """
+  expect_plan(input, stdout)
+}
+
+test "the trip to park doesn't make a box any later" with scenarios {
+  input = """
+    block 300 gap 30
+    start 08:00
+    sea at ship empty 4 loaded 3 lift 25 set 20
+    land at truck empty 4 loaded 3 lift 25 set 20
+    park land at truck
+    move A from truck ready 08:10 to 210 due 08:11
+    """
+  stdout = """
+    Sea crane
+      08:00:00-08:11:38  0 m  park
+    Empty travel: 0 m
+
+    Land crane
+      08:00:00-08:10:00  300 m           wait to lift A
+      08:10:00-08:10:25  300 m           lift A from the truck end
+      08:10:25-08:10:55  300 m -> 210 m  carry A
+      08:10:55-08:11:15  210 m           set down A at the stack
+      08:11:15-08:11:38  210 m -> 300 m  travel empty to park
+    Empty travel: 90 m
+
+    Late boxes
+      A  due 08:11:00  delivered 08:11:15  late by 00:00:15  ready 08:10:00
+    1 box late, by 00:00:15 in total
+
+    1 move, 0 handovers, finished at 08:11:38
+
+    """
+  expect_plan(input, stdout)
+}

@@ -51,7 +51,7 @@ pub spec fn can_perform(yard: Yard, crane: Crane, leg: Leg) -> Bool {
   distance = max(leg.from, leg.to) - min(leg.from, leg.to)
   speed = if leg.load is not none { crane.loaded_speed } else { crane.empty_speed }
   leg.to <= yard.length and match leg.action {
-    :travel | :back_away => speed * (seconds - 1) < distance <= speed * seconds
+    :travel | :travel_to_park | :back_away => speed * (seconds - 1) < distance <= speed * seconds
     :wait | :wait_to_lift(_) | :park => distance == 0
     :lift(place) => stands_over(yard, leg, place) and seconds == crane.lift_time
     :set_down(place) => stands_over(yard, leg, place) and seconds == crane.set_down_time
@@ -123,7 +123,7 @@ fn is_within_limits(yard: Yard, leg: Leg) -> Bool {
   crane = yard.cranes.of(leg.crane)
   speed = if leg.load is none { crane.empty_speed } else { crane.loaded_speed }
   leg.to <= yard.length and match leg.action {
-    :travel | :back_away => leg.duration() == leg.distance().ceil_div(speed)
+    :travel | :travel_to_park | :back_away => leg.duration() == leg.distance().ceil_div(speed)
     :wait | :wait_to_lift(_) | :park => leg.from == leg.to
     :lift(place) => is_over(yard, leg, place) and leg.duration() == crane.lift_time
     :set_down(place) => is_over(yard, leg, place) and leg.duration() == crane.set_down_time

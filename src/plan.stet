@@ -4,6 +4,7 @@ import ./yard { PerCrane, Place, Side }
 
 pub type Action =
   | travel             // On the way to a lift or a set-down.
+  | travel_to_park     // On the way to its parking place, for good.
   | back_away          // Making room for the other crane.
   | wait               // Held up by the other crane.
   | wait_to_lift(Int)  // Held back by a ready time of this box's.

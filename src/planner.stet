@@ -103,7 +103,7 @@ fn propose(yard: Yard, effort: Size, cutoffs: [ClockTime]) -> Plan {
 
       match dispatcher.step(yard, edit queues) {
         :advanced => backlog.forget_delivered(queues)
-        :finished => return dispatcher.track.into_plan()
+        :finished => return dispatcher.into_plan(yard)
         :deadlocked => never
       }
     }

@@ -174,6 +174,14 @@ test "a crane backs away during a long wait, even if staying would save empty tr
   expect not plan.timelines.land.any(leg => leg.action is :wait and leg.duration() > 60)
 }
 
+test "a crane goes straight to park, though it's in the way many rounds before the last" {
+  var yard = yard_with([(1, "20 to 25 due 08:02"), (60, "truck to 40 due 12:00")])
+  yard.cranes.sea.parking = 0
+  plan = make_plan(yard, each(0, 200))
+  expect plan.timelines.sea.last_items(3).map(leg => leg.action)
+    == [:set_down(:slot(2500)), :travel_to_park, :park]
+}
+
 fn late_count(yard: Yard, plan: Plan) -> Int {
   plan.legs().count(
     leg => leg.action is :set_down(:slot(_))

@@ -44,6 +44,7 @@ fn describe(yard: Yard, leg: Leg) -> Text {
   other = "the {leg.crane.other().name} crane"
   match leg.action {
     :travel => if leg.load is none { "travel empty" } else { "carry {box}" }
+    :travel_to_park => "travel empty to park"
     :back_away => "back away for {other}{holding}"
     :wait => "wait for {other}{holding}"
     :wait_to_lift(index) => "wait to lift {yard.moves[index].box}"

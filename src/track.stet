@@ -100,6 +100,16 @@ pub fn Track.travel(edit self, yard: Yard, side: Side, to: Centimeters, not_befo
   @drive(yard, side, :travel, to, duration)
 }
 
+// The same, for the crane's last trip.
+pub fn Track.travel_to_park(edit self, yard: Yard, side: Side, to: Centimeters) {
+  proved require @is_clear(yard, side, to) and yard.reaches(side, to)
+  claim if (old self).is_sound(yard) { @is_sound(yard) }
+
+  duration = @trip_time(yard, side, to)
+  @wait_for_room(yard, side, to, duration, @cranes.of(side).time)
+  @drive(yard, side, :travel_to_park, to, duration)
+}
+
 fn Track.wait_for_room(
   edit self,
   yard: Yard,
@@ -117,8 +127,8 @@ fn Track.wait_for_room(
 }
 
 fn Track.drive(edit self, yard: Yard, side: Side, action: Action, to: Centimeters, duration: Int) {
-  proved require action is :travel | :back_away and @is_trip_time(yard, side, to, duration)
-  proved require @is_clear(yard, side, to)
+  proved require action is :travel | :travel_to_park | :back_away
+  proved require @is_trip_time(yard, side, to, duration) and @is_clear(yard, side, to)
   claim if (old self).is_sound(yard)
       and to <= yard.length
       and (old self).may_leave(yard, side, to, duration) {

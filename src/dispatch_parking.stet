@@ -1,0 +1,63 @@
+// Sends the cranes to their parking places.
+//
+// Which box is a crane's last isn't known until the whole plan is made, since a later round may
+// give it another. So the stops are noted as they're made, and then made again in the same order,
+// with the trips to park among them.
+part of dispatch
+
+// A stop that was made, and the haul that the other crane then had next.
+data Visit { side: Side, haul: Haul, position: Centimeters, other_haul: Haul? }
+
+// Ends the plan, once every stop has been made.
+pub fn Dispatcher.into_plan(take self, yard: Yard) -> Plan {
+  if not @has_parking { return @track.into_plan() }
+  var parked = Dispatcher.new(yard)
+  parked.replay_and_park(yard, @visits)
+  parked.track.into_plan()
+}
+
+// `visits` are all the stops that are left.
+fn Dispatcher.replay_and_park(edit self, yard: Yard, visits: [Visit]) {
+  endings = PerCrane { sea: ending(yard, :sea, visits), land: ending(yard, :land, visits) }
+  for at, visit in visits {
+    var other_haul = visit.other_haul
+    if endings.of(visit.side.other()) is some(Ending { done_at, parks_at }) {
+      // Any haul that it had then was given to the other crane later.
+      if at >= done_at { other_haul = none }
+      if at == parks_at { @park(yard, visit.side.other(), visit.haul) }
+    }
+
+    @go_and_handle(yard, visit.side, visit.haul, other_haul)
+  }
+
+  for side in Side.all { @park(yard, side, none) }
+}
+
+// How many of the visits are over when a crane's work is done, and when it may leave to park.
+data Ending { done_at: Int, parks_at: Int }
+
+// A crane stays once it has parked, so it first lets the other make every stop that needs the room.
+fn ending(yard: Yard, side: Side, visits: [Visit]) -> Ending? {
+  place = try yard.cranes.of(side).parking
+  last_own = visits.find_last_where(visit => visit.side == side) else -1
+  last_in_way = visits.find_last_where(
+    visit => visit.side == side or not has_room(yard, side, place, visit.position)
+  ) else -1
+  Ending { done_at: last_own + 1, parks_at: last_in_way + 1 }
+}
+
+// Does nothing if the crane has no parking place, or is there. `other_haul` is the other crane's
+// next, or none if its work is done too.
+fn Dispatcher.park(edit self, yard: Yard, side: Side, other_haul: Haul?) {
+  place = yard.cranes.of(side).parking else return
+  other = side.other()
+  if not @track.is_clear(yard, side, place) {
+    if other_haul is none and yard.cranes.of(other).parking is some(other_place) {
+      @track.travel_to_park(yard, other, other_place)
+    } else {
+      @give_way(yard, other, other_haul, place)
+    }
+  }
+
+  @track.travel_to_park(yard, side, place)
+}
