@@ -72,7 +72,10 @@ pub fn Backlog.new(yard: Yard, cutoffs: [ClockTime]) -> Backlog {
 
 pub spec fn Backlog.waiting_count(self) -> Int { @waiting.sea.count() + @waiting.land.count() }
 
-pub fn Backlog.is_empty(self) -> Bool { Side.all.all(side => @waiting.of(side).next() is none) }
+// Whether each crane has moves that aren't in the schedule yet.
+pub fn Backlog.has_more(self) -> PerCrane<Bool> {
+  PerCrane { sea: @waiting.sea.next() is not none, land: @waiting.land.next() is not none }
+}
 
 // Adds moves to the end of the schedule, until each crane has its fill or has none that may enter.
 // `now` says how things stand before the schedule.

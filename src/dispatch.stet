@@ -15,6 +15,9 @@ import ./yard { PerCrane, Place, Side, Yard }
 // In seconds. A crane shouldn't wait this long for the other while it has work that's ready.
 const long_wait = 600
 
+// Neither crane has any moves but those in the schedule.
+pub const no_more = PerCrane { sea: false, land: false }
+
 pub type Dispatcher {
   pub track: Track,
   has_ready_times: Bool,     // Some move has one that's after the start.
@@ -175,13 +178,24 @@ pub fn Dispatcher.recent(self) -> Dispatcher {
 }
 
 // What the plan would cost with this schedule for the rest of it, or none if it would deadlock.
-// `has_more` says that other moves will follow it.
-pub fn Dispatcher.forecast(self, yard: Yard, schedule: Schedule, has_more: Bool = false) -> Cost? {
+// `has_more` says which cranes have other moves to follow it.
+pub fn Dispatcher.forecast(
+  self,
+  yard: Yard,
+  schedule: Schedule,
+  has_more: PerCrane<Bool> = no_more,
+) -> Cost? {
   proved require @is_ready(yard, schedule)
   claim (result is not none) == @can_complete(schedule)
 
   var trial = copy self, left = copy schedule
   if trial.run(yard, edit left) is :deadlocked { return none }
+  is_last = has_more == no_more
+  if @has_parking and is_last {
+    visits = take trial.visits
+    trial = copy self
+    trial.replay_and_park(yard, visits[@visits.size..])
+  }
 
   // The crane that's done first could put off work until after a wait, with no effect on the
   // finish. That would take the time from the moves that follow.
@@ -190,8 +204,8 @@ pub fn Dispatcher.forecast(self, yard: Yard, schedule: Schedule, has_more: Bool 
     lateness: trial.lateness,
     finish: trial.track.finish_time(),
     lifts_held_up: if @has_ready_times { trial.lifts_held_up(yard, since: @track) } else { 0 },
-    other_finish: if has_more and @has_ready_times { first_done } else { 0 },
-    empty_travel: trial.track.empty_travel,
+    other_finish: if not is_last and @has_ready_times { first_done } else { 0 },
+    empty_travel: trial.track.empty_travel + trial.distance_to_park(yard, has_more),
   }
 }
 

@@ -61,3 +61,13 @@ fn Dispatcher.park(edit self, yard: Yard, side: Side, other_haul: Haul?) {
 
   @track.travel_to_park(yard, side, place)
 }
+
+// How far the cranes that have no more moves are from their parking places. One of them may be done
+// many rounds before the other, when it's too soon to time its trip.
+fn Dispatcher.distance_to_park(self, yard: Yard, has_more: PerCrane<Bool>) -> Int {
+  Side.all.sum(side => if not has_more.of(side) and yard.cranes.of(side).parking is some(place) {
+    (place - @track.cranes.of(side).position).abs()
+  } else {
+    0
+  })
+}

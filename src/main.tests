@@ -585,3 +585,36 @@ test "the trip to park doesn't make a box any later" with scenarios {
     """
   expect_plan(input, stdout)
 }
+
+test "the moves are ordered so as to end near the parking place" with scenarios {
+  input = """
+    block 300 gap 30
+    start 08:00
+    sea at ship empty 4 loaded 3 lift 25 set 20
+    land at truck empty 4 loaded 3 lift 25 set 20
+    park sea at ship
+    move A from 40 to ship due 09:00
+    move B from ship to 200 due 09:00
+    """
+  stdout = """
+    Sea crane
+      08:00:00-08:00:25  0 m            lift B from the ship end
+      08:00:25-08:01:32  0 m -> 200 m   carry B
+      08:01:32-08:01:52  200 m          set down B at the stack
+      08:01:52-08:02:32  200 m -> 40 m  travel empty
+      08:02:32-08:02:57  40 m           lift A from the stack
+      08:02:57-08:03:11  40 m -> 0 m    carry A
+      08:03:11-08:03:31  0 m            set down A at the ship end
+    Empty travel: 160 m
+
+    Land crane
+      08:00:00-08:03:31  300 m  park
+    Empty travel: 0 m
+
+    No late boxes
+
+    2 moves, 0 handovers, finished at 08:03:31
+
+    """
+  expect_plan(input, stdout)
+}

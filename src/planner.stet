@@ -93,8 +93,7 @@ fn propose(yard: Yard, effort: Size, cutoffs: [ClockTime]) -> Plan {
     decreases (backlog.waiting_count(), if backlog.needs_top_up() { 0 } else { 1 })
 
     backlog.top_up(yard, dispatcher, edit queues)
-    queues =
-      search.improve(yard, dispatcher.recent(), queues, effort, has_more: not backlog.is_empty())
+    queues = search.improve(yard, dispatcher.recent(), queues, effort, backlog.has_more())
     while not backlog.needs_top_up() {
       // Each step keeps both of those true.
       invariant dispatcher.can_complete(queues) and dispatcher.track.is_sound(yard)

@@ -182,6 +182,17 @@ test "a crane goes straight to park, though it's in the way many rounds before t
     == [:set_down(:slot(2500)), :travel_to_park, :park]
 }
 
+test "a crane's moves end near its parking place, though the other has many rounds to go" {
+  var yard = yard_with([
+    (1, "10 to ship due 12:00"),
+    (1, "0 to 28 due 12:00"),
+    (60, "truck to truck due 12:00"),
+  ])
+  (place, last_box) = each((0, 0), (2800, 1))
+  yard.cranes.sea.parking = place
+  expect make_plan(yard, 500).timelines.sea.filter_map(leg => leg.load).last() == last_box
+}
+
 fn late_count(yard: Yard, plan: Plan) -> Int {
   plan.legs().count(
     leg => leg.action is :set_down(:slot(_))

@@ -2,16 +2,17 @@
 must only panic explicitly
 
 import random { Rng }
-import ./dispatch { Dispatcher }
+import ./dispatch { Dispatcher, no_more }
 import ./schedule { Route, Schedule, add_move, is_feasible }
-import ./yard { Side, Yard }
+import ./yard { PerCrane, Side, Yard }
 
 // In one trial. Each change has a chance of one in three of another, so this is as good as no
 // limit.
 const max_changes = 40
 
 // Returns the best schedule that it finds in `trials` changes, which is never worse than `first`.
-// The dispatcher says how things stand beforehand, and `has_more` whether other moves will follow.
+// The dispatcher says how things stand beforehand, and `has_more` which cranes have other moves to
+// follow.
 //
 // This is late-acceptance hill climbing: a change is kept if it's no worse than the schedule of
 // some trials ago, which lets the search get out of a dead end.
@@ -20,7 +21,7 @@ pub fn improve(
   dispatcher: Dispatcher,
   take first: Schedule,
   trials: Size,
-  has_more: Bool = false,
+  has_more: PerCrane<Bool> = no_more,
 ) -> Schedule {
   proved require yard.is_plannable() and dispatcher.is_ready(yard, first)
   proved require dispatcher.can_complete(first)

@@ -25,6 +25,15 @@ test "being on time matters more than finishing early" {
   expect cost_of(yard, searched(yard, 200)) == Cost { lateness: 0, finish: 60, empty_travel: 800 }
 }
 
+test "the trip to park counts in the finish and the empty travel, but lateness comes first" {
+  (due, cost) = each(
+    ("1:00", Cost { lateness: 0, finish: 53, empty_travel: 600 }),
+    ("0:00:23", Cost { lateness: 0, finish: 55, empty_travel: 1000 }),
+  )
+  yard = small_yard("park sea at ship\nmove A from 2 to 0 due {due}\nmove B from 0 to 8 due 1:00")
+  expect cost_of(yard, searched(yard, 200)) == cost
+}
+
 test "a crane that has nothing to do takes a move from the busy one" {
   yard = small_yard("move A from 0 to 9 due 1:00\nmove B from 40 to 45 due 1:00")
   expect in_listed_order(yard).land.is_empty()
