@@ -6,6 +6,7 @@ import io
 import system
 import ./boxes
 import ./motion
+import ./parking
 import ./plan { Plan }
 import ./planner
 import ./readiness
@@ -21,6 +22,7 @@ claim before print_report(yard, plan, figures) {
     and motion.moves_safely(yard, plan)
     and boxes.handles_safely(yard, plan.legs())
     and readiness.respects_ready_times(yard, plan)
+    and parking.ends_parked(yard, plan)
     and figures.are_true_of(yard, plan, plan.legs())
 }
 

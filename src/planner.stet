@@ -5,6 +5,7 @@ import ./backlog { Backlog }
 import ./boxes
 import ./dispatch { Cost, Dispatcher }
 import ./motion
+import ./parking
 import ./plan { Plan }
 import ./readiness
 import ./schedule { Schedule }
@@ -22,6 +23,7 @@ pub fn make_plan(yard: Yard, effort: Size) -> Plan {
   claim motion.moves_safely(yard, result)
   claim boxes.handles_safely(yard, result.legs())
   claim readiness.is_kept(yard, result)
+  claim parking.ends_parked(yard, result)
 
   claim terminates
 
@@ -61,6 +63,7 @@ fn candidate(yard: Yard, effort: Size, cutoffs: [ClockTime]) -> Candidate {
   if not motion.is_safe(yard, plan) { panic("the plan doesn't move the cranes safely") }
   if not boxes.is_safe(yard, plan.legs()) { panic("the plan loses track of a box") }
   if not readiness.is_kept(yard, plan) { panic("the plan doesn't keep to a ready time") }
+  if not parking.is_kept(yard, plan) { panic("the plan doesn't leave a crane parked") }
   Candidate { plan, figures: Figures.of(yard, plan) }
 }
 
