@@ -30,6 +30,7 @@ pub data Extreme {
   spaces: List<Pick>,
   moves: List<(Spot, Spot, Pick)>,
   ready_times: List<[Pick?; 2]>?,  // The moves take these in turn.
+  parking: [Pick?; 2],
 }
 
 const last_time = 10_000 * 3600 - 1
@@ -45,6 +46,12 @@ pub fn Extreme.text(self) -> Text {
   var text = "block {hundredths(length)} gap {hundredths(gap)}\nstart {clock(start)}\n"
   text += "sea at {hundredths(sea_home)} {crane_text(@paces[..4])}\n"
   text += "land at {hundredths(land_home)} {crane_text(@paces[4..])}\n"
+
+  sea_parking = @parking[0].map(pick => pick.within(0, length - gap))
+  if sea_parking is some(place) { text += "park sea at {hundredths(place)}\n" }
+  if @parking[1] is some(pick) {
+    text += "park land at {hundredths(pick.within((sea_parking else 0) + gap, length))}\n"
+  }
 
   has_spaces = 2 * gap <= length and not @spaces.is_empty()
   for index, pick in @spaces {

@@ -1,4 +1,5 @@
 // These tests run the real main on a simulated machine.
+import random
 import server/scenarios { CommandResult, run_command, start_command }
 import ./extremes { Extreme }
 import ./playback
@@ -220,6 +221,18 @@ test "the printed plan keeps every rule, when it's acted out" (sketch: Sketch) w
     result = run_command("--effort 30", input: sketch.text())
     expect result.exit_code == 0
     playback.check(sketch.text(), result.stdout)
+  })
+}
+
+// Generated lists are mostly too short for a crane to be done before the last round.
+test "so does the plan for a long list" (sketch: Sketch, seed: u16) with scenarios {
+  var rng = random.new(seed), long = copy sketch
+  end = rng.below(2) * 10
+  for _ in 0..25 { long.moves.push((end, rng.below(11), rng.below(21))) }
+  with_tool(() => {
+    result = run_command("--effort 10", input: long.text())
+    expect result.exit_code == 0
+    playback.check(long.text(), result.stdout)
   })
 }
 

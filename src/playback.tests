@@ -60,6 +60,7 @@ pub fn check(input: Str, output: Str) {
     empty = crane.rows.filter(row => is_empty_trip(row)).sum(row => (row.to - row.from).abs())
     expect (number(lines_of(sections[index], "Empty")[0][2]) - empty).abs() < tolerance
     check_ready_times(jobs, crane)
+    check_parking(input, crane, drivers[1 - index], start)
   }
 
   for box, job in jobs {
@@ -72,6 +73,38 @@ pub fn check(input: Str, output: Str) {
       expect not job.is_timed or seconds(words[9]) == max(job.from_ready, job.to_ready)
     }
   }
+}
+
+fn check_parking(input: Str, crane: Driver, other: Driver, start: Int) {
+  side = crane.settings[0]
+  trips = crane.rows.count(row => row.words is ["travel", "empty", "to", "park"])
+  line = lines_of(input, "park").first_where(words => words[1] == side) else {
+    expect trips == 0
+    return
+  }
+
+  place = number(line[3])
+  expect crane.position == place and crane.holding == "" and trips <= 1
+
+  // Only the other crane's need for the room may come between its last box and its trip.
+  last_box = crane.rows.find_last_where(row => row.words[0] == "set")
+  done = last_box.map(at => crane.rows[at].end) else start
+  gap = number(lines_of(input, "block")[0][3])
+  toward = if side == "sea" { 1.0 } else { -1.0 }
+  in_way = other.rows.filter(
+    row => row.end > done and [row.from, row.to].any(at => (at - place) * toward < gap - tolerance)
+  )
+
+  var rest = crane.rows.filter(row => row.start >= done).map(row => row.words.join(" "))
+  if in_way.any(row => row.words[0] is "lift" | "set") {
+    while rest.first() is some(row) and row.starts_with("back away") { _ = rest.remove(0) }
+  }
+
+  if not in_way.is_empty() and rest.first() is some(row) and row.starts_with("wait for") {
+    _ = rest.remove(0)
+  }
+
+  expect rest.join(", ") is "" | "park" | "travel empty to park" | "travel empty to park, park"
 }
 
 fn check_ready_times(jobs: Map<Text, Job>, crane: Driver) {

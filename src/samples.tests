@@ -42,6 +42,7 @@ pub data Sketch {
   spaces: List<Tenths>,
   moves: List<(Tenths, Tenths, Minutes)>,
   ready_times: List<[Minutes?; 2]>?,  // The moves take these in turn.
+  parking: [Tenths?; 2],
 }
 
 // The sketch as a planner's file. The gap is at most half the block, so every move can be done.
@@ -53,6 +54,14 @@ pub fn Sketch.text(self) -> Text {
   var text = "block 100 gap {gap}\nstart 0:01\n"
   text += "sea at {sea_home} {crane_text(@paces[..4])}\n"
   text += "land at {land_home} {crane_text(@paces[4..])}\n"
+  if @parking[0] is some(tenths) {
+    text += "park sea at {slack * min(tenths, @parking[1] else 10) / 10}\n"
+  }
+
+  if @parking[1] is some(tenths) {
+    text += "park land at {gap + slack * max(tenths, @parking[0] else 0) / 10}\n"
+  }
+
   for index, tenths in if @spaces.is_empty() { [5] } else { @spaces } {
     text += "space H{index} at {gap + (100 - 2 * gap) * tenths / 10}\n"
   }
