@@ -112,30 +112,27 @@ inline fn Dispatcher.make_stop(edit self, yard: Yard, edit schedule: Schedule, s
   claim @work(schedule, side.other()) == other.after_stop_by(one)
 
   haul = schedule.of(side)[0]
-  other_haul = schedule.of(side.other()).first()
+  position = yard.position_of(@next_place(side, haul))
   if @has_parking {
-    position = yard.position_of(@next_place(side, haul))
-    @visits.push(Visit { side, haul, position, other_haul })
+    @visits.push(Visit { side, haul, position, other_haul: schedule.of(side.other()).first() })
   }
 
-  @go_and_handle(yard, side, haul, other_haul)
+  if not @track.is_clear(yard, side, position) {
+    @give_way(yard, side.other(), schedule.of(side.other()).first(), position)
+  }
+
+  @go_and_handle(yard, side, haul, position)
   if not @is_loaded(side) { _ = schedule.of(side).remove(0) }
 }
 
-// Takes the crane to its next stop, and lifts or sets down there. `other_haul` is the other crane's
-// next.
+// Takes the crane to its next stop, which is clear, and lifts or sets down there.
 inline fn Dispatcher.go_and_handle(
   edit self,
   yard: Yard,
   side: Side,
   haul: Haul,
-  other_haul: Haul?,
+  position: Centimeters,
 ) {
-  position = yard.position_of(@next_place(side, haul))
-  if not @track.is_clear(yard, side, position) {
-    @give_way(yard, side.other(), other_haul, position)
-  }
-
   if @has_ready_times {
     @track.wait_to_lift(side, haul.box, @next_stop(yard, side, haul).wait)
   }

@@ -20,14 +20,20 @@ pub fn Dispatcher.into_plan(take self, yard: Yard) -> Plan {
 fn Dispatcher.replay_and_park(edit self, yard: Yard, visits: [Visit]) {
   endings = PerCrane { sea: ending(yard, :sea, visits), land: ending(yard, :land, visits) }
   for at, visit in visits {
+    Visit { side, haul, .. } = visit
     var other_haul = visit.other_haul
-    if endings.of(visit.side.other()) is some(Ending { done_at, parks_at }) {
-      // Any haul that it had then was given to the other crane later.
+    if endings.of(side.other()) is some(Ending { done_at, parks_at }) {
+      // A haul that it was still to make has been taken from it since.
       if at >= done_at { other_haul = none }
-      if at == parks_at { @park(yard, visit.side.other(), visit.haul) }
+      if at == parks_at { @park(yard, side.other(), haul) }
     }
 
-    @go_and_handle(yard, visit.side, visit.haul, other_haul)
+    position = yard.position_of(@next_place(side, haul))
+    if not @track.is_clear(yard, side, position) {
+      @give_way(yard, side.other(), other_haul, position)
+    }
+
+    @go_and_handle(yard, side, haul, position)
   }
 
   for side in Side.all { @park(yard, side, none) }
@@ -53,13 +59,13 @@ fn Dispatcher.park(edit self, yard: Yard, side: Side, other_haul: Haul?) {
   other = side.other()
   if not @track.is_clear(yard, side, place) {
     if other_haul is none and yard.cranes.of(other).parking is some(other_place) {
-      @track.travel_to_park(yard, other, other_place)
+      @track.travel(yard, other, other_place, action: :travel_to_park)
     } else {
       @give_way(yard, other, other_haul, place)
     }
   }
 
-  @track.travel_to_park(yard, side, place)
+  @track.travel(yard, side, place, action: :travel_to_park)
 }
 
 // How far the cranes that have no more moves are from their parking places. One of them may be done

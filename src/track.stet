@@ -88,7 +88,15 @@ pub fn Track.wait_to_lift(edit self, side: Side, box: Int, duration: Int) {
 
 // Sends the crane to `to`. It first waits where it is until it can get there without stopping,
 // and without arriving sooner than any `not_before`.
-pub fn Track.travel(edit self, yard: Yard, side: Side, to: Centimeters, not_before: Int? = none) {
+pub fn Track.travel(
+  edit self,
+  yard: Yard,
+  side: Side,
+  to: Centimeters,
+  not_before: Int? = none,
+  action: Action = :travel,
+) {
+  proved require action is :travel | :travel_to_park
   proved require @is_clear(yard, side, to) and yard.reaches(side, to)
   proved require if not_before is some(time) { time <= @cranes.of(side.other()).time }
   claim if (old self).is_sound(yard) { @is_sound(yard) }
@@ -97,17 +105,7 @@ pub fn Track.travel(edit self, yard: Yard, side: Side, to: Centimeters, not_befo
   now = @cranes.of(side).time
   soonest = if not_before is some(time) { max(time - duration, now) } else { now }
   @wait_for_room(yard, side, to, duration, soonest)
-  @drive(yard, side, :travel, to, duration)
-}
-
-// The same, for the crane's last trip.
-pub fn Track.travel_to_park(edit self, yard: Yard, side: Side, to: Centimeters) {
-  proved require @is_clear(yard, side, to) and yard.reaches(side, to)
-  claim if (old self).is_sound(yard) { @is_sound(yard) }
-
-  duration = @trip_time(yard, side, to)
-  @wait_for_room(yard, side, to, duration, @cranes.of(side).time)
-  @drive(yard, side, :travel_to_park, to, duration)
+  @drive(yard, side, action, to, duration)
 }
 
 fn Track.wait_for_room(
@@ -148,7 +146,8 @@ pub fn Track.back_away(edit self, yard: Yard, side: Side, wanted: Centimeters) {
   @drive(yard, side, :back_away, to, @trip_time(yard, side, to))
 }
 
-pub fn Track.lift(edit self, yard: Yard, side: Side, box: Int, place: Place) {
+// This, `set_down` and `add` are inline because the search is about 5% slower otherwise.
+pub inline fn Track.lift(edit self, yard: Yard, side: Side, box: Int, place: Place) {
   proved require yard.has_place(place) and @cranes.of(side).position == yard.position_of(place)
   claim if (old self).is_sound(yard) { @is_sound(yard) }
 
@@ -156,7 +155,7 @@ pub fn Track.lift(edit self, yard: Yard, side: Side, box: Int, place: Place) {
   @add(side, :lift(place), yard.cranes.of(side).lift_time, @cranes.of(side).position)
 }
 
-pub fn Track.set_down(edit self, yard: Yard, side: Side, place: Place) {
+pub inline fn Track.set_down(edit self, yard: Yard, side: Side, place: Place) {
   proved require yard.has_place(place) and @cranes.of(side).position == yard.position_of(place)
   claim if (old self).is_sound(yard) { @is_sound(yard) }
 
@@ -194,7 +193,7 @@ pub fn Track.into_plan(take self) -> Plan {
 }
 
 // Adds a leg, unless it takes no time.
-fn Track.add(edit self, side: Side, action: Action, duration: Int, to: Centimeters) {
+inline fn Track.add(edit self, side: Side, action: Action, duration: Int, to: Centimeters) {
   claim every yard: Yard {
     if duration != 0
         and @timelines.of(side).last() is some(leg)
