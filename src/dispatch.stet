@@ -6,6 +6,8 @@
 part dispatch_parking
 
 import ./deadlock { Work, can_finish }
+import ./motion
+import ./parking
 import ./plan { Plan }
 import ./schedule { Handover, Haul, Schedule, is_feasible }
 import ./track { Track, has_room }
@@ -50,8 +52,7 @@ type Turn = first | usual | last
 
 pub fn Dispatcher.new(yard: Yard) -> Dispatcher {
   has_ready_times = yard.moves.any(move => move.last_ready() is some(time) and time > yard.start)
-  has_parking = Side.all.any(side => yard.cranes.of(side).parking is not none)
-  Dispatcher { track: Track.new(yard), has_ready_times, has_parking }
+  Dispatcher { track: Track.new(yard), has_ready_times, has_parking: yard.has_parking() }
 }
 
 pub spec fn Dispatcher.work(self, schedule: Schedule, side: Side) -> Work {
@@ -69,7 +70,7 @@ pub spec fn Dispatcher.can_complete(self, schedule: Schedule) -> Bool {
 
 // What each step relies on, and keeps true.
 pub spec fn Dispatcher.is_ready(self, yard: Yard, schedule: Schedule) -> Bool {
-  @track.ends_apart(yard) and is_feasible(schedule, yard)
+  @track.ends_apart(yard) and is_feasible(schedule, yard) and are_feasible(@visits, yard)
 }
 
 pub spec fn Dispatcher.stops_left(self, schedule: Schedule) -> Int {
@@ -154,6 +155,7 @@ inline fn Dispatcher.go_and_handle(
 // Makes stops until the schedule is finished or deadlocked.
 pub fn Dispatcher.run(edit self, yard: Yard, edit schedule: Schedule) -> Progress {
   proved require @is_ready(yard, schedule)
+  claim @is_ready(yard, schedule)
   claim result == if (old self).can_complete(old schedule) { :finished } else { :deadlocked }
 
   loop {
@@ -182,16 +184,16 @@ pub fn Dispatcher.forecast(
   schedule: Schedule,
   has_more: PerCrane<Bool> = no_more,
 ) -> Cost? {
-  proved require @is_ready(yard, schedule)
+  proved require yard.is_plannable() and @is_ready(yard, schedule)
   claim (result is not none) == @can_complete(schedule)
 
-  var trial = copy self, left = copy schedule
+  var trial = Dispatcher { ..self, visits: [] }, left = copy schedule
   if trial.run(yard, edit left) is :deadlocked { return none }
   is_last = has_more == no_more
   if @has_parking and is_last {
     visits = take trial.visits
     trial = copy self
-    trial.replay_and_park(yard, visits[@visits.size..])
+    trial.replay_and_park(yard, visits)
   }
 
   // The crane that's done first could put off work until after a wait, with no effect on the

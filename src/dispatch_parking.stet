@@ -8,9 +8,23 @@ part of dispatch
 // A stop that was made, and the haul that the other crane then had next.
 data Visit { side: Side, haul: Haul, position: Centimeters, other_haul: Haul? }
 
+spec fn are_feasible(visits: [Visit], yard: Yard) -> Bool {
+  every visit in visits {
+    visit.haul.is_feasible(yard, visit.side)
+      and if visit.other_haul is some(haul) { haul.is_feasible(yard, visit.side.other()) }
+  }
+}
+
+spec fn Dispatcher.is_parked(self, yard: Yard, side: Side) -> Bool {
+  if yard.cranes.of(side).parking is some(place) { @track.cranes.of(side).position == place }
+}
+
 // Ends the plan, once every stop has been made.
 pub fn Dispatcher.into_plan(take self, yard: Yard) -> Plan {
-  if not @has_parking { return @track.into_plan() }
+  proved require yard.is_plannable() and @track.is_sound(yard) and are_feasible(@visits, yard)
+  claim motion.moves_safely(yard, result) and parking.ends_in_place(yard, result)
+
+  if not yard.has_parking() { return @track.into_plan() }
   var parked = Dispatcher.new(yard)
   parked.replay_and_park(yard, @visits)
   parked.track.into_plan()
@@ -18,8 +32,15 @@ pub fn Dispatcher.into_plan(take self, yard: Yard) -> Plan {
 
 // `visits` are all the stops that are left.
 fn Dispatcher.replay_and_park(edit self, yard: Yard, visits: [Visit]) {
+  proved require yard.is_plannable() and @track.ends_apart(yard) and are_feasible(visits, yard)
+  claim if (old @track).is_sound(yard) { @track.is_sound(yard) }
+  claim @is_parked(yard, :sea) and @is_parked(yard, :land)
+
   endings = PerCrane { sea: ending(yard, :sea, visits), land: ending(yard, :land, visits) }
   for at, visit in visits {
+    invariant @track.ends_apart(yard)
+    invariant if (old @track).is_sound(yard) { @track.is_sound(yard) }
+
     Visit { side, haul, .. } = visit
     var other_haul = visit.other_haul
     if endings.of(side.other()) is some(Ending { done_at, parks_at }) {
@@ -36,7 +57,8 @@ fn Dispatcher.replay_and_park(edit self, yard: Yard, visits: [Visit]) {
     @go_and_handle(yard, side, haul, position)
   }
 
-  for side in Side.all { @park(yard, side, none) }
+  @park(yard, :sea, none)
+  @park(yard, :land, none)
 }
 
 // How many of the visits are over when a crane's work is done, and when it may leave to park.
@@ -55,6 +77,14 @@ fn ending(yard: Yard, side: Side, visits: [Visit]) -> Ending? {
 // Does nothing if the crane has no parking place, or is there. `other_haul` is the other crane's
 // next, or none if its work is done too.
 fn Dispatcher.park(edit self, yard: Yard, side: Side, other_haul: Haul?) {
+  proved require yard.is_plannable() and @track.ends_apart(yard)
+  proved require if other_haul is some(haul) { haul.is_feasible(yard, side.other()) }
+  claim if (old @track).is_sound(yard) { @track.is_sound(yard) }
+  claim @track.ends_apart(yard) and @is_parked(yard, side)
+  claim if other_haul is none and (old self).is_parked(yard, side.other()) {
+    @is_parked(yard, side.other())
+  }
+
   place = yard.cranes.of(side).parking else return
   other = side.other()
   if not @track.is_clear(yard, side, place) {

@@ -11,15 +11,23 @@ pub fn is_kept(yard: Yard, plan: Plan) -> Bool {
 
 // A crane that has a parking place ends the plan there, with no box on it.
 pub spec fn ends_parked(yard: Yard, plan: Plan) -> Bool {
-  is_parked(yard.cranes.sea, plan.timelines.sea)
-    and is_parked(yard.cranes.land, plan.timelines.land)
+  ends_in_place(yard, plan)
+    and (yard.cranes.sea.parking is none or ends_empty(plan.timelines.sea))
+    and (yard.cranes.land.parking is none or ends_empty(plan.timelines.land))
 }
 
-spec fn is_parked(crane: Crane, legs: [Leg]) -> Bool {
-  if crane.parking is none { return true }
-  if legs.size == 0 { return crane.parking == crane.home }
-  leg = legs[legs.size - 1]
-  crane.parking == leg.to and (leg.load is none or leg.action is :set_down(_))
+pub spec fn ends_in_place(yard: Yard, plan: Plan) -> Bool {
+  is_in_place(yard.cranes.sea, plan.timelines.sea)
+    and is_in_place(yard.cranes.land, plan.timelines.land)
+}
+
+spec fn is_in_place(crane: Crane, legs: [Leg]) -> Bool {
+  end = if legs.size == 0 { crane.home } else { legs[legs.size - 1].to }
+  if crane.parking is some(place) { end == place }
+}
+
+spec fn ends_empty(legs: [Leg]) -> Bool {
+  if legs.last() is some(leg) { leg.load is none or leg.action is :set_down(_) }
 }
 
 fn is_kept_by(crane: Crane, legs: [Leg]) -> Bool {

@@ -83,7 +83,7 @@ fn Candidate.cost(self) -> Cost {
 // Works in rounds. Each adds moves to the schedule, improves it, and carries out its first part.
 fn propose(yard: Yard, effort: Size, cutoffs: [ClockTime]) -> Plan {
   proved require yard.is_plannable()
-  claim motion.moves_safely(yard, result)
+  claim motion.moves_safely(yard, result) and parking.ends_in_place(yard, result)
 
   var backlog = Backlog.new(yard, cutoffs), dispatcher = Dispatcher.new(yard)
   var queues = Schedule { sea: [], land: [] }

@@ -182,6 +182,13 @@ pub fn Track.into_plan(take self) -> Plan {
     if (old self).is_sound(yard) { motion.moves_safely(yard, result) }
   }
 
+  claim every yard: Yard, side: Side {
+    if (old self).is_sound(yard) {
+      (old self).cranes.of(side).position
+        == end_of(result.timelines.of(side), yard.cranes.of(side).home)
+    }
+  }
+
   var track = self
   finish = track.finish_time()
   for side in Side.all {

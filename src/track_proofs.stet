@@ -23,8 +23,13 @@ spec fn Track.is_driven(self, yard: Yard, side: Side) -> Bool {
   legs = @timelines.of(side)
   crane = yard.cranes.of(side)
   motion.is_unbroken(legs, yard.start, crane.home, @cranes.of(side).time)
-    and @cranes.of(side).position == (if legs.last() is some(leg) { leg.to } else { crane.home })
+    and @cranes.of(side).position == end_of(legs, crane.home)
     and every leg in legs { leg.crane == side and motion.can_perform(yard, crane, leg) }
+}
+
+// Where the legs leave a crane that starts at `home`.
+pub spec fn end_of(legs: [Leg], home: Int) -> Int {
+  if legs.last() is some(leg) { leg.to } else { home }
 }
 
 // From the end of this crane's timeline on, the other crane keeps its distance and never waits for

@@ -64,6 +64,10 @@ pub data Yard {
   moves: List<Move>,
 }
 
+pub fn Yard.has_parking(self) -> Bool {
+  @cranes.sea.parking is not none or @cranes.land.parking is not none
+}
+
 // Somewhere that a box can rest. A space is given by its index in `Yard.spaces`.
 pub type Place = slot(Centimeters) | space(Int)
 
