@@ -199,3 +199,17 @@ test "a crane with a wait ahead of it backs away for the other to park" {
     (:travel, 3600, 100, none),
   ])
 }
+
+test "a crane goes straight to park, if the move that it set out for is then given to the other" {
+  var yard =
+    small_yard("park sea at 0\nmove A from 60 to 90 due 1:00\nmove B from 20 to 30 due 1:00")
+  yard.cranes.sea.home = 6000
+  yard.cranes.land.home = 7000
+  var dispatcher = Dispatcher.new(yard), queues = schedule_of(yard, [:direct(:land), :direct(:sea)])
+  expect dispatcher.step(yard, edit queues) is :advanced
+  expect dispatcher.track.cranes.sea.position == 2000
+
+  queues.land.push(queues.sea.remove(0))
+  expect dispatcher.run(yard, edit queues) is :finished
+  expect dispatcher.into_plan(yard).timelines.sea.map(leg => leg.action) == [:travel_to_park, :park]
+}
