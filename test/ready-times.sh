@@ -29,6 +29,9 @@ grep -q 'wait to lift' plan
 grep -q '^No late boxes' plan
 grep -q '^400 moves' plan
 
+# A file with no park line has to get the plan that it got before there were any.
+[ "$(cksum < plan)" = '739265424 115349' ] || { echo "the plan has changed"; exit 1; }
+
 # Far more than the cranes can keep up with, and then so few that they mostly wait.
 for pace in 10 300; do
   yard 50000 "$pace" | "$PROGRAM" --effort 20 > plan
