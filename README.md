@@ -123,6 +123,8 @@ case only.
 | `land at …` | The same, for the crane that serves trucks. |
 | `space NAME at METERS` | A free space for one box, which both cranes can reach. There may be any number. |
 | `move BOX from PLACE [ready TIME] to PLACE [ready TIME] due TIME` | A box to move. There may be any number. The first ready time says when the box is there to be lifted, and the second when its destination can take it. A place with none is ready from the start. |
+| `park sea at PLACE` | Where the sea crane goes when its work is done. Without this line, it stays where it finishes. |
+| `park land at PLACE` | The same, for the land crane. |
 
 - A NAME or a BOX is a single word, which the plan prints as it was written. The file is refused if
   two boxes, or two spaces, have the same name. Names are the same if they differ only in upper and
@@ -152,6 +154,52 @@ case only.
   which stays taken.
 - If a late box's move has a ready time, its row ends with that time, or the later of two.
 
+## Parking
+
+A crane can be left at its ladder, or where the next shift begins, as in examples/parking.yard:
+
+    block 300 gap 30
+    start 08:00
+
+    sea   at ship   empty 4  loaded 3  lift 25  set 20
+    land  at truck  empty 4  loaded 3  lift 25  set 20
+
+    park sea at ship  # by its ladder
+
+    move MSKU606  from ship   to 90   due 09:00
+    move TGHU707  from truck  to 150  due 09:00
+
+Its plan is:
+
+    Sea crane
+      08:00:00-08:00:25  0 m          lift MSKU606 from the ship end
+      08:00:25-08:00:55  0 m -> 90 m  carry MSKU606
+      08:00:55-08:01:15  90 m         set down MSKU606 at the stack
+      08:01:15-08:01:38  90 m -> 0 m  travel empty to park
+    Empty travel: 90 m
+
+    Land crane
+      08:00:00-08:00:25  300 m           lift TGHU707 from the truck end
+      08:00:25-08:01:15  300 m -> 150 m  carry TGHU707
+      08:01:15-08:01:35  150 m           set down TGHU707 at the stack
+      08:01:35-08:01:38  150 m           park
+    Empty travel: 0 m
+
+    No late boxes
+
+    2 moves, 0 handovers, finished at 08:01:38
+
+- The crane leaves as soon as it has set down its last box, or at the start if it has no moves, and
+  stays there until the plan ends. If it's there already, there's no trip.
+- The trip counts in its empty travel and in the finish, also when plans are ranked. So a `park` line
+  can change the order of the moves. Lateness still comes first.
+- **If the other crane still needs the room** for a lift or a set-down, the trip is put off until
+  after the last of those. Meanwhile the crane waits, and backs away if it's in the way.
+- If the other crane only stands in the way, it makes room, even if it has finished and has no `park`
+  line.
+- The file is refused if a crane has two `park` lines or can't reach its place, or if the land
+  crane's place isn't at least the gap past the sea crane's.
+
 ## What's proved, checked and tested
 
 **Proved of the planner,** for every yard that's accepted and every effort:
@@ -163,6 +211,7 @@ case only.
   lift. No trip takes a whole second more than it needs. It isn't proved that every trip is needed.
 - Each crane keeps to the block, its speeds and its handling times, and stands over the place of
   each lift and set-down.
+- A crane with a `park` line ends the plan at that place.
 - The plan is never worse than with `--effort 0`: it has no more lateness in total, and if it has
   the same, it finishes no later.
 
@@ -175,6 +224,7 @@ print no plan. It's proved that the checks can't be skipped, and that in any pla
   It stays on that crane until it's set down, in a free space or at its destination. A crane holds
   one box, and so does a space.
 - Each box is delivered exactly once, at its destination.
+- A crane with a `park` line ends the plan with no box on it.
 - No box is lifted before it's there, or set down at its destination before that's ready.
 - A crane waits to lift only while it's empty and one of that box's ready times is still to come.
 
@@ -182,9 +232,9 @@ They also check that a box isn't lifted so soon that it would hang until its des
 and that a wait to lift ends just when the crane has to leave. Those two checks are only tested.
 
 **Proved of the input and the report.**
-- A file is accepted only if the cranes start the gap apart, both reach every space, every move can
-  be done, and no two boxes or two spaces have the same name. That covers every pair of names in the
-  file, but which different spellings count as the same is only tested.
+- A file is accepted only if the cranes start the gap apart and can park the gap apart, both reach
+  every space, every move can be done, and no two boxes or two spaces have the same name. That covers
+  every pair of names in the file, but which different spellings count as the same is only tested.
 - No plan is printed if a due time or a ready time is more than 12 hours before the start, or a due
   time is more than 12 hours before one of its ready times.
 - The late list has each box that's delivered after its due time once, with its right times, and no
@@ -195,15 +245,17 @@ and that a wait to lift ends just when the crane has to leave. Those two checks 
 
 **Where the proofs stop.** They're about runs that finish, so they don't quite say that a plan is
 always printed. One of the checks could fail, or memory could run out: a move takes up to about
-2.7 KB. Overflow of times and totals, and some indexes outside the search, are checked as the program
-runs, and would stop it with 101.
+2.7 KB, or 3 KB if there's a `park` line. Overflow of times and totals, and some indexes outside the
+search, are checked as the program runs, and would stop it with 101.
 
 **Only tested.**
 - That the planner passes the checks, and how good its plans are. One test compares the search with
   trying every schedule for three moves. Others try that work which is due tomorrow doesn't make a
   rush late, that moves which aren't ready don't crowd out those that are, and that one crane's long
   wait doesn't hold up the other.
-- That a file with no ready times gets the same plan as before there were any.
+- That a file with no ready times, or with no `park` line, gets the same plan as before there were
+  any.
+- That a crane makes one trip to park, as soon as it may, and that the search counts that trip.
 - That every line of the file is read, that its words and numbers are read rightly, that two names
   which differ only in case or only look the same are refused, and that every valid file is accepted.
 - The rest of the text: the timelines' rows, a late box's due and delivery times, the distance spent
@@ -219,7 +271,7 @@ All of it is in src/.
 |-|-|
 | The input | `units`, `yard`, `yard_file` |
 | Choosing what to do | `planner` takes moves from the `backlog` into a `schedule`, which `search` improves, and keeps the best of up to four plans |
-| Working out when | `dispatch` decides who goes first, and `track` times the trips to make a `plan` |
-| The checks | `motion`, `boxes`, `readiness` |
+| Working out when | `dispatch` decides who goes first, `dispatch_parking` adds the trips to park, and `track` times the trips to make a `plan` |
+| The checks | `motion`, `boxes`, `readiness`, `parking` |
 | The output | `tally` works out the figures for `report`, which `main` prints |
 | Proofs that never run | `deadlock` for the order of stops, and `paths` and `track_proofs` for their timing |
