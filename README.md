@@ -202,13 +202,16 @@ Its plan is:
 
 ## What's proved, checked and tested
 
+The proofs are about the yard as the program has read it, so they wouldn't catch a misread line.
+
 **Proved of the planner,** for every yard that's accepted and every effort:
-- It never deadlocks, and it comes to an end. That includes the moves that it adds while a schedule
-  is partly carried out, and the schedules that it judges on a shortened copy of the timelines.
-- The cranes keep their minimum distance at every moment, including between whole seconds while they
-  travel. Neither timeline has a hole or a jump.
+- The plan never leaves each crane waiting for the other, and planning comes to an end.
+- The cranes keep their minimum distance at every moment, including while they travel. This takes
+  each trip to be at one steady speed for the whole of its row, which may be a little below the
+  crane's top speed.
+- Neither timeline has a hole or a jump.
 - Until the plan ends, at least one crane is always moving, lifting, setting down or waiting to
-  lift. No trip takes a whole second more than it needs. It isn't proved that every trip is needed.
+  lift. No trip takes a whole second more than it needs.
 - Each crane keeps to the block, its speeds and its handling times, and stands over the place of
   each lift and set-down.
 - A crane with a `park` line ends the plan at that place.
@@ -216,6 +219,10 @@ Its plan is:
   the same, it finishes no later.
 
 The rules about how the cranes move are also checked on every run.
+
+**It isn't proved or checked that every trip, or every wait for the other crane, is needed.** In a
+list of over 16 moves, a crane may now and then make a needless detour, or wait for hours to park or
+with a box hanging on it. REVIEWS.md has examples.
 
 **Checked on every run.** That the planner keeps track of the boxes, and keeps to the ready times,
 isn't proved. Separate code checks both, and if a check failed, the program would stop with 101 and
@@ -228,20 +235,20 @@ print no plan. It's proved that the checks can't be skipped, and that in any pla
 - No box is lifted before it's there, or set down at its destination before that's ready.
 - A crane waits to lift only while it's empty and one of that box's ready times is still to come.
 
-They also check that a box isn't lifted so soon that it would hang until its destination is ready,
-and that a wait to lift ends just when the crane has to leave. Those two checks are only tested.
+Two more checks run every time, but it's only tested that they work. One is that a box isn't lifted
+so soon that it would hang until its destination is ready. The other is that a wait to lift ends
+just when the crane has to leave.
 
 **Proved of the input and the report.**
 - A file is accepted only if the cranes start the gap apart and can park the gap apart, both reach
-  every space, every move can be done, and no two boxes or two spaces have the same name. That covers
-  every pair of names in the file, but which different spellings count as the same is only tested.
+  every space, every move can be done, and no two boxes or two spaces have the same name. Which
+  different spellings count as the same name is only tested.
 - No plan is printed if a due time or a ready time is more than 12 hours before the start, or a due
   time is more than 12 hours before one of its ready times.
-- The late list has each box that's delivered after its due time once, with its right times, and no
-  other box. The total lateness, the count of handovers and each crane's empty travel are exact.
-- The report that's printed is for that plan and those figures. Each crane's section has its own
-  empty travel, and the late section has the total and a row with each box's name, its lateness and
-  the later of any ready times.
+- Each box that's delivered after its due time is counted late once, and no other box is. Its
+  lateness, the total, the count of handovers and each crane's empty travel are worked out exactly.
+- The report prints each crane's own empty travel and the total lateness. It has a row for each late
+  box, with its name, its lateness and the later of any ready times.
 
 **Where the proofs stop.** They're about runs that finish, so they don't quite say that a plan is
 always printed. One of the checks could fail, or memory could run out: a move takes up to about
@@ -251,11 +258,13 @@ search, are checked as the program runs, and would stop it with 101.
 **Only tested.**
 - That the planner passes the checks, and how good its plans are. One test compares the search with
   trying every schedule for three moves. Others try that work which is due tomorrow doesn't make a
-  rush late, that moves which aren't ready don't crowd out those that are, and that one crane's long
-  wait doesn't hold up the other.
+  rush late, and that moves which aren't ready don't crowd out those that are.
 - That a file with no ready times, or with no `park` line, gets the same plan as before there were
   any.
-- That a crane makes one trip to park, as soon as it may, and that the search counts that trip.
+- That one crane's long wait doesn't hold up the other, and that a crane makes one trip to park, as
+  soon as it may. Neither always holds in a list of over 16 moves.
+- That the search counts the trip to park. If a crane is done long before the other in a long list,
+  the search counts that trip's distance but not its time. The printed figures always count both.
 - That every line of the file is read, that its words and numbers are read rightly, that two names
   which differ only in case or only look the same are refused, and that every valid file is accepted.
 - The rest of the text: the timelines' rows, a late box's due and delivery times, the distance spent
