@@ -95,3 +95,77 @@ a real file.
 One more thing was seen, at sizes beyond a real shift. With many late moves for one crane, and as many
 that are due later for the other, the time at effort 0 grows with the square of the list: 0.5 s for
 20,000 moves, and 7 s for 80,000.
+
+## 2027-01-07, at 1feacf2
+
+The code hasn't changed since the review above, so its bugs still stand and aren't repeated here.
+
+**Tried.** Over 100,000 generated yards, most of them with 16 moves or fewer or at effort 0, and some
+with unequal cranes or other starting places. None panicked. These found nothing more:
+- Yards built from a plan with no late boxes: 3 of 4,800 got any lateness, at most 8 minutes in all.
+- Cranes that never meet, against trying every order of up to 7 moves each, with ready times and park
+  lines: 1,995 of 2,000 got the best plan. Effort 0 kept to README.md's order in 2,000 longer lists.
+- 2,000 files with no park line got the same plan from a build from before there were any, and
+  likewise for ready times. Shifting every time by 500 hours, or adding past ready times, did no harm.
+- Options, closed input and output, keywords as names, and odd ways to write numbers and times.
+  Shifts of 400 moves took at most 8 s.
+
+The bugs came from mixing a ship's rush with a few boxes that cross its path and aren't due until
+tomorrow.
+
+### Bugs, worst first
+
+Neither needs a ready time or a park line, and both happen at the default effort and at effort 0. The
+inputs use these shell functions:
+
+    # $1 is both cranes' loaded speed.
+    yard() {
+      printf '%s\n' 'block 300 gap 30' 'start 08:00' \
+        "sea at ship empty 4 loaded $1 lift 25 set 20" "land at truck empty 4 loaded $1 lift 25 set 20"
+    }
+    # $2 boxes, named $1 and a number, that all make the move $3.
+    boxes() { for i in $(seq $2); do echo "move $1$i $3"; done; }
+
+**1. Boxes that are due tomorrow make a ship's box late, though it had 5 minutes to spare.**
+
+    { yard 1.5; boxes S 16 'from ship to 270 due 09:22'
+      boxes T 4 'from truck to 30 due 32:00'; } | tmp/main
+
+- Right: no late boxes. The ship's boxes alone are done at 09:17:00, and the others can follow. The
+  program prints such a plan if they're `from truck ready 09:22`. NOTES.md says that lateness comes
+  first, and that if boxes are late, a second plan "holds back the moves that are due after them, even
+  if a crane then stands idle". README.md says it's tested that work due tomorrow doesn't make a rush
+  late.
+- Got: `1 box late, by 00:02:08 in total`. All four T boxes are delivered during the rush.
+- With `yard 1` and `due 09:46`, the total is 00:09:53. Of 324 such yards with 5 minutes to spare, 20
+  had a late box, all at loaded speeds of 1.5 m/s or less.
+- With less to spare, it also happens to faster cranes and in short lists. Try `yard 3`, 60 boxes
+  `to 250 due 11:11` and one `to 40` (7 s late), or `yard 1.5`, 12 boxes `to 250 due 08:54` and four
+  `to 60` (00:02:54 late).
+
+**2. A box that's due tomorrow is lifted at once, and hangs for hours while a late rush goes by.**
+
+    { yard 3; boxes S 60 'from ship to 250 due 10:00'
+      boxes T 1 'from truck to 40 due 32:00'; } | tmp/main
+
+- Right: T1 stays on the ground until the land crane can carry it. NOTES.md says that such a move is
+  held back. Lifting it at 10:51:14 would change no delivery, nor the finish or the empty travel.
+- Got: `08:00:25-10:51:39  300 m  wait for the sea crane, holding T1`. At effort 0 it hangs until
+  10:19:39.
+- Unlike bug 1 of the last review, the other crane is busy and the way isn't clear. README.md warns of
+  a hanging box only in a list of over 16 moves, but with 15 ship's boxes that are `due 08:00`, T1
+  hangs for 46 minutes in a list of 16.
+
+### For the owner to decide
+
+- **A truck that comes after midnight can be ignored without warning.** With `start 08:00`,
+  `move A from 250 to truck ready 00:30 due 24:40` is set down at the truck end at 08:01:15, over 16
+  hours before the truck that was meant. README.md allows it, since 00:30 is within 12 hours of the
+  start. Should a ready time that's before the start, and a day before its due time, be refused?
+- **A box is handed over to save a few meters.** Take `space H1 at 60`, and the moves
+  `A from ship to 70`, `B from ship to 20` and `C from truck to 60`, due at 09:00, and
+  `D from ship ready 10:00 to 10 due 11:00`. The sea crane leaves A 10 m short, and the land crane
+  lifts it again. The ranking asks for that, as an extra lift costs nothing in it. Should it?
+- **One container can get two moves if its name is typed in look-alike letters.** `MSKU1` is accepted
+  beside the full-width `ＭＳＫＵ1`, or beside `МSKU1` with a Cyrillic М. That fits README.md's rule for
+  names, though its list of tests says that names which "only look the same are refused".
