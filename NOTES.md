@@ -1,14 +1,7 @@
 # Notes
 
 ## Open questions
-- **What if a parking place is in the other crane's way?** A crane can't both go there at once and
-  stay there, if the other still has a lift or a set-down within the gap of it, or beyond it. So it
-  waits where it is, backs away if it has to, and makes one trip to park after the last of those.
-  It could instead park at once and come out again, at the cost of more empty travel.
-- **What if a crane with no `park` line finishes in the way of the other's parking place?** It can't
-  stay there, so it backs away just far enough.
-- **Is it right to refuse parking places that no plan could end at?** A file is refused if a crane
-  can't reach its place, or if the land crane's isn't at least the gap past the sea crane's.
+None.
 
 ## Rules that must always hold
 1. The cranes are never closer than their minimum distance, whether they're standing or traveling.
@@ -55,7 +48,19 @@ The owner has decided these:
   that's ready, even at the cost of empty travel.
 - A crane with a `park` line goes there as soon as it has set down its last box, or at the start if
   it has no moves, and stays until the plan ends. One with none stays where it finishes.
-- The trip to park counts in the empty travel and in the finish, also when plans are ranked.
+- If the other crane still has a lift or a set-down within the gap of a parking place, or beyond it,
+  the trip to park comes after the last of those, even if that's hours away. The crane doesn't park
+  and come out again.
+- A crane with no `park` line that finishes in the way of the other's parking place backs away just
+  far enough.
+- A file is refused if a crane can't reach its parking place, or if the land crane's isn't at least
+  the gap past the sea crane's.
+- The trip to park counts in the empty travel and in the finish, also when plans are ranked. It may
+  make a box late by a second or two, and in a long list the search may miss its time.
+- A time that's within 12 hours of the start, or after it, is taken as written, with no warning that
+  another day may have been meant.
+- An extra lift costs nothing in the ranking, so a box may be handed over to save a few meters.
+- Names in look-alike letters, such as full-width or Cyrillic ones, are different names.
 
 And these also hold:
 - A trip is rounded up to a whole second, and the crane goes slightly slower to fill it.

@@ -1,5 +1,7 @@
 # Reviews
 
+The owner has decided all the questions below as the program behaved, and NOTES.md has the rules.
+
 ## 2027-01-07, at 70482cc
 
 **Tried.** About 35,000 generated yards, with handovers, ready times and park lines, mostly at effort
