@@ -631,3 +631,38 @@ test "the moves are ordered so as to end near the parking place" with scenarios 
     """
   expect_plan(input, stdout)
 }
+
+// The plan for the usual block from 08:00 with these lines, with single spaces between its words.
+fn rows_for(lines: [Text], args: Str = "") -> List<Text> {
+  pace = "empty 4 loaded 3 lift 25 set 20"
+  block = "block 300 gap 30\nstart 08:00\nsea at ship {pace}\nland at truck {pace}\n"
+  result = run_command(args, input: block + lines.join("\n"))
+  expect result.exit_code == 0
+  result.stdout.lines().map(line => line.words().list().join(" "))
+}
+
+test "a crane goes directly to its next lift, though the search first chose another"
+    with scenarios {
+  moves = Map.of_pairs([
+    ('A', "120 to 0 due 14:45"),
+    ('B', "110 to 0 due 17:00"),
+    ('D', "300 ready 08:20 to 0 due 08:35"),
+    ('E', "0 ready 09:45 to 200 due 21:00"),
+    ('I', "0 ready 10:30 to 40 due 21:00"),
+    ('J', "150 to 0 due 16:05"),
+    ('K', "240 to 0 due 17:40"),
+    ('L', "100 to 0 due 15:10"),
+    ('P', "90 to 0 due 17:45"),
+    ('Q', "90 to 0 due 08:50"),
+  ])
+  var lines: List<Text> = ["space H1 at 150"]
+  for box in "ABCDEFGHIJKLMNOPQR".chars {
+    lines.push("move {box} from {moves.get(box) else "0 to 300 due 21:00"}")
+  }
+
+  with_tool(() => {
+    rows = rows_for(lines)
+    expect rows.has("08:08:14-08:08:27 150 m -> 100 m travel empty")
+    expect rows.has("08:08:27-08:08:52 100 m lift L from the stack")
+  })
+}
