@@ -73,6 +73,32 @@ pub fn check(input: Str, output: Str) {
       expect not job.is_timed or seconds(words[9]) == max(job.from_ready, job.to_ready)
     }
   }
+
+  check_nothing_is_wasted(input, output)
+}
+
+// The rules that need no acting out, so they're quick even for a long shift.
+pub fn check_nothing_is_wasted(input: Str, output: Str) {
+  sections = output.split_text("\n\n").list()
+  drivers = [driver(input, "sea", sections[0]), driver(input, "land", sections[1])]
+  gap = number(lines_of(input, "block")[0][3])
+  for index, crane in drivers { check_empty_trips(crane, drivers[1 - index], gap) }
+}
+
+// A trip ends at the crane's next lift, or just the gap from where the other crane goes on to stop.
+fn check_empty_trips(crane: Driver, other: Driver, gap: F64) {
+  for at, row in crane.rows {
+    match row.words {
+      ["travel", "empty"] =>
+        expect crane.rows[at..].first_where(next => next.words[0] == "lift")?.from == row.to
+      ["back", "away", ..] => expect other.rows.any(
+        stop => (stop.words[0] is "lift" | "set" or stop.words.last() == "park")
+          and stop.end >= row.start
+          and ((stop.to - row.to).abs() - gap).abs() < tolerance
+      )
+      else => {}
+    }
+  }
 }
 
 fn check_parking(input: Str, crane: Driver, other: Driver, start: Int) {
