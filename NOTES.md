@@ -22,9 +22,8 @@ None.
 12. No box is lifted before it's there, or set down at its destination before that's ready.
 13. A box doesn't hang on a crane while its truck is awaited. The crane that delivers it lifts it no
     sooner than the destination's ready time, less that crane's lift time and loaded trip time.
-14. A file with no ready times gets the same plan as it did before there were any.
-15. A crane with a `park` line ends the plan at that place, with no box on it.
-16. A file with no `park` line gets the same plan as it did before there were any.
+14. A crane with a `park` line ends the plan at that place, with no box on it.
+15. A crane travels empty only to lift a box, to park or to make room.
 
 ## Other rules
 The owner has decided these:
@@ -69,8 +68,8 @@ And these also hold:
   moves that are due after them, even if a crane then stands idle. The better plan is printed.
 - A crane that has to wait does so where it is, and then makes its trip without stopping.
 - A crane backs away as soon as it's free, and only as far as it has to. If its own next stop is far
-  enough, it goes there instead, unless it would be too early. It may back away with a box, which
-  isn't counted as empty travel.
+  enough, it goes there instead, unless it would be too early or that stop isn't chosen yet. It may
+  back away with a box, which isn't counted as empty travel.
 - A box for a handover isn't lifted while a ready time keeps its space taken. Its crane waits empty
   for the other crane, until it could reach the space as that one's last wait to lift ends.
 - A box is handed over at most once, at a space between where it starts and its destination. A move

@@ -280,7 +280,7 @@ All of it is in src/.
 |-|-|
 | The input | `units`, `yard`, `yard_file` |
 | Choosing what to do | `planner` takes moves from the `backlog` into a `schedule`, which `search` improves, and keeps the best of up to four plans |
-| Working out when | `dispatch` decides who goes first, `dispatch_parking` adds the trips to park, and `track` times the trips to make a `plan` |
+| Working out when | `dispatch` decides who goes first, `dispatch_replay` times the stops again with the trips to park, and `track` times the trips to make a `plan` |
 | The checks | `motion`, `boxes`, `readiness`, `parking` |
 | The output | `tally` works out the figures for `report`, which `main` prints |
 | Proofs that never run | `deadlock` for the order of stops, and `paths` and `track_proofs` for their timing |

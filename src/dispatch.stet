@@ -3,7 +3,7 @@
 //
 // Only the order of the stops at a space is tracked here, and not their times. The track keeps a
 // crane away from a space until the other crane has finished there and left.
-part dispatch_parking
+part dispatch_replay
 
 import ./deadlock { Work, can_finish }
 import ./motion
@@ -22,9 +22,9 @@ pub const no_more = PerCrane { sea: false, land: false }
 
 pub type Dispatcher {
   pub track: Track,
-  has_ready_times: Bool,     // Some move has one that's after the start.
-  has_parking: Bool,         // Some crane has a parking place.
-  visits: List<Visit> = [],  // The stops so far, if it has.
+  has_ready_times: Bool,      // Some move has one that's after the start.
+  keeps_visits: Bool = true,  // A forecast is quicker without them.
+  visits: List<Visit> = [],   // The stops so far.
   to_collect: PerCrane<List<Handover>> = PerCrane { sea: [], land: [] },
   lateness: TotalLateness = 0,  // For the boxes delivered so far.
 }
@@ -52,7 +52,7 @@ type Turn = first | usual | last
 
 pub fn Dispatcher.new(yard: Yard) -> Dispatcher {
   has_ready_times = yard.moves.any(move => move.last_ready() is some(time) and time > yard.start)
-  Dispatcher { track: Track.new(yard), has_ready_times, has_parking: yard.has_parking() }
+  Dispatcher { track: Track.new(yard), has_ready_times }
 }
 
 pub spec fn Dispatcher.work(self, schedule: Schedule, side: Side) -> Work {
@@ -114,12 +114,14 @@ inline fn Dispatcher.make_stop(edit self, yard: Yard, edit schedule: Schedule, s
 
   haul = schedule.of(side)[0]
   position = yard.position_of(@next_place(side, haul))
-  if @has_parking {
-    @visits.push(Visit { side, haul, position, other_haul: schedule.of(side.other()).first() })
+  var other_goes_on = not schedule.of(side.other()).is_empty()
+  if not @track.is_clear(yard, side, position) {
+    other_goes_on = @give_way(yard, side.other(), schedule.of(side.other()).first(), position)
   }
 
-  if not @track.is_clear(yard, side, position) {
-    @give_way(yard, side.other(), schedule.of(side.other()).first(), position)
+  if @keeps_visits {
+    other_haul = if other_goes_on { schedule.of(side.other()).first() } else { none }
+    @visits.push(Visit { side, haul, position, other_haul })
   }
 
   @go_and_handle(yard, side, haul, position)
@@ -173,7 +175,7 @@ pub fn Dispatcher.recent(self) -> Dispatcher {
   // Its times may be wrong, but it deadlocks on just the same schedules.
   claim every schedule: Schedule { result.can_complete(schedule) == @can_complete(schedule) }
 
-  Dispatcher { ..self, track: @track.recent(), visits: [] }
+  Dispatcher { ..self, track: @track.recent(), keeps_visits: false, visits: [] }
 }
 
 // What the plan would cost with this schedule for the rest of it, or none if it would deadlock.
@@ -187,10 +189,11 @@ pub fn Dispatcher.forecast(
   proved require yard.is_plannable() and @is_ready(yard, schedule)
   claim (result is not none) == @can_complete(schedule)
 
-  var trial = Dispatcher { ..self, visits: [] }, left = copy schedule
-  if trial.run(yard, edit left) is :deadlocked { return none }
   is_last = has_more == no_more
-  if @has_parking and is_last {
+  parks = is_last and yard.has_parking()
+  var trial = Dispatcher { ..self, keeps_visits: parks, visits: [] }, left = copy schedule
+  if trial.run(yard, edit left) is :deadlocked { return none }
+  if parks {
     visits = take trial.visits
     trial = copy self
     trial.replay_and_park(yard, visits)
@@ -328,8 +331,14 @@ fn Dispatcher.is_free(self, space: Int) -> Bool {
 }
 
 // Gets a crane out of the way of `wanted`. If its own next stop is far enough, and it wouldn't be
-// too early, it just goes there.
-fn Dispatcher.give_way(edit self, yard: Yard, side: Side, next: Haul?, wanted: Centimeters) {
+// too early, it just goes there, and the result is true.
+fn Dispatcher.give_way(
+  edit self,
+  yard: Yard,
+  side: Side,
+  next: Haul?,
+  wanted: Centimeters,
+) -> Bool {
   proved require @track.ends_apart(yard) and yard.reaches(side.other(), wanted)
   proved require if next is some(haul) { haul.is_feasible(yard, side) }
   proved require not @track.is_clear(yard, side.other(), wanted)
@@ -339,9 +348,11 @@ fn Dispatcher.give_way(edit self, yard: Yard, side: Side, next: Haul?, wanted: C
   if next is some(haul) {
     Stop { position, wait, .. } = @next_stop(yard, side, haul)
     if wait == 0 and has_room(yard, side, position, wanted) {
-      return @track.travel(yard, side, position)
+      @track.travel(yard, side, position)
+      return true
     }
   }
 
   @track.back_away(yard, side, wanted)
+  false
 }

@@ -1,11 +1,12 @@
-// Sends the cranes to their parking places.
+// Times the plan again, once every stop is known.
 //
-// Which box is a crane's last isn't known until the whole plan is made, since a later round may
-// give it another. So the stops are noted as they're made, and then made again in the same order,
-// with the trips to park among them.
+// A later round may change which box a crane lifts next, and which is its last. So the stops are
+// noted as they're made, and then made again in the same order. This time a crane only sets out for
+// a stop that it will make, and the trips to park are among them.
 part of dispatch
 
-// A stop that was made, and the haul that the other crane then had next.
+// A stop that was made, and the haul that the other crane may go on to if it's in the way. There's
+// none if it backed away, since a longer trip can take a second more to clear the room.
 data Visit { side: Side, haul: Haul, position: Centimeters, other_haul: Haul? }
 
 spec fn are_feasible(visits: [Visit], yard: Yard) -> Bool {
@@ -24,10 +25,20 @@ pub fn Dispatcher.into_plan(take self, yard: Yard) -> Plan {
   proved require yard.is_plannable() and @track.is_sound(yard) and are_feasible(@visits, yard)
   claim motion.moves_safely(yard, result) and parking.ends_in_place(yard, result)
 
-  if not yard.has_parking() { return @track.into_plan() }
-  var parked = Dispatcher.new(yard)
-  parked.replay_and_park(yard, @visits)
-  parked.track.into_plan()
+  var replayed = Dispatcher.new(yard)
+  replayed.replay_and_park(yard, with_true_hauls(take @visits))
+  replayed.track.into_plan()
+}
+
+// Where the other crane had a haul to go on to, it gets the one that it really made next.
+fn with_true_hauls(take visits: List<Visit>) -> List<Visit> {
+  var mended = visits, next = PerCrane<Haul?> { sea: none, land: none }
+  for edit visit in reverse mended {
+    if visit.other_haul is not none { visit.other_haul = next.of(visit.side.other()) }
+    next.of(visit.side) = visit.haul
+  }
+
+  mended
 }
 
 // `visits` are all the stops that are left.
@@ -36,22 +47,21 @@ fn Dispatcher.replay_and_park(edit self, yard: Yard, visits: [Visit]) {
   claim if (old @track).is_sound(yard) { @track.is_sound(yard) }
   claim @is_parked(yard, :sea) and @is_parked(yard, :land)
 
-  endings = PerCrane { sea: ending(yard, :sea, visits), land: ending(yard, :land, visits) }
+  parks_at = PerCrane {
+    sea: turn_to_park(yard, :sea, visits),
+    land: turn_to_park(yard, :land, visits),
+  }
+
   for at, visit in visits {
     invariant @track.ends_apart(yard)
     invariant if (old @track).is_sound(yard) { @track.is_sound(yard) }
 
-    Visit { side, haul, .. } = visit
-    var other_haul = visit.other_haul
-    if endings.of(side.other()) is some(Ending { done_at, parks_at }) {
-      // A haul that it was still to make has been taken from it since.
-      if at >= done_at { other_haul = none }
-      if at == parks_at { @park(yard, side.other(), haul) }
-    }
+    Visit { side, haul, other_haul, .. } = visit
+    if parks_at.of(side.other()) == at { @park(yard, side.other(), haul) }
 
     position = yard.position_of(@next_place(side, haul))
     if not @track.is_clear(yard, side, position) {
-      @give_way(yard, side.other(), other_haul, position)
+      _ = @give_way(yard, side.other(), other_haul, position)
     }
 
     @go_and_handle(yard, side, haul, position)
@@ -61,17 +71,14 @@ fn Dispatcher.replay_and_park(edit self, yard: Yard, visits: [Visit]) {
   @park(yard, :land, none)
 }
 
-// How many of the visits are over when a crane's work is done, and when it may leave to park.
-data Ending { done_at: Int, parks_at: Int }
-
-// A crane stays once it has parked, so it first lets the other make every stop that needs the room.
-fn ending(yard: Yard, side: Side, visits: [Visit]) -> Ending? {
+// How many of the visits are over when the crane may leave to park. It stays once it has parked, so
+// it first lets the other make every stop that needs the room.
+fn turn_to_park(yard: Yard, side: Side, visits: [Visit]) -> Int? {
   place = try yard.cranes.of(side).parking
-  last_own = visits.find_last_where(visit => visit.side == side) else -1
   last_in_way = visits.find_last_where(
     visit => visit.side == side or not has_room(yard, side, place, visit.position)
   ) else -1
-  Ending { done_at: last_own + 1, parks_at: last_in_way + 1 }
+  last_in_way + 1
 }
 
 // Does nothing if the crane has no parking place, or is there. `other_haul` is the other crane's
@@ -91,7 +98,7 @@ fn Dispatcher.park(edit self, yard: Yard, side: Side, other_haul: Haul?) {
     if other_haul is none and yard.cranes.of(other).parking is some(other_place) {
       @track.travel(yard, other, other_place, action: :travel_to_park)
     } else {
-      @give_way(yard, other, other_haul, place)
+      _ = @give_way(yard, other, other_haul, place)
     }
   }
 
