@@ -666,3 +666,107 @@ test "a crane goes directly to its next lift, though the search first chose anot
     expect rows.has("08:08:27-08:08:52 100 m lift L from the stack")
   })
 }
+
+// So many boxes that all make one move, named by the prefix and a number from 1.
+fn boxes(prefix: Str, count: Size, move: Str) -> List<Text> {
+  List.filled_by(count, index => "move {prefix}{index + 1} from {move}")
+}
+
+test "a box stays on the ground while a rush goes by" with scenarios {
+  lines = boxes("S", 60, "ship to 250 due 10:00") + boxes("T", 1, "truck to 40 due 32:00")
+  with_tool(() => {
+    rows = rows_for(lines, each("", "--effort 0"))
+    expect not rows.any(row => row.contains("holding"))
+  })
+}
+
+// Four boxes from the ship that are overdue, and one that has to wait for them to cross the block.
+fn overdue_ship(land_lift_time: Int) -> Text {
+  """
+    block 300 gap 30
+    start 08:00
+    sea at ship empty 4 loaded 3 lift 25 set 20
+    land at truck empty 4 loaded 3 lift {land_lift_time} set 20
+    move S1 from ship to 220 due 08:00
+    move S2 from ship to 230 due 08:00
+    move S3 from ship to 240 due 08:00
+    move S4 from ship to 250 due 08:00
+    move T1 from truck to 40 due 32:00
+    """
+}
+
+test "a crane waits empty if its box would hang for 10 minutes, but not for less" with scenarios {
+  (lift_time, first_rows) = each(
+    (
+      25,
+      """
+        08:00:00-08:10:37  300 m          wait for the sea crane
+          08:10:37-08:11:02  300 m          lift T1 from the truck end
+        """,
+    ),
+    (
+      62,
+      """
+        08:00:00-08:10:00  300 m          wait for the sea crane
+          08:10:00-08:11:02  300 m          lift T1 from the truck end
+        """,
+    ),
+    (
+      63,
+      """
+        08:00:00-08:01:03  300 m          lift T1 from the truck end
+          08:01:03-08:11:02  300 m          wait for the sea crane, holding T1
+        """,
+    ),
+  )
+  stdout = """
+    Sea crane
+      08:00:00-08:00:25  0 m            lift S1 from the ship end
+      08:00:25-08:01:39  0 m -> 220 m   carry S1
+      08:01:39-08:01:59  220 m          set down S1 at the stack
+      08:01:59-08:02:54  220 m -> 0 m   travel empty
+      08:02:54-08:03:19  0 m            lift S2 from the ship end
+      08:03:19-08:04:36  0 m -> 230 m   carry S2
+      08:04:36-08:04:56  230 m          set down S2 at the stack
+      08:04:56-08:05:54  230 m -> 0 m   travel empty
+      08:05:54-08:06:19  0 m            lift S3 from the ship end
+      08:06:19-08:07:39  0 m -> 240 m   carry S3
+      08:07:39-08:07:59  240 m          set down S3 at the stack
+      08:07:59-08:08:59  240 m -> 0 m   travel empty
+      08:08:59-08:09:24  0 m            lift S4 from the ship end
+      08:09:24-08:10:48  0 m -> 250 m   carry S4
+      08:10:48-08:11:08  250 m          set down S4 at the stack
+      08:11:08-08:12:08  250 m -> 10 m  back away for the land crane
+      08:12:08-08:12:49  10 m           park
+    Empty travel: 930 m, including 240 m to back away
+
+    Land crane
+      {first_rows}
+      08:11:02-08:12:29  300 m -> 40 m  carry T1
+      08:12:29-08:12:49  40 m           set down T1 at the stack
+    Empty travel: 0 m
+
+    Late boxes
+      S1  due 08:00:00  delivered 08:01:59  late by 00:01:59
+      S2  due 08:00:00  delivered 08:04:56  late by 00:04:56
+      S3  due 08:00:00  delivered 08:07:59  late by 00:07:59
+      S4  due 08:00:00  delivered 08:11:08  late by 00:11:08
+    4 boxes late, by 00:26:02 in total
+
+    5 moves, 0 handovers, finished at 08:12:49
+
+    """
+  expect_plan(overdue_ship(lift_time), stdout)
+}
+
+test "so does the sea crane" with scenarios {
+  rush = [80, 70, 60, 50].map(slot => "move S{slot} from truck to {slot} due 08:00")
+  with_tool(() => {
+    expect rows_for(rush + boxes("T", 1, "ship to 260 due 32:00"))[1..5].join("\n") == """
+      08:00:00-08:10:37 0 m wait for the land crane
+      08:10:37-08:11:02 0 m lift T1 from the ship end
+      08:11:02-08:12:29 0 m -> 260 m carry T1
+      08:12:29-08:12:49 260 m set down T1 at the stack
+      """
+  })
+}
