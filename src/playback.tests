@@ -82,7 +82,20 @@ pub fn check_nothing_is_wasted(input: Str, output: Str) {
   sections = output.split_text("\n\n").list()
   drivers = [driver(input, "sea", sections[0]), driver(input, "land", sections[1])]
   gap = number(lines_of(input, "block")[0][3])
-  for index, crane in drivers { check_empty_trips(crane, drivers[1 - index], gap) }
+  for index, crane in drivers {
+    check_empty_trips(crane, drivers[1 - index], gap)
+    check_waits(crane)
+  }
+}
+
+// A crane that has lifted a box moves off, or sets it down, in under 10 minutes. However a wait for
+// the other crane came about, it's one row.
+fn check_waits(crane: Driver) {
+  for at, row in crane.rows {
+    if row.words is not ["wait", "for", ..] { continue }
+    expect crane.rows[at + 1].words[0] != "wait"
+    if at > 0 and crane.rows[at - 1].words[0] == "lift" { expect row.end - row.start < 600 }
+  }
 }
 
 // A trip ends at the crane's next lift, or just the gap from where the other crane goes on to stop.
