@@ -24,6 +24,7 @@ None.
     sooner than the destination's ready time, less that crane's lift time and loaded trip time.
 14. A crane with a `park` line ends the plan at that place, with no box on it.
 15. A crane travels empty only to lift a box, to park or to make room.
+16. No crane lifts a box and then waits there with it for 10 minutes or more.
 
 ## Other rules
 The owner has decided these:
@@ -67,6 +68,9 @@ And these also hold:
 - Boxes may be delivered early. But if a plan has late boxes, a second is made that holds back the
   moves that are due after them, even if a crane then stands idle. The better plan is printed.
 - A crane that has to wait does so where it is, and then makes its trip without stopping.
+- Where a box would hang for 10 minutes or more straight after its lift, the crane goes to the box as
+  before, waits over it empty, and lifts just in time to leave. That row reads as a wait for the
+  other crane. A shorter wait is made with the box.
 - A crane backs away as soon as it's free, and only as far as it has to. If its own next stop is far
   enough, it goes there instead, unless it would be too early or that stop isn't chosen yet. It may
   back away with a box, which isn't counted as empty travel.

@@ -154,6 +154,15 @@ case only.
   which stays taken.
 - If a late box's move has a ready time, its row ends with that time, or the later of two.
 
+## Waiting for the other crane
+
+Where a crane would lift a box and then wait there with it for 10 minutes or more, it waits empty
+instead, and lifts just in time to leave. A shorter wait is made with the box.
+
+**A box can still hang for that long if its crane has to move out of the way after the lift.** The
+crane backs away with the box, and holds it until the other crane's work there is done. A slow
+crane's trip can take that long too.
+
 ## Parking
 
 A crane can be left at its ladder, or where the next shift begins, as in examples/parking.yard:
@@ -280,7 +289,7 @@ All of it is in src/.
 |-|-|
 | The input | `units`, `yard`, `yard_file` |
 | Choosing what to do | `planner` takes moves from the `backlog` into a `schedule`, which `search` improves, and keeps the best of up to four plans |
-| Working out when | `dispatch` decides who goes first, `dispatch_replay` times the stops again with the trips to park, and `track` times the trips to make a `plan` |
+| Working out when | `dispatch` decides who goes first, `dispatch_replay` times the stops again with the trips to park, `track` times the trips to make a `plan`, and `hanging` puts off a lift before a long wait |
 | The checks | `motion`, `boxes`, `readiness`, `parking` |
 | The output | `tally` works out the figures for `report`, which `main` prints |
 | Proofs that never run | `deadlock` for the order of stops, and `paths` and `track_proofs` for their timing |

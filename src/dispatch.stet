@@ -6,16 +6,14 @@
 part dispatch_replay
 
 import ./deadlock { Work, can_finish }
+import ./hanging
 import ./motion
 import ./parking
-import ./plan { Plan }
+import ./plan { Plan, long_wait }
 import ./schedule { Handover, Haul, Schedule, is_feasible }
 import ./track { Track, has_room }
 import ./units { Centimeters, TotalLateness }
 import ./yard { PerCrane, Place, Side, Yard }
-
-// In seconds. A crane shouldn't wait this long for the other while it has work that's ready.
-const long_wait = 600
 
 // Neither crane has any moves but those in the schedule.
 pub const no_more = PerCrane { sea: false, land: false }
@@ -219,7 +217,7 @@ fn Dispatcher.lifts_held_up(self, yard: Yard, since: Track) -> Int {
     var cutoff: Int? = none
     for leg in @track.timelines.of(side) {
       if leg.start < since.cranes.of(side).time { continue }
-      if leg.action is :wait and leg.duration() >= long_wait { cutoff = leg.end - long_wait }
+      if leg.is_long_wait() { cutoff = leg.end - long_wait }
       if cutoff is some(time) and leg.action is :lift(_) and leg.load is some(box) {
         move = yard.moves.get(box) else panic("a crane lifts only the yard's boxes")
         if (move.last_ready() else yard.start) <= time { count += 1 }

@@ -27,7 +27,7 @@ pub fn Dispatcher.into_plan(take self, yard: Yard) -> Plan {
 
   var replayed = Dispatcher.new(yard)
   replayed.replay_and_park(yard, with_true_hauls(take @visits))
-  replayed.track.into_plan()
+  hanging.lift_just_in_time(replayed.track.into_plan())
 }
 
 // Where the other crane had a haul to go on to, it gets the one that it really made next.

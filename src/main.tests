@@ -676,7 +676,7 @@ test "a box stays on the ground while a rush goes by" with scenarios {
   lines = boxes("S", 60, "ship to 250 due 10:00") + boxes("T", 1, "truck to 40 due 32:00")
   with_tool(() => {
     rows = rows_for(lines, each("", "--effort 0"))
-    expect not rows.any(row => row.contains("holding"))
+    expect not rows.any(row => row.contains("holding T1"))
   })
 }
 

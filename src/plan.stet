@@ -2,6 +2,10 @@
 import ./units { Centimeters }
 import ./yard { PerCrane, Place, Side }
 
+// In seconds. A crane shouldn't wait this long for the other with a box that it has just lifted, or
+// while it has work that's ready.
+pub const long_wait = 600
+
 pub type Action =
   | travel             // On the way to a lift or a set-down.
   | travel_to_park     // On the way to its parking place, for good.
@@ -27,6 +31,8 @@ pub data Leg {
 pub fn Leg.duration(self) -> Int { @end - @start }
 
 pub fn Leg.distance(self) -> Int { (@to - @from).abs() }
+
+pub fn Leg.is_long_wait(self) -> Bool { @action is :wait and @duration() >= long_wait }
 
 // The crane stands idle, and not because of a ready time.
 pub fn Leg.is_stalled(self) -> Bool {
