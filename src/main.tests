@@ -770,3 +770,58 @@ test "so does the sea crane" with scenarios {
       """
   })
 }
+
+// A box from the ship each hour. They go to 60 m, but the one at `far_hour` goes to 180 m.
+fn hourly(far_hour: Int) -> List<Text> {
+  List.filled_by(17, index => {
+    hour = index + 8
+    slot = if hour == far_hour { 180 } else { 60 }
+    "move S{hour} from ship ready {hour}:00 to {slot} due {hour}:10"
+  })
+}
+
+test "a box whose way is clear is delivered during the other crane's first wait" with scenarios {
+  lines = hourly(11) + ["move L from 270 to 200 due 26:00"]
+  with_tool(() => {
+    rows = rows_for(lines)
+    expect rows == rows_for(lines, "--effort 0")
+    expect rows.join("\n").ends_with("""
+      Land crane
+      08:00:00-08:00:08 300 m -> 270 m travel empty
+      08:00:08-08:00:33 270 m lift L from the stack
+      08:00:33-08:00:57 270 m -> 200 m carry L
+      08:00:57-08:01:17 200 m set down L at the stack
+      08:01:17-08:01:20 200 m -> 210 m back away for the sea crane
+      08:01:20-24:01:05 210 m park
+      Empty travel: 40 m, including 10 m to back away
+
+      No late boxes
+
+      18 moves, 0 handovers, finished at 24:01:05
+      """)
+  })
+}
+
+test "a crane that only stands in the way backs off for the other to park" with scenarios {
+  lines = hourly(9)
+    + ["park land at 200", "move L from 230 to 220 due 26:00", "move M from 260 to 220 due 26:00"]
+  with_tool(() => {
+    plan = rows_for(lines).join("\n")
+    expect plan.contains("""
+      09:01:25-09:01:45 180 m set down S9 at the stack
+      09:01:45-09:01:48 180 m -> 170 m back away for the land crane
+      09:01:48-09:59:17 170 m wait to lift S10
+      """)
+    expect plan.ends_with("""
+      08:01:41-08:02:01 220 m set down L at the stack
+      08:02:01-09:01:43 220 m wait for the sea crane
+      09:01:43-09:01:48 220 m -> 200 m travel empty to park
+      09:01:48-24:01:05 200 m park
+      Empty travel: 70 m
+
+      No late boxes
+
+      19 moves, 0 handovers, finished at 24:01:05
+      """)
+  })
+}
