@@ -81,6 +81,9 @@ And these also hold:
 - A move that ends where it starts is still a lift and a set-down.
 - A space is a slot of its own, so a move may start or end at the same distance along the track.
 - The search sees only 16 moves for each crane at a time, which are the next in `--effort 0`'s order.
+- A crane that would wait 10 minutes or more for the other makes its next haul during one of that
+  crane's waits to lift, if it fits and no lateness is added. That's done even at the cost of empty
+  travel or a slightly later finish.
 - A crane that's in the way of a trip to park gives way as it would for a lift or a set-down. If its
   own work is done and it has a parking place, it goes there.
 - A line, and so a comment, ends at LF, CR LF, CR or one of Unicode's line endings, in any mix.

@@ -289,7 +289,7 @@ All of it is in src/.
 |-|-|
 | The input | `units`, `yard`, `yard_file` |
 | Choosing what to do | `planner` takes moves from the `backlog` into a `schedule`, which `search` improves, and keeps the best of up to four plans |
-| Working out when | `dispatch` decides who goes first, `dispatch_replay` times the stops again with the trips to park, `track` times the trips to make a `plan`, and `hanging` puts off a lift before a long wait |
+| Working out when | `dispatch` decides who goes first, `dispatch_replay` times the stops again with the trips to park, `dispatch_catching_up` fits hauls into the other crane's waits, `track` times the trips to make a `plan`, and `hanging` puts off a lift before a long wait |
 | The checks | `motion`, `boxes`, `readiness`, `parking` |
 | The output | `tally` works out the figures for `report`, which `main` prints |
 | Proofs that never run | `deadlock` for the order of stops, and `paths` and `track_proofs` for their timing |

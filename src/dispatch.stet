@@ -3,7 +3,7 @@
 //
 // Only the order of the stops at a space is tracked here, and not their times. The track keeps a
 // crane away from a space until the other crane has finished there and left.
-part dispatch_replay
+part dispatch_catching_up, dispatch_replay
 
 import ./deadlock { Work, can_finish }
 import ./hanging
@@ -288,8 +288,7 @@ inline fn Dispatcher.rank(self, yard: Yard, schedule: Schedule, side: Side) -> (
   claim (result is not none) == @work(schedule, side).can_stop(@work(schedule, side.other()))
 
   haul = try schedule.of(side).first()
-  place = @next_place(side, haul)
-  if place is :space(space) and not @is_space_ready(side, space, haul.box) { return none }
+  if not @can_stop(side, haul) { return none }
   stop = @next_stop(yard, side, haul)
 
   // `useful_arrival` has to know the other crane's waits, up to when it clears the space.
@@ -318,9 +317,11 @@ fn Dispatcher.can_let_past(self, yard: Yard, schedule: Schedule, side: Side, sto
   other_stop.arrival + handling + overlap.ceil_div(slowest) <= stop.arrival
 }
 
-// A set-down needs an empty space, and a lift needs its box to be there.
-fn Dispatcher.is_space_ready(self, side: Side, space: Int, box: Int) -> Bool {
-  if @is_loaded(side) { @is_free(space) } else { @to_collect.of(side).has(Handover { space, box }) }
+// At a space, a set-down needs it to be empty, and a lift needs its box to be there.
+inline fn Dispatcher.can_stop(self, side: Side, haul: Haul) -> Bool {
+  :space(space) = @next_place(side, haul) else return true
+  if @is_loaded(side) { return @is_free(space) }
+  @to_collect.of(side).has(Handover { space, box: haul.box })
 }
 
 fn Dispatcher.is_free(self, space: Int) -> Bool {

@@ -213,3 +213,31 @@ test "a crane goes straight to park, if the move that it set out for is then giv
   expect dispatcher.run(yard, edit queues) is :finished
   expect dispatcher.into_plan(yard).timelines.sea.map(leg => leg.action) == [:travel_to_park, :park]
 }
+
+// The sea crane is given L only after the land crane has waited an hour for A, and crossed the
+// block with it. Returns when L is delivered.
+fn delivery_of_late_arrival(yard: Yard) -> Int? {
+  var dispatcher = Dispatcher.new(yard), queues = Schedule { sea: [], land: [] }
+  for box, side in [Side.land, :sea, :land] {
+    append_move(edit queues, yard, box, :direct(side))
+    expect dispatcher.run(yard, edit queues) is :finished
+  }
+
+  dispatcher.into_plan(yard).timelines.sea.first_where(leg => leg.action is :set_down(_))?.end
+}
+
+const late_arrival = """
+  move A from truck ready 1:00 to 10 due 1:02
+  move L from 45 to 45 due 9:00
+  move B from truck ready 3:00 to 30 due 9:00
+  """
+
+test "a crane catches up during the other's wait, even if its trip to park is then longer" {
+  expect delivery_of_late_arrival(small_yard(late_arrival + each("", "\npark sea at 40"))) == 43
+}
+
+test "it doesn't if it would be too slow to get out of the way, and so make a box late" {
+  var yard = small_yard(late_arrival)
+  yard.cranes.sea.empty_speed = 2
+  expect delivery_of_late_arrival(yard) is some(time) and time > 3600
+}

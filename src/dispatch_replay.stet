@@ -25,9 +25,24 @@ pub fn Dispatcher.into_plan(take self, yard: Yard) -> Plan {
   proved require yard.is_plannable() and @track.is_sound(yard) and are_feasible(@visits, yard)
   claim motion.moves_safely(yard, result) and parking.ends_in_place(yard, result)
 
-  var replayed = Dispatcher.new(yard)
-  replayed.replay_and_park(yard, with_true_hauls(take @visits))
-  hanging.lift_just_in_time(replayed.track.into_plan())
+  hanging.lift_just_in_time(@retimed(yard).track.into_plan())
+}
+
+fn Dispatcher.retimed(take self, yard: Yard) -> Dispatcher {
+  visits = with_true_hauls(@visits)
+  first = if visits == @visits and not yard.has_parking() { self } else { replayed(yard, visits) }
+  is_held_up = Side.all.any(side => first.track.timelines.of(side).any(leg => leg.is_long_wait()))
+  if not first.has_ready_times or not is_held_up { return first }
+
+  // A haul that fits into one wait could still leave its crane in the way of a later stop.
+  second = replayed(yard, with_true_hauls(caught_up(yard, first.visits)))
+  if second.lateness <= first.lateness { second } else { first }
+}
+
+fn replayed(yard: Yard, take visits: List<Visit>) -> Dispatcher {
+  var dispatcher = Dispatcher.new(yard)
+  dispatcher.replay_and_park(yard, visits)
+  Dispatcher { ..dispatcher, visits }
 }
 
 // Where the other crane had a haul to go on to, it gets the one that it really made next.
@@ -58,17 +73,26 @@ fn Dispatcher.replay_and_park(edit self, yard: Yard, visits: [Visit]) {
 
     Visit { side, haul, other_haul, .. } = visit
     if parks_at.of(side.other()) == at { @park(yard, side.other(), haul) }
-
-    position = yard.position_of(@next_place(side, haul))
-    if not @track.is_clear(yard, side, position) {
-      _ = @give_way(yard, side.other(), other_haul, position)
-    }
-
-    @go_and_handle(yard, side, haul, position)
+    @revisit(yard, side, haul, other_haul)
   }
 
   @park(yard, :sea, none)
   @park(yard, :land, none)
+}
+
+// Makes the crane's next stop for this haul.
+fn Dispatcher.revisit(edit self, yard: Yard, side: Side, haul: Haul, other_haul: Haul?) {
+  proved require @track.ends_apart(yard) and haul.is_feasible(yard, side)
+  proved require if other_haul is some(next) { next.is_feasible(yard, side.other()) }
+  claim @track.ends_apart(yard)
+  claim if (old @track).is_sound(yard) { @track.is_sound(yard) }
+
+  position = yard.position_of(@next_place(side, haul))
+  if not @track.is_clear(yard, side, position) {
+    _ = @give_way(yard, side.other(), other_haul, position)
+  }
+
+  @go_and_handle(yard, side, haul, position)
 }
 
 // How many of the visits are over when the crane may leave to park. It stays once it has parked, so

@@ -1,0 +1,56 @@
+// Lets a crane catch up while the other waits to lift.
+//
+// A crane that gets a move in a later round may have been idle since long before. Its stops still
+// come after all that the other has made by then, so it would have to wait for any of those that
+// are in its way, and for every ready time that they waited for.
+part of dispatch
+
+// The same stops, but with hauls brought forward into the other crane's waits to lift.
+fn caught_up(yard: Yard, visits: [Visit]) -> List<Visit> {
+  var dispatcher = Dispatcher.new(yard), order = List<Visit>()
+  own = PerCrane {
+    sea: visits.filter(visit => visit.side is :sea),
+    land: visits.filter(visit => visit.side is :land),
+  }
+
+  // For each crane, how many of its stops have had their turn, and how many have been made.
+  var turns = PerCrane { sea: 0, land: 0 }, made = PerCrane { sea: 0, land: 0 }
+  for visit in visits {
+    side = visit.side
+    turns.of(side) += 1
+    if turns.of(side) <= made.of(side) { continue }
+
+    loop {
+      left = own.of(side.other())[made.of(side.other())..]
+      early = left.first_items(if dispatcher.is_loaded(side.other()) { 1 } else { 2 })
+      if early.is_empty() or not dispatcher.can_fit(yard, early, before: visit) { break }
+      for stop in early { dispatcher.revisit(yard, stop.side, stop.haul, none) }
+      order.extend(early)
+      made.of(side.other()) += early.size
+    }
+
+    dispatcher.revisit(yard, side, visit.haul, none)
+    order.push(visit)
+    made.of(side) += 1
+  }
+
+  order
+}
+
+// Whether one crane is far behind, and can make these stops while the other waits for its next, a
+// lift, which is then no later.
+fn Dispatcher.can_fit(self, yard: Yard, stops: [Visit], before: Visit) -> Bool {
+  side = before.side.other()
+  Stop { wait, arrival, .. } = @next_stop(yard, before.side, before.haul)
+  if wait == 0 or arrival - @track.cranes.of(side).time < long_wait { return false }
+
+  var trial = @recent()
+  for stop in stops {
+    if not trial.can_stop(stop.side, stop.haul) { return false }
+    trial.revisit(yard, stop.side, stop.haul, none)
+  }
+
+  if trial.track.cranes.of(side).time > arrival { return false }
+  trial.revisit(yard, before.side, before.haul, none)
+  trial.track.cranes.of(before.side).time <= arrival + yard.cranes.of(before.side).lift_time
+}
