@@ -825,3 +825,58 @@ test "a crane that only stands in the way backs off for the other to park" with 
       """)
   })
 }
+
+test "tomorrow's boxes don't make a ship late" with scenarios {
+  pace = "empty 4 loaded 1.5 lift 25 set 20"
+  block = "block 300 gap 30\nstart 08:00\nsea at ship {pace}\nland at truck {pace}\n"
+  (count, rush, later) = each(
+    (16, "ship to 270 due 09:22", "truck to 30 due 32:00"),
+    (16, "ship to 270 due 09:17", "truck to 30 due 32:00"),
+    (12, "ship to 250 due 08:54", "truck to 60 due 32:00"),
+  )
+  input = block + (boxes("S", count, rush) + boxes("T", 4, later)).join("\n")
+  with_tool(() => {
+    expect run_command(each("", "--effort 0"), input: input).stdout.contains("No late boxes")
+  })
+}
+
+test "nor one that has no time to spare, with no search" with scenarios {
+  input = """
+    block 300 gap 30
+    start 08:00
+    sea at ship empty 4 loaded 3 lift 25 set 20
+    land at truck empty 4 loaded 3 lift 60 set 20
+    move S1 from ship to 240 due 08:05:09
+    move S2 from ship to 240 due 08:05:10
+    move T1 from 40 to truck due 32:00
+    """
+  stdout = """
+    Sea crane
+      08:00:00-08:00:25  0 m            lift S1 from the ship end
+      08:00:25-08:01:45  0 m -> 240 m   carry S1
+      08:01:45-08:02:05  240 m          set down S1 at the stack
+      08:02:05-08:03:05  240 m -> 0 m   travel empty
+      08:03:05-08:03:30  0 m            lift S2 from the ship end
+      08:03:30-08:04:50  0 m -> 240 m   carry S2
+      08:04:50-08:05:10  240 m          set down S2 at the stack
+      08:05:10-08:06:08  240 m -> 10 m  back away for the land crane
+      08:06:08-08:08:55  10 m           park
+    Empty travel: 470 m, including 230 m to back away
+
+    Land crane
+      08:00:00-08:05:03  300 m          wait for the sea crane
+      08:05:03-08:06:08  300 m -> 40 m  travel empty
+      08:06:08-08:07:08  40 m           lift T1 from the stack
+      08:07:08-08:08:35  40 m -> 300 m  carry T1
+      08:08:35-08:08:55  300 m          set down T1 at the truck end
+    Empty travel: 260 m
+
+    No late boxes
+
+    3 moves, 0 handovers, finished at 08:08:55
+
+    """
+  with_tool(() => {
+    expect run_command("--effort 0", input: input) == CommandResult { stdout }
+  })
+}
