@@ -114,3 +114,55 @@ fn needs_other_crane(yard: Yard, legs: [Leg], others: [Leg]) -> Bool {
     other => other.action is :lift(_) | :set_down(_) and (other.to - trip.to) * toward < yard.gap
   )
 }
+
+fn figures_for(input: Str, effort: Size) -> Figures {
+  yard = yard_file.parse(input)
+  Figures.of(yard, make_plan(yard, effort))
+}
+
+// A rush with little or nothing to spare, and when it's over. Its boxes share one due time, or each
+// is due about when a first plan delivered it.
+fn drawn_rush(edit rng: Rng, effort: Size) -> (Text, Int) {
+  var text = drawn_block(edit rng) + "space H at 150\n"
+  is_timed = rng.below(3) == 0
+  moves = List.filled_by(rng.between(2, 30), box => {
+    ready = if is_timed { start + rng.below(7200) } else { start }
+    drawn_move(edit rng, "R{box}", if rng.below(5) == 0 { 300 } else { 0 }, ready)
+  })
+
+  overdue = moves.map(move => "{move} due 08:00\n").join("")
+  deliveries = figures_for(text + overdue, effort).late
+  over = deliveries.map(entry => entry.delivered).max() else panic("every box is late")
+  spare = [0, 5, 60][rng.below(3)]
+  is_shared = rng.below(2) == 0
+  for entry in deliveries {
+    due = spare + if is_shared { over } else { entry.delivered }
+    text += "{moves[entry.box]} due {format_time(due)}\n"
+  }
+
+  (text, over + spare)
+}
+
+test "a rush that's on time by itself stays so, with any boxes that can wait until it's over" {
+  set_time_limit(120s)
+  effort = each(0, 100)
+  var rng = random.new(1), tried = 0
+  for _ in 0..200 {
+    (rush, over) = drawn_rush(edit rng, effort)
+    if not figures_for(rush, effort).late.is_empty() { continue }
+
+    // They're due soon after the rush, or tomorrow, or further and further apart.
+    var later = "", due = over + rng.below(2) * 24 * 3600
+    growth = rng.between(1, 2)
+    for box in 0..rng.between(1, 8) {
+      due += time_for_a_move * growth.pow(box)
+      move = drawn_move(edit rng, "L{box}", rng.below(2) * 300, start + rng.below(2) * 600)
+      later += "{move} due {format_time(due)}\n"
+    }
+
+    expect figures_for(later + rush, effort).late == []
+    tried += 1
+  }
+
+  expect tried > 50
+}
