@@ -1,7 +1,10 @@
 # Notes
 
 ## Open questions
-None.
+- **Is it enough to find a rush from its due times?** The file doesn't say which boxes are the rush,
+  and planning every possible one by itself would take a plan for each due time. So rule 17 can
+  still fail, rarely, where the rush has little to spare and the other boxes are due soon after it.
+  README.md says when. Closing that gap would make a list with late boxes many times slower.
 
 ## Rules that must always hold
 1. The cranes are never closer than their minimum distance, whether they're standing or traveling.
@@ -25,6 +28,8 @@ None.
 14. A crane with a `park` line ends the plan at that place, with no box on it.
 15. A crane travels empty only to lift a box, to park or to make room.
 16. No crane lifts a box and then waits there with it for 10 minutes or more.
+17. At any effort, a rush that's on time by itself stays on time when boxes are added that can wait
+    until it's over.
 
 ## Other rules
 The owner has decided these:
@@ -67,6 +72,8 @@ And these also hold:
 - A box is delivered when its set-down ends. It's on time if that's exactly its due time.
 - Boxes may be delivered early. But if a plan has late boxes, a second is made that holds back the
   moves that are due after them, even if a crane then stands idle. The better plan is printed.
+- If that still has late boxes, a rush is planned as if the file had no later moves, and those
+  follow it. This is done for a late rush too. It's printed only if it has less lateness in total.
 - A crane that has to wait does so where it is, and then makes its trip without stopping.
 - Where a box would hang for 10 minutes or more straight after its lift, the crane goes to the box as
   before, waits over it empty, and lifts just in time to leave. That row reads as a wait for the

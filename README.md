@@ -92,15 +92,22 @@ is late, and the last column of its row shows that the truck is why:
     2 moves, 0 handovers, finished at 08:20:20
 
 It looks for the least total lateness, then the earliest finish, then the least empty travel. The
-plan is a good one, but it may not be the best. A shift of 400 moves takes a few seconds, or twice
-as long if boxes are late. `--effort N` trades time for quality: the default is 20000, and 0 skips
-the search, so that each crane starts its own moves in due order. The same file and effort always
-give the same plan.
+plan is a good one, but it may not be the best. A shift of 400 moves takes a few seconds, or
+typically two to four times as long if boxes are late. `--effort N` trades time for quality: the
+default is 20000, and 0 skips the search, so that each crane starts its own moves in due order. The
+same file and effort always give the same plan.
 
 With ready times, `--effort 0` has each crane start **the move that's due first of those that are
 ready** when it expects to be free. If none of its moves is, it takes the one that will be ready
 first, and a tie goes to the one that's due first. A move counts as ready once its box is there and
 could be carried straight through without reaching its destination early.
+
+**Boxes that can wait don't make a rush late.** If boxes are late, the planner looks for a lull in
+the due times, after which all the other moves can wait. It plans the rush before that lull just as
+if the file had nothing else, and has the other moves follow. The rush is then as timely as it is by
+itself, however little it has to spare. It's sure to be found if its lull is over twice as long as
+any within it, as with boxes for tomorrow. Otherwise the rush is tried a part at a time, which can
+now and then miss it.
 
 **A long rush can get much more lateness than it needs to,** when it meets other deadlines, because
 the search sees only a few moves ahead. One yard of 200 moves got over 4 hours of lateness in total,
@@ -288,7 +295,7 @@ All of it is in src/.
 | Job | Modules |
 |-|-|
 | The input | `units`, `yard`, `yard_file` |
-| Choosing what to do | `planner` takes moves from the `backlog` into a `schedule`, which `search` improves, and keeps the best of up to four plans |
+| Choosing what to do | `planner` takes moves from the `backlog` into a `schedule`, which `search` improves, and keeps the best of several plans, some of which put a `rush` first |
 | Working out when | `dispatch` decides who goes first, `dispatch_replay` times the stops again with the trips to park, `dispatch_catching_up` fits hauls into the other crane's waits, `track` times the trips to make a `plan`, and `hanging` puts off a lift before a long wait |
 | The checks | `motion`, `boxes`, `readiness`, `parking` |
 | The output | `tally` works out the figures for `report`, which `main` prints |

@@ -43,8 +43,13 @@ pub spec fn Backlog.is_feasible(self, yard: Yard) -> Bool {
 }
 
 // A move that's due after a cut-off stays out of the schedule until all that are due by then are
-// in.
-pub fn Backlog.new(yard: Yard, cutoffs: [ClockTime]) -> Backlog {
+// in. `now` says how things stand, and it has delivered the moves that are due by any `done_by`.
+pub fn Backlog.new(
+  yard: Yard,
+  now: Dispatcher,
+  cutoffs: [ClockTime],
+  done_by: ClockTime? = none,
+) -> Backlog {
   proved require yard.is_plannable()
   claim result.is_feasible(yard)
 
@@ -53,6 +58,7 @@ pub fn Backlog.new(yard: Yard, cutoffs: [ClockTime]) -> Backlog {
   for box, move in yard.moves {
     invariant every entry in entries { entry.route.is_feasible(yard, entry.box) }
 
+    if done_by is some(time) and move.due <= time { continue }
     route = usual_route(yard, move)
     wave = in_order.partition_point(cutoff => cutoff < move.due)
     earliest_start = route.earliest_start(yard, box)
@@ -66,7 +72,10 @@ pub fn Backlog.new(yard: Yard, cutoffs: [ClockTime]) -> Backlog {
     waiting.of(entry.route.first_crane(yard.moves[entry.box])).coming.push_back(entry)
   }
 
-  for side in Side.all { waiting.of(side).expect_free_at(yard.start) }
+  for side in Side.all {
+    waiting.of(side).expect_free_at(now.track.cranes.of(side).time)
+  }
+
   Backlog { waiting, scheduled: PerCrane { sea: [], land: [] } }
 }
 

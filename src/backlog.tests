@@ -9,7 +9,7 @@ fn rush_near_the_ship() -> Yard {
 
 test "each crane gets its most urgent moves, however busy the other is" {
   yard = rush_near_the_ship()
-  var backlog = Backlog.new(yard, []), queues = Schedule { sea: [], land: [] }
+  var backlog = Backlog.new(yard, Dispatcher.new(yard), []), queues = Schedule { sea: [], land: [] }
   backlog.top_up(yard, Dispatcher.new(yard), edit queues)
   expect queues.sea.map(haul => haul.box) == List.filled_by(window, index => 39 - index)
   expect queues.land.map(haul => haul.box) == [40]
@@ -17,7 +17,7 @@ test "each crane gets its most urgent moves, however busy the other is" {
 
 test "a crane is topped up once enough of its moves are delivered, by either crane" {
   yard = rush_near_the_ship()
-  var backlog = Backlog.new(yard, []), queues = Schedule { sea: [], land: [] }
+  var backlog = Backlog.new(yard, Dispatcher.new(yard), []), queues = Schedule { sea: [], land: [] }
   backlog.top_up(yard, Dispatcher.new(yard), edit queues)
   queues.land = replace(edit queues.sea, [])
   backlog.forget_delivered(queues)
@@ -33,7 +33,7 @@ test "a crane is topped up once enough of its moves are delivered, by either cra
 test "a move that's due after a cut-off waits until all that are due by then are in" {
   yard = rush_near_the_ship()
   hours = each(16, 17)
-  var backlog = Backlog.new(yard, [99 * 3600, hours * 3600])
+  var backlog = Backlog.new(yard, Dispatcher.new(yard), [99 * 3600, hours * 3600])
   var queues = Schedule { sea: [], land: [] }
   backlog.top_up(yard, Dispatcher.new(yard), edit queues)
   expect queues.sea.size == 16 and not backlog.needs_top_up()
@@ -41,7 +41,8 @@ test "a move that's due after a cut-off waits until all that are due by then are
 }
 
 fn first_round(yard: Yard, cutoffs: [ClockTime]) -> PerCrane<List<Int>> {
-  var backlog = Backlog.new(yard, cutoffs), queues = Schedule { sea: [], land: [] }
+  var backlog = Backlog.new(yard, Dispatcher.new(yard), cutoffs)
+  var queues = Schedule { sea: [], land: [] }
   backlog.top_up(yard, Dispatcher.new(yard), edit queues)
   PerCrane { sea: queues.sea.map(haul => haul.box), land: queues.land.map(haul => haul.box) }
 }

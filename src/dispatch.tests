@@ -11,7 +11,7 @@ fn schedule_of(yard: Yard, routes: [Route]) -> Schedule {
 fn carry_out(yard: Yard, take queues: Schedule) -> Plan? {
   var dispatcher = Dispatcher.new(yard), left = queues
   if dispatcher.run(yard, edit left) is :deadlocked { return none }
-  dispatcher.into_plan(yard)
+  dispatcher.finish(yard).0
 }
 
 test "the sea crane leaves a handover and backs away, and the land crane follows it in" {
@@ -211,7 +211,7 @@ test "a crane goes straight to park, if the move that it set out for is then giv
 
   queues.land.push(queues.sea.remove(0))
   expect dispatcher.run(yard, edit queues) is :finished
-  expect dispatcher.into_plan(yard).timelines.sea.map(leg => leg.action) == [:travel_to_park, :park]
+  expect dispatcher.finish(yard).0.timelines.sea.map(leg => leg.action) == [:travel_to_park, :park]
 }
 
 // The sea crane is given L only after the land crane has waited an hour for A, and crossed the
@@ -223,7 +223,7 @@ fn delivery_of_late_arrival(yard: Yard) -> Int? {
     expect dispatcher.run(yard, edit queues) is :finished
   }
 
-  dispatcher.into_plan(yard).timelines.sea.first_where(leg => leg.action is :set_down(_))?.end
+  dispatcher.finish(yard).0.timelines.sea.first_where(leg => leg.action is :set_down(_))?.end
 }
 
 const late_arrival = """

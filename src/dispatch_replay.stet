@@ -20,12 +20,34 @@ spec fn Dispatcher.is_parked(self, yard: Yard, side: Side) -> Bool {
   if yard.cranes.of(side).parking is some(place) { @track.cranes.of(side).position == place }
 }
 
-// Ends the plan, once every stop has been made.
-pub fn Dispatcher.into_plan(take self, yard: Yard) -> Plan {
-  proved require yard.is_plannable() and @track.is_sound(yard) and are_feasible(@visits, yard)
-  claim motion.moves_safely(yard, result) and parking.ends_in_place(yard, result)
+// The order of a plan's stops.
+pub type Stops { visits: List<Visit> }
 
-  hanging.lift_just_in_time(@retimed(yard).track.into_plan())
+// Starts with the stops of a plan for `yard.due_by(time)`.
+pub fn Dispatcher.after_rush(yard: Yard, time: ClockTime, stops: Stops) -> Dispatcher {
+  var boxes = List<Int>()
+  for box, move in yard.moves {
+    if move.due <= time { boxes.push(box) }
+  }
+
+  var dispatcher = Dispatcher.new(yard)
+  for visit in stops.visits {
+    haul = Haul { ..visit.haul, box: boxes[visit.haul.box] }
+    other_haul = visit.other_haul.map(other => Haul { ..other, box: boxes[other.box] })
+    dispatcher.revisit(yard, visit.side, haul, other_haul)
+    dispatcher.visits.push(Visit { ..visit, haul, other_haul })
+  }
+
+  dispatcher
+}
+
+// Ends the plan, once every stop has been made.
+pub fn Dispatcher.finish(take self, yard: Yard) -> (Plan, Stops) {
+  proved require yard.is_plannable() and @track.is_sound(yard) and are_feasible(@visits, yard)
+  claim motion.moves_safely(yard, result.0) and parking.ends_in_place(yard, result.0)
+
+  Dispatcher { track, visits, .. } = take @retimed(yard)
+  (hanging.lift_just_in_time(track.into_plan()), Stops { visits })
 }
 
 fn Dispatcher.retimed(take self, yard: Yard) -> Dispatcher {

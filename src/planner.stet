@@ -3,19 +3,23 @@ must only panic explicitly
 
 import ./backlog { Backlog }
 import ./boxes
-import ./dispatch { Cost, Dispatcher }
+import ./dispatch { Cost, Dispatcher, Stops }
 import ./motion
 import ./parking
 import ./plan { Plan }
 import ./readiness
+import ./rush
 import ./schedule { Schedule }
 import ./search
 import ./tally { Figures }
-import ./units { ClockTime }
+import ./units { ClockTime, TotalLateness }
 import ./yard { Yard }
 
 // A whole plan that has passed the checks.
-type Candidate { plan: Plan, figures: Figures }
+type Candidate { plan: Plan, stops: Stops, figures: Figures }
+
+// The moves that are due by some time, as they were planned with no others.
+type Rush { due_by: ClockTime, stops: Stops }
 
 // `effort` is how many changes to the schedule are tried in each round.
 pub fn make_plan(yard: Yard, effort: Size) -> Plan {
@@ -28,9 +32,9 @@ pub fn make_plan(yard: Yard, effort: Size) -> Plan {
   claim terminates
 
   // The search sees only a few moves at a time, so it can harm the ones that come after them.
-  unsearched = plan_with_retry(yard, 0)
+  unsearched = plan_rushes_first(yard, 0)
   if effort == 0 { return unsearched.plan }
-  better(plan_with_retry(yard, effort), unsearched).plan
+  better(plan_rushes_first(yard, effort), unsearched).plan
 }
 
 // No effort gives a plan that's later in total than with no search, or as late and finished later.
@@ -45,26 +49,52 @@ pub proof fn searching_never_hurts(yard: Yard, effort: Size) {
   }
 }
 
-// The first try keeps both cranes busy. If boxes are late, then less urgent moves may have got in
-// their way, so the second holds those back. That can leave a crane idle, so it may do worse.
-fn plan_with_retry(yard: Yard, effort: Size) -> Candidate {
+// If boxes are late, moves that could wait may be the cause, even if only by sending the search
+// another way. So a rush is also planned just as if the file had nothing else, and the rest follow.
+fn plan_rushes_first(yard: Yard, effort: Size, tries_one_end: Bool = false) -> Candidate {
   proved require yard.is_plannable()
+  decreases yard.moves.size
 
-  first = candidate(yard, effort, [])
-  if first.figures.late.is_empty() { return first }
-  second = candidate(yard, effort, first.figures.late.map(entry => entry.due))
-  better(first, second)
+  var best = plan_with_retry(yard, effort, none), is_first_end = true
+  var earliest: Int = best.late_dues().min() else return best
+  while rush.likely_end(yard, earliest) is some(due_by) {
+    // A longer rush has the earlier ones in it, and trying them all again would take too long.
+    alone = plan_rushes_first(yard.due_by(due_by), effort, tries_one_end or not is_first_end)
+    if alone.figures.total_lateness >= best.lateness_by(due_by) { break }
+
+    staged = plan_with_retry(yard, effort, Rush { due_by, stops: take alone.stops })
+    if staged.figures.total_lateness < best.figures.total_lateness { best = staged }
+    if tries_one_end or not alone.figures.late.is_empty() { break }
+
+    // This much is on time by itself. If boxes are still late, the rush may go on for longer.
+    earliest = max(due_by + 1, best.late_dues().max() else break)
+    is_first_end = false
+  }
+
+  best
 }
 
-fn candidate(yard: Yard, effort: Size, cutoffs: [ClockTime]) -> Candidate {
+// The first try keeps both cranes busy. If boxes are late, then less urgent moves may have got in
+// their way, so the second holds those back. That can leave a crane idle, so it may do worse.
+// Both begin with the stops of any rush that they come `after`.
+fn plan_with_retry(yard: Yard, effort: Size, after: Rush?) -> Candidate {
   proved require yard.is_plannable()
 
-  plan = propose(yard, effort, cutoffs)
+  first = candidate(yard, effort, [], after)
+  cutoffs = first.late_dues().filter(due => due > (after?.due_by else -1))
+  if cutoffs.is_empty() { return first }
+  better(first, candidate(yard, effort, cutoffs, after))
+}
+
+fn candidate(yard: Yard, effort: Size, cutoffs: [ClockTime], after: Rush?) -> Candidate {
+  proved require yard.is_plannable()
+
+  (plan, stops) = propose(yard, effort, cutoffs, after)
   if not motion.is_safe(yard, plan) { panic("the plan doesn't move the cranes safely") }
   if not boxes.is_safe(yard, plan.legs()) { panic("the plan loses track of a box") }
   if not readiness.is_kept(yard, plan) { panic("the plan doesn't keep to a ready time") }
   if not parking.is_kept(yard, plan) { panic("the plan doesn't leave a crane parked") }
-  Candidate { plan, figures: Figures.of(yard, plan) }
+  Candidate { plan, stops, figures: Figures.of(yard, plan) }
 }
 
 // The first wins a tie.
@@ -80,12 +110,25 @@ fn Candidate.cost(self) -> Cost {
   }
 }
 
-// Works in rounds. Each adds moves to the schedule, improves it, and carries out its first part.
-fn propose(yard: Yard, effort: Size, cutoffs: [ClockTime]) -> Plan {
-  proved require yard.is_plannable()
-  claim motion.moves_safely(yard, result) and parking.ends_in_place(yard, result)
+fn Candidate.late_dues(self) -> List<ClockTime> { @figures.late.map(entry => entry.due) }
 
-  var backlog = Backlog.new(yard, cutoffs), dispatcher = Dispatcher.new(yard)
+// The total for the boxes that are due by then.
+fn Candidate.lateness_by(self, time: ClockTime) -> TotalLateness {
+  @figures.late.sum(entry => if entry.due <= time { TotalLateness(entry.lateness) } else { 0 })
+}
+
+// Works in rounds. Each adds moves to the schedule, improves it, and carries out its first part.
+fn propose(yard: Yard, effort: Size, cutoffs: [ClockTime], after: Rush?) -> (Plan, Stops) {
+  proved require yard.is_plannable()
+  claim motion.moves_safely(yard, result.0) and parking.ends_in_place(yard, result.0)
+
+  var dispatcher = if after is some(Rush { due_by, stops }) {
+    Dispatcher.after_rush(yard, due_by, stops)
+  } else {
+    Dispatcher.new(yard)
+  }
+
+  var backlog = Backlog.new(yard, dispatcher, cutoffs, after?.due_by)
   var queues = Schedule { sea: [], land: [] }
   loop {
     // The schedule is always free of deadlock, so no step finds one.
@@ -105,7 +148,7 @@ fn propose(yard: Yard, effort: Size, cutoffs: [ClockTime]) -> Plan {
 
       match dispatcher.step(yard, edit queues) {
         :advanced => backlog.forget_delivered(queues)
-        :finished => return dispatcher.into_plan(yard)
+        :finished => return dispatcher.finish(yard)
         :deadlocked => never
       }
     }

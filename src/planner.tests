@@ -134,7 +134,7 @@ test "the search doesn't put work off until after a wait, when the other crane f
     (30, "210 to truck due 09:51"),
     (30, "ship ready 09:00 to 60 due 10:40"),
   ])
-  expect late_count(yard, propose(yard, 5000, [])) == 0
+  expect late_count(yard, propose(yard, 5000, [], none).0) == 0
 }
 
 test "one crane's long wait doesn't keep the other from its work" {

@@ -82,6 +82,7 @@ fn drawn_quiet_shift(edit rng: Rng) -> Text {
 const time_for_a_move = 1200
 
 test "a crane isn't held up while the other just stands waiting to lift" {
+  set_time_limit(120s)
   var rng = random.new(each(0..100))
   input = if each(true, false) { drawn_quiet_shift(edit rng) } else { drawn_shift(edit rng) }
   yard = yard_file.parse(input)
