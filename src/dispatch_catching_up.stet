@@ -7,6 +7,9 @@ part of dispatch
 
 // The same stops, but with hauls brought forward into the other crane's waits to lift.
 fn caught_up(yard: Yard, visits: [Visit]) -> List<Visit> {
+  proved require yard.is_plannable() and are_feasible(visits, yard)
+  claim are_feasible(result, yard)
+
   var dispatcher = Dispatcher.new(yard), order = List<Visit>()
   own = PerCrane {
     sea: visits.filter(visit => visit.side is :sea),
@@ -16,11 +19,16 @@ fn caught_up(yard: Yard, visits: [Visit]) -> List<Visit> {
   // For each crane, how many of its stops have had their turn, and how many have been made.
   var turns = PerCrane { sea: 0, land: 0 }, made = PerCrane { sea: 0, land: 0 }
   for visit in visits {
+    invariant dispatcher.track.ends_apart(yard) and are_feasible(order, yard)
+
     side = visit.side
     turns.of(side) += 1
     if turns.of(side) <= made.of(side) { continue }
 
     loop {
+      invariant dispatcher.track.ends_apart(yard) and are_feasible(order, yard)
+      decreases own.of(side.other()).size - made.of(side.other())
+
       left = own.of(side.other())[made.of(side.other())..]
       early = left.first_items(if dispatcher.is_loaded(side.other()) { 1 } else { 2 })
       if early.is_empty() or not dispatcher.can_fit(yard, early, before: visit) { break }
@@ -40,6 +48,9 @@ fn caught_up(yard: Yard, visits: [Visit]) -> List<Visit> {
 // Whether one crane is far behind, and can make these stops while the other waits for its next, a
 // lift, which is then no later.
 fn Dispatcher.can_fit(self, yard: Yard, stops: [Visit], before: Visit) -> Bool {
+  proved require @track.ends_apart(yard) and are_feasible(stops, yard)
+  proved require before.haul.is_feasible(yard, before.side)
+
   side = before.side.other()
   Stop { wait, arrival, .. } = @next_stop(yard, before.side, before.haul)
   if wait == 0 or arrival - @track.cranes.of(side).time < long_wait { return false }

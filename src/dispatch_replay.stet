@@ -25,6 +25,12 @@ pub type Stops { visits: List<Visit> }
 
 // Starts with the stops of a plan for `yard.due_by(time)`.
 pub fn Dispatcher.after_rush(yard: Yard, time: ClockTime, stops: Stops) -> Dispatcher {
+  proved require yard.is_plannable()
+  claim result.track.is_sound(yard) and are_feasible(result.visits, yard)
+  claim every schedule: Schedule {
+    if schedule.sea.is_empty() and schedule.land.is_empty() { result.can_complete(schedule) }
+  }
+
   var boxes = List<Int>()
   for box, move in yard.moves {
     if move.due <= time { boxes.push(box) }
@@ -32,13 +38,29 @@ pub fn Dispatcher.after_rush(yard: Yard, time: ClockTime, stops: Stops) -> Dispa
 
   var dispatcher = Dispatcher.new(yard)
   for visit in stops.visits {
-    haul = Haul { ..visit.haul, box: boxes[visit.haul.box] }
-    other_haul = visit.other_haul.map(other => Haul { ..other, box: boxes[other.box] })
+    invariant dispatcher.track.is_sound(yard) and are_feasible(dispatcher.visits, yard)
+
+    haul = renumbered(yard, boxes, visit.side, visit.haul)
+    other_haul = visit.other_haul.map(other => renumbered(yard, boxes, visit.side.other(), other))
     dispatcher.revisit(yard, visit.side, haul, other_haul)
     dispatcher.visits.push(Visit { ..visit, haul, other_haul })
   }
 
+  nothing = Schedule { sea: [], land: [] }
+  if not dispatcher.is_done(nothing, :sea) or not dispatcher.is_done(nothing, :land) {
+    panic("a rush's plan delivers all its boxes")
+  }
+
   dispatcher
+}
+
+// `boxes` has the yard's number for each of the rush's boxes.
+fn renumbered(yard: Yard, boxes: [Int], side: Side, haul: Haul) -> Haul {
+  claim result.is_feasible(yard, side)
+
+  same = Haul { ..haul, box: boxes[haul.box] }
+  if not same.is_feasible(yard, side) { panic("a rush has the same block as its yard") }
+  same
 }
 
 // Ends the plan, once every stop has been made.
@@ -47,10 +69,15 @@ pub fn Dispatcher.finish(take self, yard: Yard) -> (Plan, Stops) {
   claim motion.moves_safely(yard, result.0) and parking.ends_in_place(yard, result.0)
 
   Dispatcher { track, visits, .. } = take @retimed(yard)
-  (hanging.lift_just_in_time(track.into_plan()), Stops { visits })
+  (hanging.lift_just_in_time(yard, track.into_plan()), Stops { visits })
 }
 
 fn Dispatcher.retimed(take self, yard: Yard) -> Dispatcher {
+  proved require yard.is_plannable() and @track.is_sound(yard) and are_feasible(@visits, yard)
+  claim result.track.is_sound(yard)
+    and result.is_parked(yard, :sea)
+    and result.is_parked(yard, :land)
+
   visits = with_true_hauls(@visits)
   first = if visits == @visits and not yard.has_parking() { self } else { replayed(yard, visits) }
   is_held_up = Side.all.any(side => first.track.timelines.of(side).any(leg => leg.is_long_wait()))
@@ -62,6 +89,10 @@ fn Dispatcher.retimed(take self, yard: Yard) -> Dispatcher {
 }
 
 fn replayed(yard: Yard, take visits: List<Visit>) -> Dispatcher {
+  proved require yard.is_plannable() and are_feasible(visits, yard)
+  claim result.track.is_sound(yard) and are_feasible(result.visits, yard)
+  claim result.is_parked(yard, :sea) and result.is_parked(yard, :land)
+
   var dispatcher = Dispatcher.new(yard)
   dispatcher.replay_and_park(yard, visits)
   Dispatcher { ..dispatcher, visits }
@@ -69,8 +100,20 @@ fn replayed(yard: Yard, take visits: List<Visit>) -> Dispatcher {
 
 // Where the other crane had a haul to go on to, it gets the one that it really made next.
 fn with_true_hauls(take visits: List<Visit>) -> List<Visit> {
+  claim every yard: Yard {
+    if are_feasible(old visits, yard) { are_feasible(result, yard) }
+  }
+
   var mended = visits, next = PerCrane<Haul?> { sea: none, land: none }
   for edit visit in reverse mended {
+    invariant every yard: Yard {
+      if are_feasible(old visits, yard) {
+        are_feasible(mended, yard) and every side: Side {
+          if next.of(side) is some(haul) { haul.is_feasible(yard, side) }
+        }
+      }
+    }
+
     if visit.other_haul is not none { visit.other_haul = next.of(visit.side.other()) }
     next.of(visit.side) = visit.haul
   }

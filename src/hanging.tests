@@ -2,7 +2,7 @@ import ./samples { Step, small_yard, timeline }
 
 fn mended(sea: [Step], land: [Step]) -> List<Leg> {
   yard = small_yard("")
-  with_late_lifts(timeline(yard, :sea, sea), timeline(yard, :land, land))
+  with_late_lifts(yard, :sea, timeline(yard, :sea, sea), timeline(yard, :land, land))
 }
 
 fn sea_legs(steps: [Step]) -> List<Leg> { timeline(small_yard(""), :sea, steps) }

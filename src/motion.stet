@@ -84,6 +84,15 @@ pub spec fn are_compatible(sea: Leg, land: Leg, gap: Int) -> Bool {
   }
 }
 
+// The same, for a leg of either crane.
+pub spec fn can_overlap(yard: Yard, side: Side, leg: Leg, other: Leg) -> Bool {
+  if side is :sea {
+    are_compatible(leg, other, yard.gap)
+  } else {
+    are_compatible(other, leg, yard.gap)
+  }
+}
+
 // The distance between the cranes less the gap, times both durations and the rate. Those are all
 // positive, so the sign is the same, and nothing is rounded.
 pub spec fn clearance(sea: Leg, land: Leg, gap: Int, ticks: Int, rate: Int) -> Int {

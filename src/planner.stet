@@ -18,6 +18,14 @@ import ./yard { Yard }
 // A whole plan that has passed the checks.
 type Candidate { plan: Plan, stops: Stops, figures: Figures }
 
+spec fn Candidate.is_checked(self, yard: Yard) -> Bool {
+  motion.moves_safely(yard, @plan)
+    and boxes.handles_safely(yard, @plan.legs())
+    and readiness.is_kept(yard, @plan)
+    and parking.ends_parked(yard, @plan)
+    and @figures == Figures.of(yard, @plan)
+}
+
 // The moves that are due by some time, as they were planned with no others.
 type Rush { due_by: ClockTime, stops: Stops }
 
@@ -53,11 +61,16 @@ pub proof fn searching_never_hurts(yard: Yard, effort: Size) {
 // another way. So a rush is also planned just as if the file had nothing else, and the rest follow.
 fn plan_rushes_first(yard: Yard, effort: Size, tries_one_end: Bool = false) -> Candidate {
   proved require yard.is_plannable()
+  claim result.is_checked(yard)
+  claim terminates
   decreases yard.moves.size
 
   var best = plan_with_retry(yard, effort, none), is_first_end = true
-  var earliest: Int = best.late_dues().min() else return best
+  var earliest: Size = best.late_dues().min() else return best
   while rush.likely_end(yard, earliest) is some(due_by) {
+    invariant best.is_checked(yard)
+    decreases yard.moves.count(move => move.due >= earliest)
+
     // A longer rush has the earlier ones in it, and trying them all again would take too long.
     alone = plan_rushes_first(yard.due_by(due_by), effort, tries_one_end or not is_first_end)
     if alone.figures.total_lateness >= best.lateness_by(due_by) { break }
@@ -79,6 +92,7 @@ fn plan_rushes_first(yard: Yard, effort: Size, tries_one_end: Bool = false) -> C
 // Both begin with the stops of any rush that they come `after`.
 fn plan_with_retry(yard: Yard, effort: Size, after: Rush?) -> Candidate {
   proved require yard.is_plannable()
+  claim result.is_checked(yard)
 
   first = candidate(yard, effort, [], after)
   cutoffs = first.late_dues().filter(due => due > (after?.due_by else -1))

@@ -9,9 +9,11 @@ data End { due: ClockTime, lull: Int }
 
 // Of the ends from `earliest` on, the first whose lull is over half the longest. So any rush inside
 // this one has at most half the lull, and few of them can be nested.
-pub fn likely_end(yard: Yard, earliest: Int) -> ClockTime? {
+pub fn likely_end(yard: Yard, earliest: Size) -> ClockTime? {
   claim if result is some(time) {
-    time >= earliest and any move in yard.moves { move.due > time }
+    time >= earliest
+      and (any move in yard.moves { move.due == time })
+      and any move in yard.moves { move.due > time }
   }
 
   moves = yard.moves.sorted_by(move => move.due)
@@ -19,6 +21,7 @@ pub fn likely_end(yard: Yard, earliest: Int) -> ClockTime? {
   for at in reverse 1..moves.size {
     // This is hopeful. The two cranes share the work equally, and never travel empty.
     latest_start = min(latest_start, moves[at].due) - least_time(yard, moves[at]) / 2
+    if latest_start <= earliest { break }
     due = moves[at - 1].due
     if earliest <= due < latest_start { ends.push(End { due, lull: latest_start - due }) }
   }
@@ -29,6 +32,8 @@ pub fn likely_end(yard: Yard, earliest: Int) -> ClockTime? {
 
 // The seconds that the quicker crane needs, from the start of the lift to the end of the set-down.
 fn least_time(yard: Yard, move: Move) -> Int {
+  claim result >= 0
+
   sea = yard.cranes.sea
   land = yard.cranes.land
   min(

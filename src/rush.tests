@@ -1,7 +1,7 @@
 import ./samples { small_yard }
 
 // Each move takes 20 s, so the two cranes might do one in 10.
-fn end_among(dues: [Str], earliest: Int = 0) -> ClockTime? {
+fn end_among(dues: [Str], earliest: Size = 0) -> ClockTime? {
   moves = List.filled_by(dues.size, box => "move B{box} from 0 to 0 due {dues[box]}")
   likely_end(small_yard(moves.join("\n")), earliest)
 }

@@ -36,11 +36,11 @@ pub spec fn is_feasible(schedule: Schedule, yard: Yard) -> Bool {
     and every haul in schedule.land { haul.is_feasible(yard, :land) }
 }
 
-pub spec fn Haul.is_feasible(self, yard: Yard, side: Side) -> Bool {
+pub fn Haul.is_feasible(self, yard: Yard, side: Side) -> Bool {
   0 <= @box < yard.moves.size and can_serve(yard, side, @from) and can_serve(yard, side, @to)
 }
 
-spec fn can_serve(yard: Yard, side: Side, place: Place) -> Bool {
+fn can_serve(yard: Yard, side: Side, place: Place) -> Bool {
   yard.has_place(place) and yard.reaches(side, yard.position_of(place))
 }
 

@@ -124,7 +124,7 @@ proof fn stays_sound(yard: Yard, before: Track, after: Track, side: Side, leg: L
     }
   }
 
-  prove every other in others { can_overlap(yard, side, leg, other) } by {
+  prove every other in others { motion.can_overlap(yard, side, leg, other) } by {
     behind_is_apart(yard, side, leg, other)
   }
 
@@ -134,18 +134,10 @@ proof fn stays_sound(yard: Yard, before: Track, after: Track, side: Side, leg: L
   prove after.may_stay(yard, side.other())
 }
 
-spec fn can_overlap(yard: Yard, side: Side, leg: Leg, other: Leg) -> Bool {
-  if side is :sea {
-    motion.are_compatible(leg, other, yard.gap)
-  } else {
-    motion.are_compatible(other, leg, yard.gap)
-  }
-}
-
 proof fn behind_is_apart(yard: Yard, side: Side, leg: Leg, other: Leg) {
   require paths.stays_behind(trip_of(side, leg), limit_of(yard, side, other))
   require other.end <= leg.start or motion.is_occupied(other)
-  claim can_overlap(yard, side, leg, other)
+  claim motion.can_overlap(yard, side, leg, other)
 
   same_clearance(yard, side, leg, other, max(leg.start, other.start))
   same_clearance(yard, side, leg, other, min(leg.end, other.end))
