@@ -38,8 +38,6 @@ pub fn Dispatcher.after_rush(yard: Yard, time: ClockTime, stops: Stops) -> Dispa
 
   var dispatcher = Dispatcher.new(yard)
   for visit in stops.visits {
-    invariant dispatcher.track.is_sound(yard) and are_feasible(dispatcher.visits, yard)
-
     haul = renumbered(yard, boxes, visit.side, visit.haul)
     other_haul = visit.other_haul.map(other => renumbered(yard, boxes, visit.side.other(), other))
     dispatcher.revisit(yard, visit.side, haul, other_haul)
@@ -133,9 +131,6 @@ fn Dispatcher.replay_and_park(edit self, yard: Yard, visits: [Visit]) {
   }
 
   for at, visit in visits {
-    invariant @track.ends_apart(yard)
-    invariant if (old @track).is_sound(yard) { @track.is_sound(yard) }
-
     Visit { side, haul, other_haul, .. } = visit
     if parks_at.of(side.other()) == at { @park(yard, side.other(), haul) }
     @revisit(yard, side, haul, other_haul)

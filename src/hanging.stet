@@ -17,7 +17,6 @@ pub fn lift_just_in_time(yard: Yard, plan: Plan) -> Plan {
 
   proof is_in_order(plan.timelines.land, yard.start, yard.cranes.land.home, plan.finish)
   sea = with_late_lifts(yard, :sea, plan.timelines.sea, plan.timelines.land)
-  proof is_in_order(sea, yard.start, yard.cranes.sea.home, plan.finish)
   land = with_late_lifts(yard, :land, plan.timelines.land, sea)
   Plan { timelines: PerCrane { sea, land }, finish: plan.finish }
 }

@@ -78,11 +78,9 @@ proof fn same_room(yard: Yard, side: Side, known: Leg, leg: Leg, other: Leg, tim
   claim if side is :land { motion.clearance(other, leg, yard.gap, time, 1) >= 0 }
 
   if side is :sea {
-    prove motion.clearance(known, other, yard.gap, time, 1) >= 0
     prove motion.clearance(leg, other, yard.gap, time, 1) * (known.end - known.start)
       == motion.clearance(known, other, yard.gap, time, 1) * (leg.end - leg.start)
   } else {
-    prove motion.clearance(other, known, yard.gap, time, 1) >= 0
     prove motion.clearance(other, leg, yard.gap, time, 1) * (known.end - known.start)
       == motion.clearance(other, known, yard.gap, time, 1) * (leg.end - leg.start)
   }

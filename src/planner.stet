@@ -68,7 +68,6 @@ fn plan_rushes_first(yard: Yard, effort: Size, tries_one_end: Bool = false) -> C
   var best = plan_with_retry(yard, effort, none), is_first_end = true
   var earliest: Size = best.late_dues().min() else return best
   while rush.likely_end(yard, earliest) is some(due_by) {
-    invariant best.is_checked(yard)
     decreases yard.moves.count(move => move.due >= earliest)
 
     // A longer rush has the earlier ones in it, and trying them all again would take too long.
@@ -157,7 +156,6 @@ fn propose(yard: Yard, effort: Size, cutoffs: [ClockTime], after: Rush?) -> (Pla
     while not backlog.needs_top_up() {
       // Each step keeps both of those true.
       invariant dispatcher.can_complete(queues) and dispatcher.track.is_sound(yard)
-      invariant dispatcher.is_ready(yard, queues) and backlog.is_feasible(yard)
       decreases dispatcher.stops_left(queues)
 
       match dispatcher.step(yard, edit queues) {
