@@ -880,3 +880,22 @@ test "nor one that has no time to spare, with no search" with scenarios {
     expect run_command("--effort 0", input: input) == CommandResult { stdout }
   })
 }
+
+test "a crane may wait for its box to be ready, and then over it for the other crane"
+    with scenarios {
+  input = overdue_ship(25)
+    .replace("from truck to 40", "from 290 ready 08:00:10 to 40")
+    .replace("at ship", "at 0")
+    .replace("from ship", "from 0")
+    .replace("at truck", "at 300")
+  with_tool(() => {
+    stdout = run_command("", input: input).stdout
+    expect stdout.contains("""
+      08:00:00-08:00:07  300 m           wait to lift T1
+        08:00:07-08:00:10  300 m -> 290 m  travel empty
+        08:00:10-08:10:40  290 m           wait for the sea crane
+        08:10:40-08:11:05  290 m           lift T1 from the stack
+      """)
+    playback.check(input, stdout)
+  })
+}

@@ -156,7 +156,16 @@ fn check_ready_times(jobs: Map<Text, Job>, crane: Driver) {
         // Only a wait for the other crane, and the trip, may come before the lift.
         lift_at = later.find_where(next => next.words[0] == "lift") else panic("it never lifts")
         lift = later[lift_at]
-        steps = later[..lift_at].map(next => next.words[..2].join(" ")).join(", ")
+        var between = later[..lift_at]
+        if between is [.., trip, wait]
+            and trip.words[0] == "travel"
+            and wait.end - wait.start >= 600 {
+          // It then waits over a box that would otherwise hang.
+          expect wait.words is ["wait", "for", ..]
+          between = between[..lift_at - 1]
+        }
+
+        steps = between.map(next => next.words[..2].join(" ")).join(", ")
         expect lift.words[1] == box
         expect steps is "" | "wait for" | "travel empty" | "wait for, travel empty"
         expect row.end + trip_time(row.to, lift.from, crane.settings[4])
