@@ -159,6 +159,7 @@ case only.
   during such a wait may both cranes stand idle.
 - The first crane of a handover needn't wait for the destination. The box then sits in its space,
   which stays taken.
+- One crane's wait doesn't keep the other from a move that fits into it, unless that adds lateness.
 - If a late box's move has a ready time, its row ends with that time, or the later of two.
 
 ## Waiting for the other crane
@@ -236,10 +237,6 @@ The proofs are about the yard as the program has read it, so they wouldn't catch
 
 The rules about how the cranes move are also checked on every run.
 
-**It isn't proved or checked that every trip, or every wait for the other crane, is needed.** In a
-list of over 16 moves, a crane may now and then make a needless detour, or wait for hours to park or
-with a box hanging on it. REVIEWS.md has examples.
-
 **Checked on every run.** That the planner keeps track of the boxes, and keeps to the ready times,
 isn't proved. Separate code checks both, and if a check failed, the program would stop with 101 and
 print no plan. It's proved that the checks can't be skipped, and that in any plan that passes them:
@@ -267,22 +264,24 @@ just when the crane has to leave.
   box, with its name, its lateness and the later of any ready times.
 
 **Where the proofs stop.** They're about runs that finish, so they don't quite say that a plan is
-always printed. One of the checks could fail, or memory could run out: a move takes up to about
-2.7 KB, or 3 KB if there's a `park` line. Overflow of times and totals, and some indexes outside the
-search, are checked as the program runs, and would stop it with 101.
+always printed. One of the checks could fail, or memory could run out: a move takes 2 to 6 KB, and
+10 KB has been seen where rushes were planned by themselves. Overflow of times and totals, some
+indexes outside the search, and that a rush's plan fits the whole yard are checked as the program
+runs, and would stop it with 101.
 
 **Only tested.**
 - That the planner passes the checks, and how good its plans are. One test compares the search with
-  trying every schedule for three moves. Others try that work which is due tomorrow doesn't make a
-  rush late, and that moves which aren't ready don't crowd out those that are.
-- That a file with no ready times, or with no `park` line, gets the same plan as before there were
-  any.
-- That one crane's long wait doesn't hold up the other, and that a crane makes one trip to park, as
-  soon as it may. Neither always holds in a list of over 16 moves.
+  trying every schedule for three moves. Another tries that moves which aren't ready don't crowd out
+  those that are.
+- That a rush which is on time by itself stays so when boxes are added that can wait.
+- That no crane lifts a box and then waits there with it for 10 minutes or more.
+- That a crane travels empty only to lift a box, to park or to make room.
+- That one crane's long wait to lift doesn't hold up the other, and that a crane makes one trip to
+  park, as soon as it may. A crane is left waiting if going ahead would add lateness.
 - That the search counts the trip to park. If a crane is done long before the other in a long list,
   the search counts that trip's distance but not its time. The printed figures always count both.
 - That every line of the file is read, that its words and numbers are read rightly, that two names
-  which differ only in case or only look the same are refused, and that every valid file is accepted.
+  which count as the same are refused, and that every valid file is accepted.
 - The rest of the text: the timelines' rows, a late box's due and delivery times, the distance spent
   backing away, the summary, how numbers are written and how tables are laid out. One test acts out
   the printed plans for generated yards, from 1 cm to 10 km long and with any gap, speeds and times
@@ -299,4 +298,4 @@ All of it is in src/.
 | Working out when | `dispatch` decides who goes first, `dispatch_replay` times the stops again with the trips to park, `dispatch_catching_up` fits hauls into the other crane's waits, `track` times the trips to make a `plan`, and `hanging` puts off a lift before a long wait |
 | The checks | `motion`, `boxes`, `readiness`, `parking` |
 | The output | `tally` works out the figures for `report`, which `main` prints |
-| Proofs that never run | `deadlock` for the order of stops, and `paths` and `track_proofs` for their timing |
+| Proofs that never run | `deadlock` for the order of stops, and `paths`, `track_proofs` and `hanging_proofs` for their timing |

@@ -1,6 +1,7 @@
 # Reviews
 
 The owner has decided all the questions below as the program behaved, and NOTES.md has the rules.
+The bugs have been fixed since, except for the form feed in a comment.
 
 ## 2027-01-07, at 70482cc
 
