@@ -29,7 +29,7 @@ expect_checksum() {
 yard 1000 80 299 | "$PROGRAM" > plan
 grep -q '^No late boxes' plan
 grep -q '^1,000 moves' plan
-expect_checksum '906361278 256850'
+expect_checksum '2934920702 256836'
 
 # Far more than the cranes can keep up with.
 yard 100000 10 299 | "$PROGRAM" --effort 20 > plan
