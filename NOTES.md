@@ -1,11 +1,5 @@
 # Notes
 
-## Open questions
-- **Is it enough to find a rush from its due times?** The file doesn't say which boxes are the rush,
-  and planning every possible one by itself would take a plan for each due time. So rule 17 can
-  still fail, rarely, where the rush has little to spare and the other boxes are due soon after it.
-  README.md says when. Closing that gap would make a list with late boxes many times slower.
-
 ## Rules that must always hold
 1. The cranes are never closer than their minimum distance, whether they're standing or traveling.
 2. Each container is in exactly one place: on the ground or on one crane. A crane carries one box at
@@ -29,7 +23,8 @@
 15. A crane travels empty only to lift a box, to park or to make room.
 16. No crane lifts a box and then waits there with it for 10 minutes or more.
 17. At any effort, a rush that's on time by itself stays on time when boxes are added that can wait
-    until it's over.
+    until it's over, so long as the rush can be found from its due times. It's sure to be found if
+    the lull after it is over twice as long as any within it. Otherwise it may be missed.
 
 ## Other rules
 The owner has decided these:
@@ -93,7 +88,8 @@ And these also hold:
   travel or a slightly later finish.
 - A crane that's in the way of a trip to park gives way as it would for a lift or a set-down. If its
   own work is done and it has a parking place, it goes there.
-- A line, and so a comment, ends at LF, CR LF, CR or one of Unicode's line endings, in any mix.
+- A line, and so a comment, ends at LF, CR LF, CR, U+0085, U+2028 or U+2029, in any mix. A form feed
+  or a vertical tab doesn't end one.
 - Case is matched letter for letter, so `ß` isn't `SS`. Turkish capitals count too: `İ` matches `i`
   and `I` matches `ı`, but `ı` isn't `i`, and `İ` isn't `I`. Two names have to match throughout by
   either the usual capitals or the Turkish ones.
