@@ -883,11 +883,7 @@ test "nor one that has no time to spare, with no search" with scenarios {
 
 test "a crane may wait for its box to be ready, and then over it for the other crane"
     with scenarios {
-  input = overdue_ship(25)
-    .replace("from truck to 40", "from 290 ready 08:00:10 to 40")
-    .replace("at ship", "at 0")
-    .replace("from ship", "from 0")
-    .replace("at truck", "at 300")
+  input = overdue_ship(25).replace("from truck to 40", "from 290 ready 08:00:10 to 40")
   with_tool(() => {
     stdout = run_command("", input: input).stdout
     expect stdout.contains("""
