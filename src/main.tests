@@ -3,7 +3,7 @@ import random
 import server/scenarios { CommandResult, run_command, start_command }
 import ./extremes { Extreme }
 import ./playback
-import ./samples { Sketch }
+import ./samples { Sketch, same_moves, usual_file }
 
 const yard_text = """
   block 300 gap 30
@@ -43,6 +43,23 @@ fn with_tool(scene: fn()) {
   scenarios.run(main, autostart: false, files: [("yard", yard_text)], scene)
 }
 
+// Runs the tool with this text on its standard input.
+pub fn run_yard(input: Str, args: Str = "") -> CommandResult {
+  var result = CommandResult {}
+  with_tool(() => { result = run_command(args, input: input) })
+  result
+}
+
+// What that prints, for a yard that has to be accepted.
+pub fn plan_for(input: Str, args: Str = "") -> Text {
+  result = run_yard(input, args)
+  expect result.exit_code == 0 and result.stderr == ""
+  result.stdout
+}
+
+// A plan's lines, with single spaces between their words.
+pub fn rows_of(plan: Str) -> List<Text> { plan.lines().map(line => line.words().list().join(" ")) }
+
 test "the yard comes from a file or from standard input" with scenarios {
   with_tool(() => {
     expected = CommandResult { stdout: plan_text }
@@ -53,25 +70,13 @@ test "the yard comes from a file or from standard input" with scenarios {
 }
 
 test "a mistake in the yard exits with 1" with scenarios {
+  expect run_yard(yard_text + "\nmove A from 1 to 2 due 9:00")
+    == refusal("line 7: A already has a move")
+  expect run_yard("") == refusal("a line is missing: block METERS gap METERS")
   with_tool(() => {
-    expect run_command("", input: yard_text + "\nmove A from 1 to 2 due 9:00")
-      == CommandResult { exit_code: 1, stderr: "cranes: line 7: A already has a move\n" }
-    expect run_command("", input: "") == CommandResult {
-      exit_code: 1,
-      stderr: "cranes: a line is missing: block METERS gap METERS\n",
-    }
-
     scenarios.write_file("binary", [u8(0xff)])
-    expect run_command("binary")
-      == CommandResult { exit_code: 1, stderr: "cranes: the input isn't UTF-8 text\n" }
+    expect run_command("binary") == refusal("the input isn't UTF-8 text")
   })
-}
-
-// Runs the tool on a block and its cranes, which take three lines, and then these lines.
-fn run_with(lines: [Str]) -> CommandResult {
-  pace = "empty 4 loaded 3 lift 25 set 20"
-  block = "block 300 gap 30\nsea at ship {pace}\nland at truck {pace}\n"
-  run_command("", input: block + lines.join("\n"))
 }
 
 fn refusal(message: Str) -> CommandResult {
@@ -79,115 +84,99 @@ fn refusal(message: Str) -> CommandResult {
 }
 
 test "a due time from the wrong day is refused" with scenarios {
-  with_tool(() => {
-    why = "is more than 12 hours before the start; "
-      + "after midnight, keep counting, so that 01:30 is 25:30"
-    expect run_with(["start 23:55", "move A from ship to 90 due 00:30"])
-      == refusal("line 5: due 00:30:00 {why}")
-    expect run_with([
-      "move A from ship to 90 due 48:30",
-      "move B from truck to 210 due 35:54:59",
-      "start 47:55",
-    ]) == refusal("line 5: due 35:54:59 {why}")
-  })
+  why = "is more than 12 hours before the start; "
+    + "after midnight, keep counting, so that 01:30 is 25:30"
+  expect run_yard(usual_file(["move A from ship to 90 due 00:30"], start: "23:55"))
+    == refusal("line 5: due 00:30:00 {why}")
+  moves = "move A from ship to 90 due 48:30\nmove B from truck to 210 due 35:54:59\n"
+  expect run_yard(moves + usual_file([], start: "47:55")) == refusal("line 2: due 35:54:59 {why}")
 }
 
 test "a ready time from the wrong day is refused" with scenarios {
-  with_tool(() => {
-    advice = "after midnight, keep counting, so that 01:30 is 25:30"
-    expect run_with(["start 23:55", "move A from 210 to truck ready 00:20 due 24:30"])
-      == refusal("line 5: ready 00:20:00 is more than 12 hours before the start; {advice}")
-    expect run_with(["start 08:00", "move A from truck ready 23:50 to 210 due 00:30"])
-      == refusal("line 5: due 00:30:00 is more than 12 hours before its ready time; {advice}")
-  })
+  advice = "after midnight, keep counting, so that 01:30 is 25:30"
+  expect run_yard(usual_file(["move A from 210 to truck ready 00:20 due 24:30"], start: "23:55"))
+    == refusal("line 5: ready 00:20:00 is more than 12 hours before the start; {advice}")
+  expect run_yard(usual_file(["move A from truck ready 23:50 to 210 due 00:30"]))
+    == refusal("line 5: due 00:30:00 is more than 12 hours before its ready time; {advice}")
 }
 
 test "a park line that's repeated or wrong is refused" with scenarios {
-  with_tool(() => {
-    expect run_with(["start 08:00", "park sea at 20", "park sea at 20"])
-      == refusal("line 6: there's already a park line for the sea crane")
-    expect run_with(["start 08:00", "park both at 20"])
-      == refusal("line 5: expected: park sea|land at PLACE")
-    expect run_with(["start 08:00", "park land at 301"]) == refusal(
-      "line 5: '301' isn't ship, truck or a place from 0 to 300 m, with up to 2 decimals"
-    )
-  })
+  expect run_yard(usual_file(["park sea at 20", "park sea at 20"]))
+    == refusal("line 6: there's already a park line for the sea crane")
+  expect run_yard(usual_file(["park both at 20"]))
+    == refusal("line 5: expected: park sea|land at PLACE")
+  expect run_yard(usual_file(["park land at 301"]))
+    == refusal("line 5: '301' isn't ship, truck or a place from 0 to 300 m, with up to 2 decimals")
 }
 
 test "a box may be due after midnight, or be overdue by up to 12 hours" with scenarios {
-  with_tool(() => {
-    overdue = """
-      Late boxes
-        A  due 11:55:00  delivered 23:56:15  late by 12:01:15
-      1 box late, by 12:01:15 in total
-      """
-    (due, late_section) = each(("24:30", "No late boxes"), ("11:55", overdue))
-    stdout = """
-      Sea crane
-        23:55:00-23:55:25  0 m          lift A from the ship end
-        23:55:25-23:55:55  0 m -> 90 m  carry A
-        23:55:55-23:56:15  90 m         set down A at the stack
-      Empty travel: 0 m
+  overdue = """
+    Late boxes
+      A  due 11:55:00  delivered 23:56:15  late by 12:01:15
+    1 box late, by 12:01:15 in total
+    """
+  (due, late_section) = each(("24:30", "No late boxes"), ("11:55", overdue))
+  expect plan_for(usual_file(["move A from ship to 90 due {due}"], start: "23:55")) == """
+    Sea crane
+      23:55:00-23:55:25  0 m          lift A from the ship end
+      23:55:25-23:55:55  0 m -> 90 m  carry A
+      23:55:55-23:56:15  90 m         set down A at the stack
+    Empty travel: 0 m
 
-      Land crane
-        23:55:00-23:56:15  300 m  park
-      Empty travel: 0 m
+    Land crane
+      23:55:00-23:56:15  300 m  park
+    Empty travel: 0 m
 
-      {late_section}
+    {late_section}
 
-      1 move, 0 handovers, finished at 23:56:15
+    1 move, 0 handovers, finished at 23:56:15
 
-      """
-    expect run_with(["start 23:55", "move A from ship to 90 due {due}"]) == CommandResult { stdout }
-  })
+    """
 }
 
 test "a name can't be used again with other capitals" with scenarios {
-  with_tool(() => {
-    expect run_with([
-      "start 23:55",
+  (first, second, message) = each(
+    (
       "move MSKU101 from ship to 90 due 24:30",
       "move msku101 from truck to 210 due 24:30",
-    ]) == refusal("line 6: msku101 already has a move")
-    expect run_with(["start 23:55", "space h1 at 150", "space H1 at 160"])
-      == refusal("line 6: there's already a space named H1")
-    expect run_with([
-      "start 23:55",
+      "msku101 already has a move",
+    ),
+    ("space h1 at 150", "space H1 at 160", "there's already a space named H1"),
+    (
       "move \u{c5}SA1 from ship to 90 due 24:30",
       "move a\u{30a}sa\u{200b}1 from truck to 210 due 24:30",
-    ]) == refusal("line 6: \u{e5}sa1 already has a move")
-  })
+      "\u{e5}sa1 already has a move",
+    ),
+  )
+  expect run_yard(usual_file([first, second], start: "23:55")) == refusal("line 6: {message}")
 }
 
 test "names are printed as written, also for a box that's overdue from yesterday" with scenarios {
-  with_tool(() => {
-    stdout = """
-      Sea crane
-        24:10:00-24:10:25  0 m          lift Msku101 from the ship end
-        24:10:25-24:10:55  0 m -> 90 m  carry Msku101
-        24:10:55-24:11:15  90 m         set down Msku101 at the stack
-        24:11:15-24:11:40  90 m         lift msKU102 from the stack
-        24:11:40-24:12:10  90 m -> 0 m  carry msKU102
-        24:12:10-24:12:30  0 m          set down msKU102 at the ship end
-      Empty travel: 0 m
+  input = usual_file(
+    ["move Msku101 from ship to 90 due 23:50", "move msKU102 from 90 to ship due 25:30"],
+    start: "24:10",
+  )
+  expect plan_for(input) == """
+    Sea crane
+      24:10:00-24:10:25  0 m          lift Msku101 from the ship end
+      24:10:25-24:10:55  0 m -> 90 m  carry Msku101
+      24:10:55-24:11:15  90 m         set down Msku101 at the stack
+      24:11:15-24:11:40  90 m         lift msKU102 from the stack
+      24:11:40-24:12:10  90 m -> 0 m  carry msKU102
+      24:12:10-24:12:30  0 m          set down msKU102 at the ship end
+    Empty travel: 0 m
 
-      Land crane
-        24:10:00-24:12:30  300 m  park
-      Empty travel: 0 m
+    Land crane
+      24:10:00-24:12:30  300 m  park
+    Empty travel: 0 m
 
-      Late boxes
-        Msku101  due 23:50:00  delivered 24:11:15  late by 00:21:15
-      1 box late, by 00:21:15 in total
+    Late boxes
+      Msku101  due 23:50:00  delivered 24:11:15  late by 00:21:15
+    1 box late, by 00:21:15 in total
 
-      2 moves, 0 handovers, finished at 24:12:30
+    2 moves, 0 handovers, finished at 24:12:30
 
-      """
-    expect run_with([
-      "start 24:10",
-      "move Msku101 from ship to 90 due 23:50",
-      "move msKU102 from 90 to ship due 25:30",
-    ]) == CommandResult { stdout }
-  })
+    """
 }
 
 test "a missing file or a wrong option exits with 2" with scenarios {
@@ -208,78 +197,50 @@ test "a reader that goes away ends the tool with 141" with scenarios {
 }
 
 test "--effort 0 keeps to due order, and the search does better" with scenarios {
-  with_tool(() => {
-    input = yard_text.replace("ship to truck", "9 to ship") + "\nmove B from ship to 9 due 08:04"
-    expect run_command("--effort 0", input: input).stdout.contains("finished at 08:01:29")
-    expect run_command("", input: input).stdout.contains("finished at 08:01:26")
-    expect run_command("--effort -1", input: input).exit_code == 2
-  })
+  input = yard_text.replace("ship to truck", "9 to ship") + "\nmove B from ship to 9 due 08:04"
+  expect plan_for(input, "--effort 0").contains("finished at 08:01:29")
+  expect plan_for(input).contains("finished at 08:01:26")
+  expect run_yard(input, "--effort -1").exit_code == 2
 }
 
 test "the printed plan keeps every rule, when it's acted out" (sketch: Sketch) with scenarios {
-  with_tool(() => {
-    result = run_command("--effort 30", input: sketch.text())
-    expect result.exit_code == 0
-    playback.check(sketch.text(), result.stdout)
-  })
+  playback.check(sketch.text(), plan_for(sketch.text(), "--effort 30"))
 }
 
 // Generated lists are mostly too short for a crane to be done before the last round.
-test "so does the plan for a long list" (sketch: Sketch, seed: u16) with scenarios {
+test "the plan for a long list keeps every rule, when it's acted out" (sketch: Sketch, seed: u16)
+    with scenarios {
   var rng = random.new(seed), long = copy sketch
   end = rng.below(2) * 10
   for _ in 0..25 { long.moves.push((end, rng.below(11), rng.below(21))) }
-  with_tool(() => {
-    result = run_command("--effort 10", input: long.text())
-    expect result.exit_code == 0
-    playback.check(long.text(), result.stdout)
-  })
+  playback.check(long.text(), plan_for(long.text(), "--effort 10"))
 }
 
-test "so does the plan for a yard of any size, pace and gap" (extreme: Extreme) with scenarios {
-  with_tool(() => {
-    result = run_command("--effort 30", input: extreme.text())
-    expect result.exit_code == 0
-    playback.check(extreme.text(), result.stdout)
-  })
+test "the plan for a yard of any size, pace and gap keeps every rule" (extreme: Extreme)
+    with scenarios {
+  playback.check(extreme.text(), plan_for(extreme.text(), "--effort 30"))
 }
 
-test "so does the plan for a yard that's at every limit at once" with scenarios {
-  with_tool(() => {
-    slow = "empty 0.01 loaded 0.01 lift 86400 set 86400"
-    fast = "empty 100 loaded 100 lift 1 set 1"
-    input = """
-      block 10000 gap {each("0.01", "5000")}
-      start 9999:59:59
-      sea at 0 {each(slow, fast)}
-      land at 10000 {each(slow, fast)}
-      space H at 5000
-      move A from 0 to 10000 due 9987:59:59
-      move B from 10000 to 0 due 9999:59:59
-      move C from 9999.99 to 0.01 due 9999:59:59
-      move D from 5000 to 5000 due 9987:59:59
-      """
-    result = run_command("--effort 30", input: input)
-    expect result.exit_code == 0
-    playback.check(input, result.stdout)
-  })
-}
-
-fn expect_plan(input: Str, stdout: Str) {
-  with_tool(() => {
-    expect run_command("", input: input) == CommandResult { stdout }
-  })
+test "the plan for a yard that's at every limit at once keeps every rule" with scenarios {
+  slow = "empty 0.01 loaded 0.01 lift 86400 set 86400"
+  fast = "empty 100 loaded 100 lift 1 set 1"
+  input = """
+    block 10000 gap {each("0.01", "5000")}
+    start 9999:59:59
+    sea at 0 {each(slow, fast)}
+    land at 10000 {each(slow, fast)}
+    space H at 5000
+    move A from 0 to 10000 due 9987:59:59
+    move B from 10000 to 0 due 9999:59:59
+    move C from 9999.99 to 0.01 due 9999:59:59
+    move D from 5000 to 5000 due 9987:59:59
+    """
+  playback.check(input, plan_for(input, "--effort 30"))
 }
 
 test "a box isn't lifted before its truck has brought it" with scenarios {
-  input = """
-    block 300 gap 30
-    start 08:00
-    sea at ship empty 4 loaded 3 lift 25 set 20
-    land at truck empty 4 loaded 3 lift 25 set 20
-    move A from truck ready 08:10 to 210 due 08:15
-    """
-  stdout = """
+  input = usual_file(["move A from truck ready 08:10 to 210 due 08:15"])
+  expect plan_for(input) == """
     Sea crane
       08:00:00-08:11:15  0 m  park
     Empty travel: 0 m
@@ -296,18 +257,11 @@ test "a box isn't lifted before its truck has brought it" with scenarios {
     1 move, 0 handovers, finished at 08:11:15
 
     """
-  expect_plan(input, stdout)
 }
 
 test "a box is lifted just in time for the truck that collects it" with scenarios {
-  input = """
-    block 300 gap 30
-    start 08:00
-    sea at ship empty 4 loaded 3 lift 25 set 20
-    land at truck empty 4 loaded 3 lift 25 set 20
-    move A from 210 to truck ready 08:10 due 08:15
-    """
-  stdout = """
+  input = usual_file(["move A from 210 to truck ready 08:10 due 08:15"])
+  expect plan_for(input) == """
     Sea crane
       08:00:00-08:10:20  0 m  park
     Empty travel: 0 m
@@ -325,19 +279,14 @@ test "a box is lifted just in time for the truck that collects it" with scenario
     1 move, 0 handovers, finished at 08:10:20
 
     """
-  expect_plan(input, stdout)
 }
 
 test "a move that's ready is done while a more urgent one is awaited" with scenarios {
-  input = """
-    block 300 gap 30
-    start 08:00
-    sea at ship empty 4 loaded 3 lift 25 set 20
-    land at truck empty 4 loaded 3 lift 25 set 20
-    move A from truck ready 08:10 to 210 due 08:15
-    move B from truck to 240 due 08:30
-    """
-  stdout = """
+  input = usual_file([
+    "move A from truck ready 08:10 to 210 due 08:15",
+    "move B from truck to 240 due 08:30",
+  ])
+  expect plan_for(input) == """
     Sea crane
       08:00:00-08:11:15  0 m  park
     Empty travel: 0 m
@@ -358,19 +307,12 @@ test "a move that's ready is done while a more urgent one is awaited" with scena
     2 moves, 0 handovers, finished at 08:11:15
 
     """
-  expect_plan(input, stdout)
 }
 
 test "a handover sits in its space until its truck has come" with scenarios {
-  input = """
-    block 300 gap 30
-    start 08:00
-    sea at ship empty 4 loaded 3 lift 25 set 20
-    land at truck empty 4 loaded 3 lift 25 set 20
-    space H at 150
-    move A from ship ready 08:05 to truck ready 08:20 due 08:25
-    """
-  stdout = """
+  input =
+    usual_file(["space H at 150", "move A from ship ready 08:05 to truck ready 08:20 due 08:25"])
+  expect plan_for(input) == """
     Sea crane
       08:00:00-08:05:00  0 m             wait to lift A
       08:05:00-08:05:25  0 m             lift A from the ship end
@@ -393,19 +335,14 @@ test "a handover sits in its space until its truck has come" with scenarios {
     1 move, 1 handover, finished at 08:20:20
 
     """
-  expect_plan(input, stdout)
 }
 
 test "a crane with a wait ahead of it backs away for the other" with scenarios {
-  input = """
-    block 300 gap 30
-    start 08:00
-    sea at 200 empty 4 loaded 3 lift 25 set 20
-    land at truck empty 4 loaded 3 lift 25 set 20
-    move A from 200 ready 08:30 to ship due 08:35
-    move B from 120 to truck due 08:40
-    """
-  stdout = """
+  input = usual_file(
+    ["move A from 200 ready 08:30 to ship due 08:35", "move B from 120 to truck due 08:40"],
+    sea_at: "200",
+  )
+  expect plan_for(input) == """
     Sea crane
       08:00:00-08:00:28  200 m -> 90 m  back away for the land crane
       08:00:28-08:29:32  90 m           wait to lift A
@@ -428,20 +365,15 @@ test "a crane with a wait ahead of it backs away for the other" with scenarios {
     2 moves, 0 handovers, finished at 08:31:52
 
     """
-  expect_plan(input, stdout)
 }
 
 test "a late box's row has its later ready time, if it has any" with scenarios {
-  input = """
-    block 300 gap 30
-    start 08:00
-    sea at ship empty 4 loaded 3 lift 25 set 20
-    land at truck empty 4 loaded 3 lift 25 set 20
-    move A from ship ready 08:10 to 90 ready 08:02 due 08:05
-    move B from truck to 210 due 08:01
-    move C from 210 ready 07:30 to truck ready 08:06 due 08:06
-    """
-  stdout = """
+  input = usual_file([
+    "move A from ship ready 08:10 to 90 ready 08:02 due 08:05",
+    "move B from truck to 210 due 08:01",
+    "move C from 210 ready 07:30 to truck ready 08:06 due 08:06",
+  ])
+  expect plan_for(input) == """
     Sea crane
       08:00:00-08:10:00  0 m          wait to lift A
       08:10:00-08:10:25  0 m          lift A from the ship end
@@ -469,20 +401,15 @@ test "a late box's row has its later ready time, if it has any" with scenarios {
     3 moves, 0 handovers, finished at 08:11:15
 
     """
-  expect_plan(input, stdout)
 }
 
 test "the trip to park counts in the empty travel and the finish" with scenarios {
-  input = """
-    block 300 gap 30
-    start 08:00
-    sea at ship empty 4 loaded 3 lift 25 set 20
-    land at truck empty 4 loaded 3 lift 25 set 20
-    park sea at ship
-    move A from ship to 90 due 09:00
-    move B from truck to 150 due 09:00
-    """
-  stdout = """
+  input = usual_file([
+    "park sea at ship",
+    "move A from ship to 90 due 09:00",
+    "move B from truck to 150 due 09:00",
+  ])
+  expect plan_for(input) == """
     Sea crane
       08:00:00-08:00:25  0 m          lift A from the ship end
       08:00:25-08:00:55  0 m -> 90 m  carry A
@@ -502,21 +429,15 @@ test "the trip to park counts in the empty travel and the finish" with scenarios
     2 moves, 0 handovers, finished at 08:01:38
 
     """
-  expect_plan(input, stdout)
 }
 
 test "a crane stays where it has parked, and has no trip if it's there already" with scenarios {
-  input = """
-    park land at truck
-    block 300 gap 30
-    start 08:00
-    sea at ship empty 4 loaded 3 lift 25 set 20
-    land at truck empty 4 loaded 3 lift 25 set 20
-    move A from ship to 60 due 09:00
-    move B from 180 to truck due 09:00
-    park sea at 20
-    """
-  stdout = """
+  input = "park land at truck\n" + usual_file([
+    "move A from ship to 60 due 09:00",
+    "move B from 180 to truck due 09:00",
+    "park sea at 20",
+  ])
+  expect plan_for(input) == """
     Sea crane
       08:00:00-08:00:25  0 m           lift A from the ship end
       08:00:25-08:00:45  0 m -> 60 m   carry A
@@ -537,19 +458,11 @@ test "a crane stays where it has parked, and has no trip if it's there already" 
     2 moves, 0 handovers, finished at 08:01:55
 
     """
-  expect_plan(input, stdout)
 }
 
 test "a crane with no moves goes to park at the start" with scenarios {
-  input = """
-    block 300 gap 30
-    start 08:00
-    sea at ship empty 4 loaded 3 lift 25 set 20
-    land at truck empty 4 loaded 3 lift 25 set 20
-    park sea at 50
-    park land at 200
-    """
-  stdout = """
+  input = usual_file(["park sea at 50", "park land at 200"])
+  expect plan_for(input) == """
     Sea crane
       08:00:00-08:00:13  0 m -> 50 m  travel empty to park
       08:00:13-08:00:25  50 m         park
@@ -564,19 +477,11 @@ test "a crane with no moves goes to park at the start" with scenarios {
     0 moves, 0 handovers, finished at 08:00:25
 
     """
-  expect_plan(input, stdout)
 }
 
 test "the trip to park doesn't make a box any later" with scenarios {
-  input = """
-    block 300 gap 30
-    start 08:00
-    sea at ship empty 4 loaded 3 lift 25 set 20
-    land at truck empty 4 loaded 3 lift 25 set 20
-    park land at truck
-    move A from truck ready 08:10 to 210 due 08:11
-    """
-  stdout = """
+  input = usual_file(["park land at truck", "move A from truck ready 08:10 to 210 due 08:11"])
+  expect plan_for(input) == """
     Sea crane
       08:00:00-08:11:38  0 m  park
     Empty travel: 0 m
@@ -596,20 +501,15 @@ test "the trip to park doesn't make a box any later" with scenarios {
     1 move, 0 handovers, finished at 08:11:38
 
     """
-  expect_plan(input, stdout)
 }
 
 test "the moves are ordered so as to end near the parking place" with scenarios {
-  input = """
-    block 300 gap 30
-    start 08:00
-    sea at ship empty 4 loaded 3 lift 25 set 20
-    land at truck empty 4 loaded 3 lift 25 set 20
-    park sea at ship
-    move A from 40 to ship due 09:00
-    move B from ship to 200 due 09:00
-    """
-  stdout = """
+  input = usual_file([
+    "park sea at ship",
+    "move A from 40 to ship due 09:00",
+    "move B from ship to 200 due 09:00",
+  ])
+  expect plan_for(input) == """
     Sea crane
       08:00:00-08:00:25  0 m            lift B from the ship end
       08:00:25-08:01:32  0 m -> 200 m   carry B
@@ -629,16 +529,6 @@ test "the moves are ordered so as to end near the parking place" with scenarios 
     2 moves, 0 handovers, finished at 08:03:31
 
     """
-  expect_plan(input, stdout)
-}
-
-// The plan for the usual block from 08:00 with these lines, with single spaces between its words.
-fn rows_for(lines: [Text], args: Str = "") -> List<Text> {
-  pace = "empty 4 loaded 3 lift 25 set 20"
-  block = "block 300 gap 30\nstart 08:00\nsea at ship {pace}\nland at truck {pace}\n"
-  result = run_command(args, input: block + lines.join("\n"))
-  expect result.exit_code == 0
-  result.stdout.lines().map(line => line.words().list().join(" "))
 }
 
 test "a crane goes directly to its next lift, though the search first chose another"
@@ -660,40 +550,26 @@ test "a crane goes directly to its next lift, though the search first chose anot
     lines.push("move {box} from {moves.get(box) else "0 to 300 due 21:00"}")
   }
 
-  with_tool(() => {
-    rows = rows_for(lines)
-    expect rows.has("08:08:14-08:08:27 150 m -> 100 m travel empty")
-    expect rows.has("08:08:27-08:08:52 100 m lift L from the stack")
-  })
-}
-
-// So many boxes that all make one move, named by the prefix and a number from 1.
-fn boxes(prefix: Str, count: Size, move: Str) -> List<Text> {
-  List.filled_by(count, index => "move {prefix}{index + 1} from {move}")
+  rows = rows_of(plan_for(usual_file(lines)))
+  expect rows.has("08:08:14-08:08:27 150 m -> 100 m travel empty")
+  expect rows.has("08:08:27-08:08:52 100 m lift L from the stack")
 }
 
 test "a box stays on the ground while a rush goes by" with scenarios {
-  lines = boxes("S", 60, "ship to 250 due 10:00") + boxes("T", 1, "truck to 40 due 32:00")
-  with_tool(() => {
-    rows = rows_for(lines, each("", "--effort 0"))
-    expect not rows.any(row => row.contains("holding T1"))
-  })
+  input = usual_file([
+    same_moves("S", 60, "from ship to 250 due 10:00"),
+    "move T1 from truck to 40 due 32:00",
+  ])
+  expect not plan_for(input, each("", "--effort 0")).contains("holding T1")
 }
 
-// Four boxes from the ship that are overdue, and one that has to wait for them to cross the block.
-fn overdue_ship(land_lift_time: Int) -> Text {
+// A box that has to cross the block waits about 11 minutes for these.
+const overdue_ship = """
+  move S1 from ship to 220 due 08:00
+  move S2 from ship to 230 due 08:00
+  move S3 from ship to 240 due 08:00
+  move S4 from ship to 250 due 08:00
   """
-    block 300 gap 30
-    start 08:00
-    sea at ship empty 4 loaded 3 lift 25 set 20
-    land at truck empty 4 loaded 3 lift {land_lift_time} set 20
-    move S1 from ship to 220 due 08:00
-    move S2 from ship to 230 due 08:00
-    move S3 from ship to 240 due 08:00
-    move S4 from ship to 250 due 08:00
-    move T1 from truck to 40 due 32:00
-    """
-}
 
 test "a crane waits empty if its box would hang for 10 minutes, but not for less" with scenarios {
   (lift_time, first_rows) = each(
@@ -719,7 +595,9 @@ test "a crane waits empty if its box would hang for 10 minutes, but not for less
         """,
     ),
   )
-  stdout = """
+  input =
+    usual_file([overdue_ship, "move T1 from truck to 40 due 32:00"], land_lift_time: lift_time)
+  expect plan_for(input) == """
     Sea crane
       08:00:00-08:00:25  0 m            lift S1 from the ship end
       08:00:25-08:01:39  0 m -> 220 m   carry S1
@@ -756,19 +634,17 @@ test "a crane waits empty if its box would hang for 10 minutes, but not for less
     5 moves, 0 handovers, finished at 08:12:49
 
     """
-  expect_plan(overdue_ship(lift_time), stdout)
 }
 
-test "so does the sea crane" with scenarios {
+test "the sea crane waits empty if its box would hang for 10 minutes" with scenarios {
   rush = [80, 70, 60, 50].map(slot => "move S{slot} from truck to {slot} due 08:00")
-  with_tool(() => {
-    expect rows_for(rush + boxes("T", 1, "ship to 260 due 32:00"))[1..5].join("\n") == """
-      08:00:00-08:10:37 0 m wait for the land crane
-      08:10:37-08:11:02 0 m lift T1 from the ship end
-      08:11:02-08:12:29 0 m -> 260 m carry T1
-      08:12:29-08:12:49 260 m set down T1 at the stack
-      """
-  })
+  input = usual_file(rush + ["move T1 from ship to 260 due 32:00"])
+  expect rows_of(plan_for(input))[1..5].join("\n") == """
+    08:00:00-08:10:37 0 m wait for the land crane
+    08:10:37-08:11:02 0 m lift T1 from the ship end
+    08:11:02-08:12:29 0 m -> 260 m carry T1
+    08:12:29-08:12:49 260 m set down T1 at the stack
+    """
 }
 
 // A box from the ship each hour. They go to 60 m, but the one at `far_hour` goes to 180 m.
@@ -781,76 +657,68 @@ fn hourly(far_hour: Int) -> List<Text> {
 }
 
 test "a box whose way is clear is delivered during the other crane's first wait" with scenarios {
-  lines = hourly(11) + ["move L from 270 to 200 due 26:00"]
-  with_tool(() => {
-    rows = rows_for(lines)
-    expect rows == rows_for(lines, "--effort 0")
-    expect rows.join("\n").ends_with("""
-      Land crane
-      08:00:00-08:00:08 300 m -> 270 m travel empty
-      08:00:08-08:00:33 270 m lift L from the stack
-      08:00:33-08:00:57 270 m -> 200 m carry L
-      08:00:57-08:01:17 200 m set down L at the stack
-      08:01:17-08:01:20 200 m -> 210 m back away for the sea crane
-      08:01:20-24:01:05 210 m park
-      Empty travel: 40 m, including 10 m to back away
+  input = usual_file(hourly(11) + ["move L from 270 to 200 due 26:00"])
+  plan = plan_for(input)
+  expect plan == plan_for(input, "--effort 0")
+  expect rows_of(plan).join("\n").ends_with("""
+    Land crane
+    08:00:00-08:00:08 300 m -> 270 m travel empty
+    08:00:08-08:00:33 270 m lift L from the stack
+    08:00:33-08:00:57 270 m -> 200 m carry L
+    08:00:57-08:01:17 200 m set down L at the stack
+    08:01:17-08:01:20 200 m -> 210 m back away for the sea crane
+    08:01:20-24:01:05 210 m park
+    Empty travel: 40 m, including 10 m to back away
 
-      No late boxes
+    No late boxes
 
-      18 moves, 0 handovers, finished at 24:01:05
-      """)
-  })
+    18 moves, 0 handovers, finished at 24:01:05
+    """)
 }
 
 test "a crane that only stands in the way backs off for the other to park" with scenarios {
   lines = hourly(9)
     + ["park land at 200", "move L from 230 to 220 due 26:00", "move M from 260 to 220 due 26:00"]
-  with_tool(() => {
-    plan = rows_for(lines).join("\n")
-    expect plan.contains("""
-      09:01:25-09:01:45 180 m set down S9 at the stack
-      09:01:45-09:01:48 180 m -> 170 m back away for the land crane
-      09:01:48-09:59:17 170 m wait to lift S10
-      """)
-    expect plan.ends_with("""
-      08:01:41-08:02:01 220 m set down L at the stack
-      08:02:01-09:01:43 220 m wait for the sea crane
-      09:01:43-09:01:48 220 m -> 200 m travel empty to park
-      09:01:48-24:01:05 200 m park
-      Empty travel: 70 m
+  plan = rows_of(plan_for(usual_file(lines))).join("\n")
+  expect plan.contains("""
+    09:01:25-09:01:45 180 m set down S9 at the stack
+    09:01:45-09:01:48 180 m -> 170 m back away for the land crane
+    09:01:48-09:59:17 170 m wait to lift S10
+    """)
+  expect plan.ends_with("""
+    08:01:41-08:02:01 220 m set down L at the stack
+    08:02:01-09:01:43 220 m wait for the sea crane
+    09:01:43-09:01:48 220 m -> 200 m travel empty to park
+    09:01:48-24:01:05 200 m park
+    Empty travel: 70 m
 
-      No late boxes
+    No late boxes
 
-      19 moves, 0 handovers, finished at 24:01:05
-      """)
-  })
+    19 moves, 0 handovers, finished at 24:01:05
+    """)
 }
 
 test "tomorrow's boxes don't make a ship late" with scenarios {
-  pace = "empty 4 loaded 1.5 lift 25 set 20"
-  block = "block 300 gap 30\nstart 08:00\nsea at ship {pace}\nland at truck {pace}\n"
   (count, rush, later) = each(
-    (16, "ship to 270 due 09:22", "truck to 30 due 32:00"),
-    (16, "ship to 270 due 09:17", "truck to 30 due 32:00"),
-    (12, "ship to 250 due 08:54", "truck to 60 due 32:00"),
+    (16, "from ship to 270 due 09:22", "from truck to 30 due 32:00"),
+    (16, "from ship to 270 due 09:17", "from truck to 30 due 32:00"),
+    (12, "from ship to 250 due 08:54", "from truck to 60 due 32:00"),
   )
-  input = block + (boxes("S", count, rush) + boxes("T", 4, later)).join("\n")
-  with_tool(() => {
-    expect run_command(each("", "--effort 0"), input: input).stdout.contains("No late boxes")
-  })
+  input = usual_file([same_moves("S", count, rush), same_moves("T", 4, later)], loaded_speed: "1.5")
+  expect plan_for(input, each("", "--effort 0")).contains("No late boxes")
 }
 
-test "nor one that has no time to spare, with no search" with scenarios {
-  input = """
-    block 300 gap 30
-    start 08:00
-    sea at ship empty 4 loaded 3 lift 25 set 20
-    land at truck empty 4 loaded 3 lift 60 set 20
-    move S1 from ship to 240 due 08:05:09
-    move S2 from ship to 240 due 08:05:10
-    move T1 from 40 to truck due 32:00
-    """
-  stdout = """
+test "with no search, tomorrow's box doesn't delay a ship that has no time to spare"
+    with scenarios {
+  input = usual_file(
+    [
+      "move S1 from ship to 240 due 08:05:09",
+      "move S2 from ship to 240 due 08:05:10",
+      "move T1 from 40 to truck due 32:00",
+    ],
+    land_lift_time: 60,
+  )
+  expect plan_for(input, "--effort 0") == """
     Sea crane
       08:00:00-08:00:25  0 m            lift S1 from the ship end
       08:00:25-08:01:45  0 m -> 240 m   carry S1
@@ -876,22 +744,17 @@ test "nor one that has no time to spare, with no search" with scenarios {
     3 moves, 0 handovers, finished at 08:08:55
 
     """
-  with_tool(() => {
-    expect run_command("--effort 0", input: input) == CommandResult { stdout }
-  })
 }
 
 test "a crane may wait for its box to be ready, and then over it for the other crane"
     with scenarios {
-  input = overdue_ship(25).replace("from truck to 40", "from 290 ready 08:00:10 to 40")
-  with_tool(() => {
-    stdout = run_command("", input: input).stdout
-    expect stdout.contains("""
-      08:00:00-08:00:07  300 m           wait to lift T1
-        08:00:07-08:00:10  300 m -> 290 m  travel empty
-        08:00:10-08:10:40  290 m           wait for the sea crane
-        08:10:40-08:11:05  290 m           lift T1 from the stack
-      """)
-    playback.check(input, stdout)
-  })
+  input = usual_file([overdue_ship, "move T1 from 290 ready 08:00:10 to 40 due 32:00"])
+  stdout = plan_for(input)
+  expect stdout.contains("""
+    08:00:00-08:00:07  300 m           wait to lift T1
+      08:00:07-08:00:10  300 m -> 290 m  travel empty
+      08:00:10-08:10:40  290 m           wait for the sea crane
+      08:10:40-08:11:05  290 m           lift T1 from the stack
+    """)
+  playback.check(input, stdout)
 }

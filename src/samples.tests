@@ -15,6 +15,29 @@ pub fn small_yard(moves: Str) -> Yard {
   yard_file.parse("{block}\n{moves}")
 }
 
+// The file for a block of 300 m, which has a space only if these lines give it one. They begin at
+// line 5, after the block, the start and the cranes.
+pub fn usual_file(
+  lines: [Text],
+  start: Str = "08:00",
+  sea_at: Str = "ship",
+  loaded_speed: Str = "3",
+  land_lift_time: Int = 25,
+) -> Text {
+  """
+    block 300 gap 30
+    start {start}
+    sea at {sea_at} empty 4 loaded {loaded_speed} lift 25 set 20
+    land at truck empty 4 loaded {loaded_speed} lift {land_lift_time} set 20
+    {lines.join("\n")}
+    """
+}
+
+// The lines for boxes that all make one move, and are named by the prefix and a number from 1.
+pub fn same_moves(prefix: Str, count: Size, move: Str) -> Text {
+  List.filled_by(count, index => "move {prefix}{index + 1} {move}").join("\n")
+}
+
 // One leg of a timeline that's written by hand: what the crane does, until when, where that leaves
 // it in meters, and the box that it holds.
 pub type Step = (Action, Int, Int, Int?)
