@@ -1,7 +1,7 @@
 // Runs the real main on a simulated machine, to try its command line, its refusals and its exit
 // codes. The tests in plans/ and rush.tests run it too, by `plan_for`.
 import server/scenarios { CommandResult, run_command, start_command }
-import ./samples { same_moves, usual_file }
+import ./samples { usual_file }
 
 const yard_text = """
   block 300 gap 30
@@ -197,54 +197,6 @@ test "names are printed as written, also for a box that's overdue from yesterday
     1 box late, by 00:21:15 in total
 
     2 moves, 0 handovers, finished at 24:12:30
-
-    """
-}
-
-test "tomorrow's boxes don't make a ship late" with scenarios {
-  (count, rush, later) = each(
-    (16, "from ship to 270 due 09:22", "from truck to 30 due 32:00"),
-    (16, "from ship to 270 due 09:17", "from truck to 30 due 32:00"),
-    (12, "from ship to 250 due 08:54", "from truck to 60 due 32:00"),
-  )
-  input = usual_file([same_moves("S", count, rush), same_moves("T", 4, later)], loaded_speed: "1.5")
-  expect plan_for(input, each("", "--effort 0")).contains("No late boxes")
-}
-
-test "with no search, tomorrow's box doesn't delay a ship that has no time to spare"
-    with scenarios {
-  input = usual_file(
-    [
-      "move S1 from ship to 240 due 08:05:09",
-      "move S2 from ship to 240 due 08:05:10",
-      "move T1 from 40 to truck due 32:00",
-    ],
-    land_lift_time: 60,
-  )
-  expect plan_for(input, "--effort 0") == """
-    Sea crane
-      08:00:00-08:00:25  0 m            lift S1 from the ship end
-      08:00:25-08:01:45  0 m -> 240 m   carry S1
-      08:01:45-08:02:05  240 m          set down S1 at the stack
-      08:02:05-08:03:05  240 m -> 0 m   travel empty
-      08:03:05-08:03:30  0 m            lift S2 from the ship end
-      08:03:30-08:04:50  0 m -> 240 m   carry S2
-      08:04:50-08:05:10  240 m          set down S2 at the stack
-      08:05:10-08:06:08  240 m -> 10 m  back away for the land crane
-      08:06:08-08:08:55  10 m           park
-    Empty travel: 470 m, including 230 m to back away
-
-    Land crane
-      08:00:00-08:05:03  300 m          wait for the sea crane
-      08:05:03-08:06:08  300 m -> 40 m  travel empty
-      08:06:08-08:07:08  40 m           lift T1 from the stack
-      08:07:08-08:08:35  40 m -> 300 m  carry T1
-      08:08:35-08:08:55  300 m          set down T1 at the truck end
-    Empty travel: 260 m
-
-    No late boxes
-
-    3 moves, 0 handovers, finished at 08:08:55
 
     """
 }

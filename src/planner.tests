@@ -1,9 +1,14 @@
 import random { Rng }
 import ./extremes { Extreme, Pick, Spot }
 import ./samples { Sketch, small_yard }
+import ./tally { LateBox }
 import ./units { format_time }
 import ./yard { Side, Space }
 import ./yard_file
+
+pub fn late_boxes(yard: Yard, effort: Size) -> List<LateBox> {
+  Figures.of(yard, make_plan(yard, effort)).late
+}
 
 test "every yard that's accepted gets a plan that passes the checks" (sketch: Sketch) {
   _ = make_plan(yard_file.parse(sketch.text()), each(0, 50))
@@ -60,55 +65,8 @@ test "over many rounds, the search rescues boxes that due order would make late"
   }
 
   yard = small_yard(moves)
-  expect late_count(yard, make_plan(yard, 0)) > 20
-  expect late_count(yard, make_plan(yard, 2000)) == 0
-}
-
-// A ship's boxes, which share a cut-off, and then 20 boxes that aren't due until tomorrow.
-fn ship_and_tomorrow(ship_boxes: Size, cutoff: Str, later_path: Str) -> Yard {
-  ship = List.filled_by(ship_boxes, box => "move S{box} from ship to 20 due {cutoff}")
-  later = List.filled_by(20, box => "move L{box} from {later_path} due 24:00")
-  small_yard((ship + later).join("\n"))
-}
-
-test "the search doesn't make boxes late that are on time without it" {
-  yard = ship_and_tomorrow(30, "0:26", "truck to 20")
-  expect late_count(yard, make_plan(yard, 0)) == 0
-  expect late_count(yard, make_plan(yard, 200)) == 0
-}
-
-test "handovers that aren't due until tomorrow don't make a ship's boxes late" {
-  yard = ship_and_tomorrow(40, "0:35", "truck to ship")
-  expect late_count(yard, make_plan(yard, each(200, 0))) == 0
-}
-
-// Parts of the small yard, in meters.
-table Zone  | low: Int | high: Int {
-  ship      | 0        | 0
-  sea_half  | 10       | 50
-  land_half | 50       | 90
-  truck     | 100      | 100
-}
-
-// Draws the start of a move's line, for boxes that all go from one zone to another.
-fn drawn_moves(prefix: Str, count: Size, from: Zone, to: Zone) -> List<Text> {
-  var rng = random.new(1)
-  List.filled_by(count, box => {
-    path = "from {rng.between(from.low, from.high)} to {rng.between(to.low, to.high)}"
-    "move {prefix}{box} {path}"
-  })
-}
-
-fn due_at(moves: [Text], due: Int) -> Text {
-  moves.map(move => "{move} due {format_time(due)}\n").join("")
-}
-
-test "a rush that has 5 minutes to spare isn't made late by any work that's due tomorrow" {
-  rush = drawn_moves("R", 60, each(Zone.all), each(Zone.all))
-  later = drawn_moves("L", 30, each(Zone.all), each(Zone.all))
-  cutoff = make_plan(small_yard(due_at(rush, 0)), 0).finish + 300
-  yard = small_yard(due_at(rush, cutoff) + due_at(later, 24 * 3600))
-  expect late_count(yard, make_plan(yard, 50)) == 0
+  expect late_boxes(yard, 0).size > 20
+  expect late_boxes(yard, 2000) == []
 }
 
 // A block of 300 m with so many of each move. It has a space if any move is from the ship.
@@ -125,7 +83,7 @@ fn yard_with(groups: [(Size, Str)]) -> Yard {
 
 test "moves that aren't ready don't crowd out those that are" {
   yard = yard_with([(30, "truck ready 09:00 to 210 due 09:50"), (30, "210 to truck due 09:51")])
-  expect late_count(yard, make_plan(yard, each(0, 20_000))) == 0
+  expect late_boxes(yard, each(0, 20_000)) == []
 }
 
 test "the search doesn't put work off until after a wait, when the other crane finishes later" {
@@ -134,7 +92,7 @@ test "the search doesn't put work off until after a wait, when the other crane f
     (30, "210 to truck due 09:51"),
     (30, "ship ready 09:00 to 60 due 10:40"),
   ])
-  expect late_count(yard, propose(yard, 5000, [], none).0) == 0
+  expect Figures.of(yard, propose(yard, 5000, [], none).0).late == []
 }
 
 test "one crane's long wait doesn't keep the other from its work" {
@@ -145,7 +103,7 @@ test "one crane's long wait doesn't keep the other from its work" {
   )
   meanwhile = each("210 to truck due 13:01", "truck to 40 due 13:01", "truck to ship due 13:01")
   yard = yard_with([(20, awaited), (40, meanwhile)])
-  expect late_count(yard, make_plan(yard, each(0, 500))) == 0
+  expect late_boxes(yard, each(0, 500)) == []
 }
 
 test "nor does it where putting the work off would save empty travel" {
@@ -191,12 +149,4 @@ test "a crane's moves end near its parking place, though the other has many roun
   (place, last_box) = each((0, 0), (2800, 1))
   yard.cranes.sea.parking = place
   expect make_plan(yard, 500).timelines.sea.filter_map(leg => leg.load).last() == last_box
-}
-
-fn late_count(yard: Yard, plan: Plan) -> Int {
-  plan.legs().count(
-    leg => leg.action is :set_down(:slot(_))
-      and leg.load is some(box)
-      and leg.end > yard.moves[box].due
-  )
 }

@@ -1,4 +1,5 @@
 // Plans shifts that take many rounds, in which the search often changes its mind about a move.
+// rush.tests draws its yards by the same helpers.
 import random { Rng }
 import ./plan { Leg }
 import ./planner { make_plan }
@@ -9,10 +10,10 @@ import ./units { format_time }
 import ./yard { Side, Yard }
 import ./yard_file
 
-const start = 8 * 3600
+pub const start = 8 * 3600
 
 // A block of 300 m whose cranes may be slow, and may have parking places.
-fn drawn_block(edit rng: Rng) -> Text {
+pub fn drawn_block(edit rng: Rng) -> Text {
   var text = "block 300 gap 30\nstart 08:00\n"
   for (crane, home, parking) in [("sea", 0, 130), ("land", 300, 200)] {
     pace = "empty {rng.between(2, 4)} loaded {rng.between(1, 3)} lift {rng.between(20, 60)} set 20"
@@ -24,7 +25,7 @@ fn drawn_block(edit rng: Rng) -> Text {
 }
 
 // A move's line, up to its due time. Its ship or truck is there at `ready`.
-fn drawn_move(edit rng: Rng, box: Str, end: Int, ready: Int) -> Text {
+pub fn drawn_move(edit rng: Rng, box: Str, end: Int, ready: Int) -> Text {
   slot = rng.between(3, 27) * 10
   vehicle = if ready > start { "{end} ready {format_time(ready)}" } else { "{end}" }
   path = if rng.below(2) == 0 { "{vehicle} to {slot}" } else { "{slot} to {vehicle}" }
@@ -79,7 +80,7 @@ fn drawn_quiet_shift(edit rng: Rng) -> Text {
 }
 
 // Any move in these yards can be done in less than this many seconds, with the trips to make room.
-const time_for_a_move = 1200
+pub const time_for_a_move = 1200
 
 test "a crane isn't held up while the other just stands waiting to lift" {
   set_time_limit(120s)
@@ -114,56 +115,4 @@ fn needs_other_crane(yard: Yard, legs: [Leg], others: [Leg]) -> Bool {
   others.any(
     other => other.action is :lift(_) | :set_down(_) and (other.to - trip.to) * toward < yard.gap
   )
-}
-
-fn figures_for(input: Str, effort: Size) -> Figures {
-  yard = yard_file.parse(input)
-  Figures.of(yard, make_plan(yard, effort))
-}
-
-// A rush with little or nothing to spare, and when it's over. Its boxes share one due time, or each
-// is due about when a first plan delivered it.
-fn drawn_rush(edit rng: Rng, effort: Size) -> (Text, Int) {
-  var text = drawn_block(edit rng) + "space H at 150\n"
-  is_timed = rng.below(3) == 0
-  moves = List.filled_by(rng.between(2, 30), box => {
-    ready = if is_timed { start + rng.below(7200) } else { start }
-    drawn_move(edit rng, "R{box}", if rng.below(5) == 0 { 300 } else { 0 }, ready)
-  })
-
-  overdue = moves.map(move => "{move} due 08:00\n").join("")
-  deliveries = figures_for(text + overdue, effort).late
-  over = deliveries.map(entry => entry.delivered).max() else panic("every box is late")
-  spare = [0, 5, 60][rng.below(3)]
-  is_shared = rng.below(2) == 0
-  for entry in deliveries {
-    due = spare + if is_shared { over } else { entry.delivered }
-    text += "{moves[entry.box]} due {format_time(due)}\n"
-  }
-
-  (text, over + spare)
-}
-
-test "a rush that's on time by itself stays so, with any boxes that can wait until it's over" {
-  set_time_limit(120s)
-  effort = each(0, 100)
-  var rng = random.new(1), tried = 0
-  for _ in 0..200 {
-    (rush, over) = drawn_rush(edit rng, effort)
-    if not figures_for(rush, effort).late.is_empty() { continue }
-
-    // They're due soon after the rush, or tomorrow, or further and further apart.
-    var later = "", due = over + rng.below(2) * 24 * 3600
-    growth = rng.between(1, 2)
-    for box in 0..rng.between(1, 8) {
-      due += time_for_a_move * growth.pow(box)
-      move = drawn_move(edit rng, "L{box}", rng.below(2) * 300, start + rng.below(2) * 600)
-      later += "{move} due {format_time(due)}\n"
-    }
-
-    expect figures_for(later + rush, effort).late == []
-    tried += 1
-  }
-
-  expect tried > 50
 }
