@@ -47,7 +47,7 @@ fn first_round(yard: Yard, cutoffs: [ClockTime]) -> PerCrane<List<Int>> {
   PerCrane { sea: queues.sea.map(haul => haul.box), land: queues.land.map(haul => haul.box) }
 }
 
-test "a crane gets the most urgent move that's ready when it's free, or else the first to be ready" {
+test "a crane that's free gets the most urgent move that's ready, or else the first to be ready" {
   // Each move takes 20 s.
   yard = small_yard("""
     move B0 from 0 to 0 due 5:00

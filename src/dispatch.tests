@@ -123,7 +123,7 @@ test "the total lateness may be more than an Int holds" {
   expect cost?.lateness == i128(Int.max_value()) + 40
 }
 
-test "a box that's left in a space for good is a deadlock too" {
+test "a box that's left in a space for good is a deadlock" {
   yard = small_yard("move A from ship to truck due 1:00")
   var queues = schedule_of(yard, [:handover(0)])
   haul = queues.land.remove(0)
@@ -236,7 +236,7 @@ test "a crane catches up during the other's wait, even if its trip to park is th
   expect delivery_of_late_arrival(small_yard(late_arrival + each("", "\npark sea at 40"))) == 43
 }
 
-test "it doesn't if it would be too slow to get out of the way, and so make a box late" {
+test "a crane doesn't catch up if it's so slow to get out of the way that a box would be late" {
   var yard = small_yard(late_arrival)
   yard.cranes.sea.empty_speed = 2
   expect delivery_of_late_arrival(yard) is some(time) and time > 3600

@@ -47,7 +47,7 @@ test "the cranes can't both be idle" {
   expect not accepts(sea, [(:travel, 9, 82, none), (each(:wait, :park), 20, 82, none)])
 }
 
-test "they can while one of them waits to lift, which it does standing still" {
+test "both cranes may be idle while one waits to lift, which it does standing still" {
   expect accepts([(:wait_to_lift(0), 60, 0, none)], [(each(:wait, :park), 60, 100, none)])
   expect not accepts_alone((:wait_to_lift(0), 60, 1, none))
 }

@@ -1,9 +1,9 @@
 import random { Rng }
 import ./extremes { Extreme, Pick, Spot }
-import ./samples { Sketch, small_yard }
+import ./samples { Sketch, same_moves, small_yard, usual_file }
 import ./tally { LateBox }
 import ./units { format_time }
-import ./yard { Side, Space }
+import ./yard { Side }
 import ./yard_file
 
 pub fn late_boxes(yard: Yard, effort: Size) -> List<LateBox> {
@@ -34,7 +34,10 @@ test "a long list gets a plan that passes the checks" (sketch: Sketch, seed: u16
   _ = make_plan(yard_file.parse(long.text()), 10)
 }
 
-test "a long list in a yard of any size gets one too" (extreme: Extreme, seed: u16) {
+test "a long list in a yard of any size gets a plan that passes the checks" (
+  extreme: Extreme,
+  seed: u16,
+) {
   var rng = random.new(seed), long = copy extreme
   for _ in 0..50 {
     long.moves.push((random_spot(edit rng), random_spot(edit rng), random_pick(edit rng)))
@@ -69,28 +72,22 @@ test "over many rounds, the search rescues boxes that due order would make late"
   expect late_boxes(yard, 2000) == []
 }
 
-// A block of 300 m with so many of each move. It has a space if any move is from the ship.
-fn yard_with(groups: [(Size, Str)]) -> Yard {
-  pace = "empty 4 loaded 3 lift 25 set 20"
-  var text = "block 300 gap 30\nstart 08:00\nsea at ship {pace}\nland at truck {pace}\n"
-  for group, (count, move) in groups {
-    for box in 0..count { text += "move B{group}-{box} from {move}\n" }
-  }
-
-  if text.contains("from ship") { text += "space H at 150" }
-  yard_file.parse(text)
-}
+fn usual_yard(lines: [Text]) -> Yard { yard_file.parse(usual_file(lines)) }
 
 test "moves that aren't ready don't crowd out those that are" {
-  yard = yard_with([(30, "truck ready 09:00 to 210 due 09:50"), (30, "210 to truck due 09:51")])
+  yard = usual_yard([
+    same_moves("In", 30, "from truck ready 09:00 to 210 due 09:50"),
+    same_moves("Out", 30, "from 210 to truck due 09:51"),
+  ])
   expect late_boxes(yard, each(0, 20_000)) == []
 }
 
 test "the search doesn't put work off until after a wait, when the other crane finishes later" {
-  yard = yard_with([
-    (30, "truck ready 09:00 to 210 due 09:50"),
-    (30, "210 to truck due 09:51"),
-    (30, "ship ready 09:00 to 60 due 10:40"),
+  yard = usual_yard([
+    "space H at 150",
+    same_moves("In", 30, "from truck ready 09:00 to 210 due 09:50"),
+    same_moves("Out", 30, "from 210 to truck due 09:51"),
+    same_moves("Ship", 30, "from ship ready 09:00 to 60 due 10:40"),
   ])
   expect Figures.of(yard, propose(yard, 5000, [], none).0).late == []
 }
@@ -102,30 +99,35 @@ test "one crane's long wait doesn't keep the other from its work" {
     "ship ready 12:00 to 200 due 13:00",
   )
   meanwhile = each("210 to truck due 13:01", "truck to 40 due 13:01", "truck to ship due 13:01")
-  yard = yard_with([(20, awaited), (40, meanwhile)])
+  yard = usual_yard([
+    "space H at 150",
+    same_moves("A", 20, "from {awaited}"),
+    same_moves("M", 40, "from {meanwhile}"),
+  ])
   expect late_boxes(yard, each(0, 500)) == []
 }
 
-test "nor does it where putting the work off would save empty travel" {
-  var yard = yard_with([
-    (1, "truck ready 12:35:28 to 220 due 13:35"),
-    (1, "252 to truck ready 12:00 due 13:00"),
-    (1, "ship to 261 due 22:00"),
-    (1, "truck to ship due 22:00"),
-    (1, "52 to 155 due 22:00"),
-    (2, "ship to truck due 22:00"),
-    (1, "truck to truck due 22:00"),
+test "one crane's long wait doesn't hold up the other, even to save empty travel" {
+  yard = usual_yard([
+    "space H1 at 140",
+    "space H2 at 170",
+    "move A from truck ready 12:35:28 to 220 due 13:35",
+    "move B from 252 to truck ready 12:00 due 13:00",
+    "move C from ship to 261 due 22:00",
+    "move D from truck to ship due 22:00",
+    "move E from 52 to 155 due 22:00",
+    same_moves("F", 2, "from ship to truck due 22:00"),
+    "move G from truck to truck due 22:00",
   ])
-  yard.spaces = [Space { name: "H1", position: 14_000 }, Space { name: "H2", position: 17_000 }]
   plan = make_plan(yard, 20_000)
   expect not plan.legs().any(leg => leg.action is :wait and leg.duration() > 600)
 }
 
 test "a crane backs away during a long wait, even if staying would save empty travel" {
-  var yard = yard_with([
-    (1, "200 ready 08:30 to ship due 08:35"),
-    (1, "120 to truck due 12:00"),
-    (1, "truck ready 11:00 to truck due 12:00"),
+  var yard = usual_yard([
+    "move A from 200 ready 08:30 to ship due 08:35",
+    "move B from 120 to truck due 12:00",
+    "move C from truck ready 11:00 to truck due 12:00",
   ])
   yard.cranes.sea.home = 20_000
   plan = make_plan(yard, 2000)
@@ -133,20 +135,23 @@ test "a crane backs away during a long wait, even if staying would save empty tr
 }
 
 test "a crane goes straight to park, though it's in the way many rounds before the last" {
-  var yard = yard_with([(1, "20 to 25 due 08:02"), (60, "truck to 40 due 12:00")])
-  yard.cranes.sea.parking = 0
+  yard = usual_yard([
+    "park sea at ship",
+    "move A from 20 to 25 due 08:02",
+    same_moves("T", 60, "from truck to 40 due 12:00"),
+  ])
   plan = make_plan(yard, each(0, 200))
   expect plan.timelines.sea.last_items(3).map(leg => leg.action)
     == [:set_down(:slot(2500)), :travel_to_park, :park]
 }
 
 test "a crane's moves end near its parking place, though the other has many rounds to go" {
-  var yard = yard_with([
-    (1, "10 to ship due 12:00"),
-    (1, "0 to 28 due 12:00"),
-    (60, "truck to truck due 12:00"),
+  (place, last_box) = each((0, 0), (28, 1))
+  yard = usual_yard([
+    "park sea at {place}",
+    "move A from 10 to ship due 12:00",
+    "move B from 0 to 28 due 12:00",
+    same_moves("T", 60, "from truck to truck due 12:00"),
   ])
-  (place, last_box) = each((0, 0), (2800, 1))
-  yard.cranes.sea.parking = place
   expect make_plan(yard, 500).timelines.sea.filter_map(leg => leg.load).last() == last_box
 }
