@@ -80,8 +80,11 @@ test "--effort 0 keeps to due order, and the search does better" with scenarios 
 
 test "a missing file or a wrong option exits with 2" with scenarios {
   with_tool(() => {
-    expect run_command("x")
-      == CommandResult { exit_code: 2, stderr: "cranes: \"x\": no such file or folder\n" }
+    expect run_command("missing.yard") == CommandResult {
+      exit_code: 2,
+      stderr: "cranes: \"missing.yard\": no such file or folder\n",
+    }
+
     expect run_command("--fast yard").exit_code == 2
     expect run_command("--help").stdout.contains("usage")
   })
@@ -103,6 +106,11 @@ test "a mistake in the yard exits with 1" with scenarios {
     scenarios.write_file("binary", [u8(0xff)])
     expect run_command("binary") == refusal("the input isn't UTF-8 text")
   })
+}
+
+test "a move that's just too long for one crane is refused if there's no space" with scenarios {
+  expect run_yard(usual_file(["move A from 29.99 to 270.01 due 09:00"]))
+    == refusal("line 5: A needs both cranes, but there's no space to hand it over")
 }
 
 test "a due time from the wrong day is refused" with scenarios {
@@ -129,6 +137,11 @@ test "a park line that's repeated or wrong is refused" with scenarios {
     == refusal("line 5: expected: park sea|land at PLACE")
   expect run_yard(usual_file(["park land at 301"]))
     == refusal("line 5: '301' isn't ship, truck or a place from 0 to 300 m, with up to 2 decimals")
+}
+
+test "parking places that are less than the gap apart are refused" with scenarios {
+  expect run_yard(usual_file(["park land at 129.99", "park sea at 100"]))
+    == refusal("line 6: the land crane has to park at least 30 m past the sea crane")
 }
 
 test "a name can't be used again with other capitals" with scenarios {
@@ -197,6 +210,83 @@ test "names are printed as written, also for a box that's overdue from yesterday
     1 box late, by 00:21:15 in total
 
     2 moves, 0 handovers, finished at 24:12:30
+
+    """
+}
+
+test "a file in fractions of a meter, with unlike cranes, is planned to the second" with scenarios {
+  input = """
+    block 120.5 gap 20.25
+    start 22:00
+    sea at 10 empty 2.5 loaded 1.25 lift 30 set 15
+    land at truck empty 5 loaded 2 lift 20 set 10
+    space Mid at 60.5
+    move TGHU1 from truck to ship due 22:02
+
+    """
+  stdout = """
+    Sea crane
+      22:00:00-22:00:48  10 m            wait for the land crane
+      22:00:48-22:01:09  10 m -> 60.5 m  travel empty
+      22:01:09-22:01:39  60.5 m          lift TGHU1 from space Mid
+      22:01:39-22:02:28  60.5 m -> 0 m   carry TGHU1
+      22:02:28-22:02:43  0 m             set down TGHU1 at the ship end
+    Empty travel: 50.5 m
+
+    Land crane
+      22:00:00-22:00:20  120.5 m            lift TGHU1 from the truck end
+      22:00:20-22:00:50  120.5 m -> 60.5 m  carry TGHU1
+      22:00:50-22:01:00  60.5 m             set down TGHU1 at space Mid
+      22:01:00-22:01:05  60.5 m -> 80.75 m  back away for the sea crane
+      22:01:05-22:02:43  80.75 m            park
+    Empty travel: 20.25 m, including 20.25 m to back away
+
+    Late boxes
+      TGHU1  due 22:02:00  delivered 22:02:43  late by 00:00:43
+    1 box late, by 00:00:43 in total
+
+    1 move, 1 handover, finished at 22:02:43
+
+    """
+  with_tool(() => {
+    scenarios.write_file("night.yard", input)
+    expect run_command("night.yard") == CommandResult { stdout }
+  })
+}
+
+test "a plan starts at 00:00 by default, and a move may follow a comment that ends in CR"
+    with scenarios {
+  input =
+    usual_file(["# restack\rmove A from 250 to 250 due 00:00:58\r\n"]).replace("start 08:00\n", "")
+  expect plan_for(input, "-") == """
+    Sea crane
+      00:00:00-00:00:58  0 m  park
+    Empty travel: 0 m
+
+    Land crane
+      00:00:00-00:00:13  300 m -> 250 m  travel empty
+      00:00:13-00:00:38  250 m           lift A from the stack
+      00:00:38-00:00:58  250 m           set down A at the stack
+    Empty travel: 50 m
+
+    No late boxes
+
+    1 move, 0 handovers, finished at 00:00:58
+
+    """
+}
+
+test "a yard with no moves gets a plan with no rows" with scenarios {
+  expect plan_for(usual_file([])) == """
+    Sea crane
+    Empty travel: 0 m
+
+    Land crane
+    Empty travel: 0 m
+
+    No late boxes
+
+    0 moves, 0 handovers, finished at 08:00:00
 
     """
 }

@@ -28,6 +28,36 @@ test "a crane goes directly to its next lift, though the search first chose anot
   expect rows.has("08:08:27-08:08:52 100 m lift L from the stack")
 }
 
+test "a crane that backs away with a box doesn't count that as empty travel" with scenarios {
+  input = usual_file(
+    ["move A from ship to 190 due 09:00", "move B from 210 to 95 due 09:00"],
+    land_lift_time: 40,
+  )
+  expect plan_for(input, "--effort 0") == """
+    Sea crane
+      08:00:00-08:00:25  0 m            lift A from the ship end
+      08:00:25-08:01:29  0 m -> 190 m   carry A
+      08:01:29-08:01:49  190 m          set down A at the stack
+      08:01:49-08:02:21  190 m -> 65 m  back away for the land crane
+      08:02:21-08:02:51  65 m           park
+    Empty travel: 125 m, including 125 m to back away
+
+    Land crane
+      08:00:00-08:00:23  300 m -> 210 m  travel empty
+      08:00:23-08:01:03  210 m           lift B from the stack
+      08:01:03-08:01:07  210 m -> 220 m  back away for the sea crane, holding B
+      08:01:07-08:01:49  220 m           wait for the sea crane, holding B
+      08:01:49-08:02:31  220 m -> 95 m   carry B
+      08:02:31-08:02:51  95 m            set down B at the stack
+    Empty travel: 90 m
+
+    No late boxes
+
+    2 moves, 0 handovers, finished at 08:02:51
+
+    """
+}
+
 test "a box stays on the ground while a rush goes by" with scenarios {
   input = usual_file([
     same_moves("S", 60, "from ship to 250 due 10:00"),

@@ -79,6 +79,29 @@ test "a crane with no moves goes to park at the start" with scenarios {
     """
 }
 
+test "a crane doesn't park until the other is done with the room, and has backed away"
+    with scenarios {
+  input = usual_file(["park land at 150", "move A from ship to 130 due 09:00"])
+  expect plan_for(input) == """
+    Sea crane
+      08:00:00-08:00:25  0 m             lift A from the ship end
+      08:00:25-08:01:09  0 m -> 130 m    carry A
+      08:01:09-08:01:29  130 m           set down A at the stack
+      08:01:29-08:01:32  130 m -> 120 m  back away for the land crane
+    Empty travel: 10 m, including 10 m to back away
+
+    Land crane
+      08:00:00-08:00:54  300 m           wait for the sea crane
+      08:00:54-08:01:32  300 m -> 150 m  travel empty to park
+    Empty travel: 150 m
+
+    No late boxes
+
+    1 move, 0 handovers, finished at 08:01:32
+
+    """
+}
+
 test "the trip to park doesn't make a box any later" with scenarios {
   input = usual_file(["park land at truck", "move A from truck ready 08:10 to 210 due 08:11"])
   expect plan_for(input) == """
