@@ -20,9 +20,9 @@ pub const no_more = PerCrane { sea: false, land: false }
 
 pub type Dispatcher {
   pub track: Track,
-  has_ready_times: Bool,      // Some move has one that's after the start.
-  keeps_visits: Bool = true,  // A forecast is quicker without them.
-  visits: List<Visit> = [],   // The stops so far.
+  has_ready_times: Bool,     // Some move has one that's after the start.
+  keeps_stops: Bool = true,  // A forecast is quicker without them.
+  stops: List<Stop> = [],    // Those that have been made.
   to_collect: PerCrane<List<Handover>> = PerCrane { sea: [], land: [] },
   lateness: TotalLateness = 0,  // For the boxes delivered so far.
 }
@@ -41,9 +41,25 @@ pub data Cost {
 
 pub Cost is Ordered
 
-// A crane's next stop, as it would be if the other crane weren't there. If it's too early for a
+// A lift or a set-down that a crane has made.
+pub data Stop {
+  side: Side,
+  haul: Haul,
+  position: Centimeters,
+
+  // Whether the other crane, if it's in the way when this is replayed, may make room by going on to
+  // its own next stop. It may not if it had none, or if it backed away, since the longer trip can
+  // take a second more to clear the room.
+  other_may_go_on: Bool,
+}
+
+pub spec fn are_feasible(stops: [Stop], yard: Yard) -> Bool {
+  every stop in stops { stop.haul.is_feasible(yard, stop.side) }
+}
+
+// How a crane would get to its next stop if the other crane weren't there. If it's too early for a
 // lift, it waits for `wait` seconds before it leaves.
-data Stop { position: Centimeters, wait: Int, arrival: Int }
+data Approach { position: Centimeters, wait: Int, arrival: Int }
 
 // Who goes first is decided by this, and then by who can arrive first.
 type Turn = first | usual | last
@@ -68,7 +84,7 @@ pub spec fn Dispatcher.can_complete(self, schedule: Schedule) -> Bool {
 
 // What each step relies on, and keeps true.
 pub spec fn Dispatcher.is_ready(self, yard: Yard, schedule: Schedule) -> Bool {
-  @track.ends_apart(yard) and is_feasible(schedule, yard) and are_feasible(@visits, yard)
+  @track.ends_apart(yard) and is_feasible(schedule, yard) and are_feasible(@stops, yard)
 }
 
 pub spec fn Dispatcher.stops_left(self, schedule: Schedule) -> Int {
@@ -76,7 +92,9 @@ pub spec fn Dispatcher.stops_left(self, schedule: Schedule) -> Int {
 }
 
 // Makes one crane's next stop. A haul leaves the schedule once it's set down.
-pub fn Dispatcher.step(edit self, yard: Yard, edit schedule: Schedule) -> Progress {
+//
+// The search spends most of its time here, which is why this and its helpers are inline.
+pub inline fn Dispatcher.step(edit self, yard: Yard, edit schedule: Schedule) -> Progress {
   proved require @is_ready(yard, schedule)
   claim @is_ready(yard, schedule)
   claim if (old @track).is_sound(yard) { @track.is_sound(yard) }
@@ -97,11 +115,12 @@ pub fn Dispatcher.step(edit self, yard: Yard, edit schedule: Schedule) -> Progre
   proof deadlock.any_stop_will_do(one, other)
   proof deadlock.sides_can_be_swapped(one, other)
 
-  @make_stop(yard, edit schedule, side)
+  @advance(yard, edit schedule, side)
   :advanced
 }
 
-inline fn Dispatcher.make_stop(edit self, yard: Yard, edit schedule: Schedule, side: Side) {
+// Makes the next stop in this crane's part of the schedule.
+inline fn Dispatcher.advance(edit self, yard: Yard, edit schedule: Schedule, side: Side) {
   proved require @is_ready(yard, schedule) and not schedule.of(side).is_empty()
   claim @is_ready(yard, schedule)
   claim if (old @track).is_sound(yard) { @track.is_sound(yard) }
@@ -111,35 +130,51 @@ inline fn Dispatcher.make_stop(edit self, yard: Yard, edit schedule: Schedule, s
   claim @work(schedule, side.other()) == other.after_stop_by(one)
 
   haul = schedule.of(side)[0]
-  position = yard.position_of(@next_place(side, haul))
-  var other_goes_on = not schedule.of(side.other()).is_empty()
-  if not @track.is_clear(yard, side, position) {
-    other_goes_on = @give_way(yard, side.other(), schedule.of(side.other()).first(), position)
+  others = schedule.of(side.other())
+  other_backed_away = @make_stop(yard, side, haul, others.first())
+  if @keeps_stops {
+    @note_stop(side, haul, not others.is_empty() and not other_backed_away)
   }
 
-  if @keeps_visits {
-    other_haul = if other_goes_on { schedule.of(side.other()).first() } else { none }
-    @visits.push(Visit { side, haul, position, other_haul })
-  }
-
-  @go_and_handle(yard, side, haul, position)
   if not @is_loaded(side) { _ = schedule.of(side).remove(0) }
 }
 
-// Takes the crane to its next stop, which is clear, and lifts or sets down there.
-inline fn Dispatcher.go_and_handle(
+// Takes the crane to the haul's next stop, and lifts or sets down there. If the other crane is in
+// the way, it may go on to its own next stop, for `other_next`. Returns whether it backed away.
+inline fn Dispatcher.make_stop(
   edit self,
   yard: Yard,
   side: Side,
   haul: Haul,
-  position: Centimeters,
-) {
+  other_next: read Haul?,
+) -> Bool {
+  proved require @track.ends_apart(yard) and haul.is_feasible(yard, side)
+  proved require if other_next is some(next) { next.is_feasible(yard, side.other()) }
+  claim @track.ends_apart(yard)
+  claim if (old @track).is_sound(yard) { @track.is_sound(yard) }
+
+  position = yard.position_of(@next_place(side, haul))
+  var other_backed_away = false
+  if not @track.is_clear(yard, side, position) {
+    other_backed_away = @give_way(yard, side.other(), other_next, position)
+  }
+
   if @has_ready_times {
-    @track.wait_to_lift(side, haul.box, @next_stop(yard, side, haul).wait)
+    @track.wait_to_lift(side, haul.box, @approach(yard, side, haul).wait)
   }
 
   @track.travel(yard, side, position, not_before: @useful_arrival(yard, side, haul))
+  @handle_box(yard, side, haul)
+  other_backed_away
+}
 
+// Adds the stop that the crane has just made.
+fn Dispatcher.note_stop(edit self, side: Side, haul: Haul, other_may_go_on: Bool) {
+  @stops.push(Stop { side, haul, position: @track.cranes.of(side).position, other_may_go_on })
+}
+
+// Lifts the haul's box or sets it down, where the crane now stands.
+inline fn Dispatcher.handle_box(edit self, yard: Yard, side: Side, haul: Haul) {
   if @is_loaded(side) {
     @track.set_down(yard, side, haul.to)
     match haul.to {
@@ -173,7 +208,7 @@ pub fn Dispatcher.recent(self) -> Dispatcher {
   // Its times may be wrong, but it deadlocks on just the same schedules.
   claim every schedule: Schedule { result.can_complete(schedule) == @can_complete(schedule) }
 
-  Dispatcher { ..self, track: @track.recent(), keeps_visits: false, visits: [] }
+  Dispatcher { ..self, track: @track.recent(), keeps_stops: false, stops: [] }
 }
 
 // What the plan would cost with this schedule for the rest of it, or none if it would deadlock.
@@ -189,12 +224,12 @@ pub fn Dispatcher.forecast(
 
   is_last = has_more == no_more
   parks = is_last and yard.has_parking()
-  var trial = Dispatcher { ..self, keeps_visits: parks, visits: [] }, left = copy schedule
+  var trial = Dispatcher { ..self, keeps_stops: parks, stops: [] }, left = copy schedule
   if trial.run(yard, edit left) is :deadlocked { return none }
   if parks {
-    visits = take trial.visits
+    stops = take trial.stops
     trial = copy self
-    trial.replay_and_park(yard, visits)
+    trial.replay_and_park(yard, stops)
   }
 
   // The crane that's done first could put off work until after a wait, with no effect on the
@@ -247,14 +282,14 @@ fn Dispatcher.next_place(self, side: Side, haul: Haul) -> Place {
   if @is_loaded(side) { haul.to } else { haul.from }
 }
 
-inline fn Dispatcher.next_stop(self, yard: Yard, side: Side, haul: Haul) -> Stop {
+inline fn Dispatcher.approach(self, yard: Yard, side: Side, haul: Haul) -> Approach {
   proved require haul.is_feasible(yard, side)
 
   position = yard.position_of(@next_place(side, haul))
   soonest = @track.cranes.of(side).time + @track.trip_time(yard, side, position)
   may_be_early = @has_ready_times and not @is_loaded(side)
   wait = if may_be_early { max(haul.earliest_lift(yard, side) - soonest, 0) } else { 0 }
-  Stop { position, wait, arrival: soonest + wait }
+  Approach { position, wait, arrival: soonest + wait }
 }
 
 // The space that the crane's next lift is for, unless there's no ready time that could keep a space
@@ -274,7 +309,7 @@ fn Dispatcher.useful_arrival(self, yard: Yard, side: Side, haul: Haul) -> Int? {
 }
 
 // Of the cranes that can make a stop, the one that has right of way or else can arrive first.
-fn Dispatcher.next_crane(self, yard: Yard, schedule: Schedule) -> Side? {
+inline fn Dispatcher.next_crane(self, yard: Yard, schedule: Schedule) -> Side? {
   proved require @is_ready(yard, schedule)
 
   sea = @rank(yard, schedule, :sea)
@@ -289,32 +324,38 @@ inline fn Dispatcher.rank(self, yard: Yard, schedule: Schedule, side: Side) -> (
 
   haul = try schedule.of(side).first()
   if not @can_stop(side, haul) { return none }
-  stop = @next_stop(yard, side, haul)
+  approach = @approach(yard, side, haul)
 
   // `useful_arrival` has to know the other crane's waits, up to when it clears the space.
   turn: Turn = if @space_ahead(side, haul) is some(space) and not @is_free(space) {
     :last
-  } else if stop.wait > 0 and @can_let_past(yard, schedule, side, stop) {
+  } else if approach.wait > 0 and @can_let_past(yard, schedule, side, approach) {
     :usual
   } else {
     if haul.has_right_of_way { :first } else { :usual }
   }
 
-  (Int(turn), stop.arrival)
+  (Int(turn), approach.arrival)
 }
 
 // Whether the other crane could make its next stop, and get clear, before this one is allowed to
 // lift. Right of way would then only hold up the other crane.
-fn Dispatcher.can_let_past(self, yard: Yard, schedule: Schedule, side: Side, stop: Stop) -> Bool {
+fn Dispatcher.can_let_past(
+  self,
+  yard: Yard,
+  schedule: Schedule,
+  side: Side,
+  own: Approach,
+) -> Bool {
   proved require @is_ready(yard, schedule)
 
   haul = schedule.of(side.other()).first() else return false
-  other_stop = @next_stop(yard, side.other(), haul)
+  other_approach = @approach(yard, side.other(), haul)
   other = yard.cranes.of(side.other())
-  overlap = max(track.overlap(yard, side, stop.position, other_stop.position), 0)
+  overlap = max(track.overlap(yard, side, own.position, other_approach.position), 0)
   slowest = min(yard.cranes.of(side).empty_speed, min(other.empty_speed, other.loaded_speed))
   handling = if @is_loaded(side.other()) { other.set_down_time } else { other.lift_time }
-  other_stop.arrival + handling + overlap.ceil_div(slowest) <= stop.arrival
+  other_approach.arrival + handling + overlap.ceil_div(slowest) <= own.arrival
 }
 
 // At a space, a set-down needs it to be empty, and a lift needs its box to be there.
@@ -330,7 +371,7 @@ fn Dispatcher.is_free(self, space: Int) -> Bool {
 }
 
 // Gets a crane out of the way of `wanted`. If its own next stop is far enough, and it wouldn't be
-// too early, it just goes there, and the result is true.
+// too early, it just goes there. Otherwise it backs away, and the result is true.
 fn Dispatcher.give_way(
   edit self,
   yard: Yard,
@@ -345,13 +386,13 @@ fn Dispatcher.give_way(
   claim @track.ends_apart(yard) and @track.is_clear(yard, side.other(), wanted)
 
   if next is some(haul) {
-    Stop { position, wait, .. } = @next_stop(yard, side, haul)
+    Approach { position, wait, .. } = @approach(yard, side, haul)
     if wait == 0 and has_room(yard, side, position, wanted) {
       @track.travel(yard, side, position)
-      return true
+      return false
     }
   }
 
   @track.back_away(yard, side, wanted)
-  false
+  true
 }

@@ -3,7 +3,7 @@ must only panic explicitly
 
 import ./backlog { Backlog }
 import ./boxes
-import ./dispatch { Cost, Dispatcher, Stops }
+import ./dispatch { Cost, Dispatcher, Stop }
 import ./motion
 import ./parking
 import ./plan { Plan }
@@ -16,7 +16,7 @@ import ./units { ClockTime, TotalLateness }
 import ./yard { Yard }
 
 // A whole plan that has passed the checks.
-type Candidate { plan: Plan, stops: Stops, figures: Figures }
+type Candidate { plan: Plan, stops: List<Stop>, figures: Figures }
 
 spec fn Candidate.is_checked(self, yard: Yard) -> Bool {
   motion.moves_safely(yard, @plan)
@@ -27,7 +27,7 @@ spec fn Candidate.is_checked(self, yard: Yard) -> Bool {
 }
 
 // The moves that are due by some time, as they were planned with no others.
-type Rush { due_by: ClockTime, stops: Stops }
+type Rush { due_by: ClockTime, stops: List<Stop> }
 
 // `effort` is how many changes to the schedule are tried in each round.
 pub fn make_plan(yard: Yard, effort: Size) -> Plan {
@@ -131,7 +131,7 @@ fn Candidate.lateness_by(self, time: ClockTime) -> TotalLateness {
 }
 
 // Works in rounds. Each adds moves to the schedule, improves it, and carries out its first part.
-fn propose(yard: Yard, effort: Size, cutoffs: [ClockTime], after: Rush?) -> (Plan, Stops) {
+fn propose(yard: Yard, effort: Size, cutoffs: [ClockTime], after: Rush?) -> (Plan, List<Stop>) {
   proved require yard.is_plannable()
   claim motion.moves_safely(yard, result.0) and parking.ends_in_place(yard, result.0)
 

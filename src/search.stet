@@ -27,6 +27,7 @@ pub fn improve(
   proved require dispatcher.can_complete(first)
   claim dispatcher.can_complete(result) and is_feasible(result, yard)
 
+  if trials == 0 { return first }
   first_cost = dispatcher.forecast(yard, first, has_more) else never
   var rng = random.new(1)  // The seed is fixed, so that the same yard always gets the same plan.
   var best = first, best_cost = first_cost, current = first, current_cost = first_cost

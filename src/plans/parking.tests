@@ -79,7 +79,7 @@ test "a crane with no moves goes to park at the start" with scenarios {
     """
 }
 
-test "a crane doesn't park until the other is done with the room, and has backed away"
+test "a crane reaches its parking place just as the other backs away from its last stop"
     with scenarios {
   input = usual_file(["park land at 150", "move A from ship to 130 due 09:00"])
   expect plan_for(input) == """
