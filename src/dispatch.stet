@@ -3,7 +3,7 @@
 //
 // Only the order of the stops at a space is tracked here, and not their times. The track keeps a
 // crane away from a space until the other crane has finished there and left.
-part dispatch_catching_up, dispatch_replay
+part dispatch_catching_up, dispatch_parking, dispatch_replay
 
 import ./deadlock { Work, can_finish }
 import ./hanging
