@@ -14,7 +14,7 @@
 must only panic explicitly
 
 import ./deadlock
-import ./dispatch { Dispatcher }
+import ./dispatch { Dispatcher, boxes_moved_by }
 import ./schedule { Route, Schedule, append_move, is_feasible, usual_route }
 import ./units { ClockTime }
 import ./yard { PerCrane, Side, Yard }
@@ -43,22 +43,18 @@ pub spec fn Backlog.is_feasible(self, yard: Yard) -> Bool {
 }
 
 // A move that's due after a cut-off stays out of the schedule until all that are due by then are
-// in. `now` says how things stand, and it has delivered the moves that are due by any `done_by`.
-pub fn Backlog.new(
-  yard: Yard,
-  now: Dispatcher,
-  cutoffs: [ClockTime],
-  done_by: ClockTime? = none,
-) -> Backlog {
+// in. `now` says how things stand, and any boxes that it has moved are left out.
+pub fn Backlog.new(yard: Yard, now: Dispatcher, cutoffs: [ClockTime]) -> Backlog {
   proved require yard.is_plannable()
   claim result.is_feasible(yard)
 
   in_order = cutoffs.sorted()
+  moved = boxes_moved_by(now.stops)
   var entries = List<Entry>()
   for box, move in yard.moves {
     invariant every entry in entries { entry.route.is_feasible(yard, entry.box) }
 
-    if done_by is some(time) and move.due <= time { continue }
+    if moved.has(box) { continue }
     route = usual_route(yard, move)
     wave = in_order.partition_point(cutoff => cutoff < move.due)
     earliest_start = route.earliest_start(yard, box)

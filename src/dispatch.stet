@@ -20,9 +20,9 @@ pub const no_more = PerCrane { sea: false, land: false }
 
 pub type Dispatcher {
   pub track: Track,
-  has_ready_times: Bool,     // Some move has one that's after the start.
-  keeps_stops: Bool = true,  // A forecast is quicker without them.
-  stops: List<Stop> = [],    // Those that have been made.
+  has_ready_times: Bool,                // Some move has one that's after the start.
+  keeps_stops: Bool = true,             // A forecast is quicker without them.
+  pub readonly stops: List<Stop> = [],  // Those that have been made.
   to_collect: PerCrane<List<Handover>> = PerCrane { sea: [], land: [] },
   lateness: TotalLateness = 0,  // For the boxes delivered so far.
 }
@@ -56,6 +56,8 @@ pub data Stop {
 pub spec fn are_feasible(stops: [Stop], yard: Yard) -> Bool {
   every stop in stops { stop.haul.is_feasible(yard, stop.side) }
 }
+
+pub fn boxes_moved_by(stops: [Stop]) -> Set<Int> { Set.of(stops.map(stop => stop.haul.box)) }
 
 // How a crane would get to its next stop if the other crane weren't there. If it's too early for a
 // lift, it waits for `wait` seconds before it leaves.

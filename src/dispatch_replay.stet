@@ -5,38 +5,22 @@
 // a stop that it will make, and the trips to park are among them.
 part of dispatch
 
-// Starts with the stops of a plan for `yard.due_by(time)`.
-pub fn Dispatcher.after_rush(yard: Yard, time: ClockTime, stops: [Stop]) -> Dispatcher {
-  proved require yard.is_plannable()
+// Begins with these stops already made. They have to deliver each box that they lift.
+pub fn Dispatcher.after(yard: Yard, opening: [Stop]) -> Dispatcher {
+  proved require yard.is_plannable() and are_feasible(opening, yard)
   claim result.track.is_sound(yard) and are_feasible(result.stops, yard)
   claim every schedule: Schedule {
     if schedule.sea.is_empty() and schedule.land.is_empty() { result.can_complete(schedule) }
   }
 
-  var boxes = List<Int>()
-  for box, move in yard.moves {
-    if move.due <= time { boxes.push(box) }
-  }
-
   var dispatcher = Dispatcher.new(yard)
-  opening = stops.map(stop => Stop { ..stop, haul: renumbered(yard, boxes, stop.side, stop.haul) })
   dispatcher.replay(yard, opening, parks_at: PerCrane { sea: none, land: none })
-
   nothing = Schedule { sea: [], land: [] }
   if not dispatcher.is_done(nothing, :sea) or not dispatcher.is_done(nothing, :land) {
-    panic("a rush's plan delivers all its boxes")
+    panic("an opening delivers all its boxes")
   }
 
   dispatcher
-}
-
-// `boxes` has the yard's number for each of the rush's boxes.
-fn renumbered(yard: Yard, boxes: [Int], side: Side, haul: Haul) -> Haul {
-  claim result.is_feasible(yard, side)
-
-  same = Haul { ..haul, box: boxes[haul.box] }
-  if not same.is_feasible(yard, side) { panic("a rush has the same block as its yard") }
-  same
 }
 
 // Ends the plan, once every stop has been made, and returns it with those stops.

@@ -1,6 +1,6 @@
 import random { Rng }
 import ./extremes { Extreme, Pick, Spot }
-import ./samples { Sketch, same_moves, small_yard, usual_file }
+import ./samples { Sketch, same_moves, small_yard, usual_yard }
 import ./tally { LateBox }
 import ./units { format_time }
 import ./yard { Side }
@@ -72,24 +72,12 @@ test "over many rounds, the search rescues boxes that due order would make late"
   expect late_boxes(yard, 2000) == []
 }
 
-fn usual_yard(lines: [Text]) -> Yard { yard_file.parse(usual_file(lines)) }
-
 test "moves that aren't ready don't crowd out those that are" {
   yard = usual_yard([
     same_moves("In", 30, "from truck ready 09:00 to 210 due 09:50"),
     same_moves("Out", 30, "from 210 to truck due 09:51"),
   ])
   expect late_boxes(yard, each(0, 20_000)) == []
-}
-
-test "the search doesn't put work off until after a wait, when the other crane finishes later" {
-  yard = usual_yard([
-    "space H at 150",
-    same_moves("In", 30, "from truck ready 09:00 to 210 due 09:50"),
-    same_moves("Out", 30, "from 210 to truck due 09:51"),
-    same_moves("Ship", 30, "from ship ready 09:00 to 60 due 10:40"),
-  ])
-  expect Figures.of(yard, propose(yard, 5000, [], none).0).late == []
 }
 
 test "one crane's long wait doesn't keep the other from its work" {

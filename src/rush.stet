@@ -1,15 +1,135 @@
-// Finds where a rush is likely to end: at a due time after which all the other moves can wait.
+// Keeps the moves that can wait from making a rush late. A rush is the moves that are due before a
+// lull in the due times.
+//
+// Moves that could wait may be why boxes are late, even if only by sending the search another way.
+// So a rush is also planned alone, just as if the file had nothing else, and the rest then follow.
 must only panic explicitly
 
-import ./units { ClockTime }
+import ./dispatch { Stop, are_feasible }
+import ./rounds { CheckedPlan, plan_with_retry }
+import ./schedule { Haul }
+import ./units { ClockTime, TotalLateness }
 import ./yard { Move, Yard }
+
+type Rush {
+  end: ClockTime,
+  yard: Yard,        // It has only the rush's moves.
+  boxes: List<Int>,  // For each of those, its number in the whole yard.
+}
 
 // `lull` is for how many seconds after `due` the later moves could still be left alone.
 data End { due: ClockTime, lull: Int }
 
+// Tries these plans, and returns the one with the least lateness, or the earliest such:
+// - the whole yard at once;
+// - if that has late boxes, one that puts the first rush first;
+// - while the last rush is on time alone but boxes are still late, one that puts a longer rush
+//   first.
+pub fn plan_rushes_first(yard: Yard, effort: Size) -> CheckedPlan {
+  proved require yard.is_plannable()
+  claim result.is_checked(yard)
+  claim terminates
+  decreases yard.moves.size
+
+  var best = plan_with_retry(yard, effort, opening: [])
+  var rush = first_rush(yard, best) else return best
+  var alone = plan_rushes_first(rush.yard, effort)
+  best = try_rush_first(yard, effort, best, rush, alone)
+  while alone.figures.late.is_empty() and longer_rush(yard, best, rush) is some(longer) {
+    decreases yard.moves.count(move => move.due > rush.end)
+
+    // A longer rush has the earlier ones in it, and trying them all again would take too long.
+    rush = longer
+    alone = plan_one_rush_first(rush.yard, effort)
+    best = try_rush_first(yard, effort, best, rush, alone)
+  }
+
+  best
+}
+
+// Tries only the first two of those plans, also for any rush within the rush.
+fn plan_one_rush_first(yard: Yard, effort: Size) -> CheckedPlan {
+  proved require yard.is_plannable()
+  claim result.is_checked(yard)
+  claim terminates
+  decreases yard.moves.size
+
+  whole = plan_with_retry(yard, effort, opening: [])
+  rush = first_rush(yard, whole) else return whole
+  try_rush_first(yard, effort, whole, rush, plan_one_rush_first(rush.yard, effort))
+}
+
+// If the rush is less late `alone` than in `best`, plans the other moves to follow it. Returns that
+// plan if it has less lateness in total, and otherwise `best`.
+fn try_rush_first(
+  yard: Yard,
+  effort: Size,
+  take best: CheckedPlan,
+  rush: Rush,
+  alone: CheckedPlan,
+) -> CheckedPlan {
+  proved require yard.is_plannable() and best.is_checked(yard)
+  claim result.is_checked(yard)
+
+  if alone.figures.total_lateness >= rush.lateness_in(best) { return best }
+  staged = plan_with_retry(yard, effort, rush.renumbered(alone.stops, yard))
+  if staged.figures.total_lateness < best.figures.total_lateness { staged } else { best }
+}
+
+// A rush that has the most urgent of the plan's late boxes.
+fn first_rush(yard: Yard, plan: CheckedPlan) -> Rush? {
+  earliest = try plan.figures.late.map(entry => entry.due).min()
+  Rush.ending_at(try likely_end(yard, earliest), yard)
+}
+
+// A rush that goes on after `shorter`, and has all of the plan's late boxes.
+fn longer_rush(yard: Yard, plan: CheckedPlan, shorter: Rush) -> Rush? {
+  latest = try plan.figures.late.map(entry => entry.due).max()
+  Rush.ending_at(try likely_end(yard, max(shorter.end + 1, latest)), yard)
+}
+
+fn Rush.ending_at(end: ClockTime, whole: Yard) -> Rush {
+  claim result.end == end
+  claim if whole.is_plannable() { result.yard.is_plannable() }
+  claim if any move in whole.moves { move.due > end } { result.yard.moves.size < whole.moves.size }
+
+  var rush = Rush { end, yard: Yard { ..whole, moves: [] }, boxes: [] }
+  for box, move in whole.moves {
+    if rush.covers(move.due) {
+      rush.yard.moves.push(move)
+      rush.boxes.push(box)
+    }
+  }
+
+  rush
+}
+
+// Whether a move with this due time is in the rush.
+fn Rush.covers(self, due: ClockTime) -> Bool { due <= @end }
+
+// The total for the rush's boxes, in a plan for the whole yard.
+fn Rush.lateness_in(self, plan: CheckedPlan) -> TotalLateness {
+  plan.figures.late.sum(entry => if @covers(entry.due) { TotalLateness(entry.lateness) } else { 0 })
+}
+
+// The stops of a plan for the rush alone, with the whole yard's numbers for their boxes.
+fn Rush.renumbered(self, stops: [Stop], whole: Yard) -> List<Stop> {
+  claim are_feasible(result, whole)
+
+  var opening = List<Stop>()
+  for stop in stops {
+    box = @boxes.get(stop.haul.box) else panic("a rush's plan has only the rush's boxes")
+    haul = Haul { ..stop.haul, box }
+    if not haul.is_feasible(whole, stop.side) { panic("a rush has the same block as its yard") }
+    opening.push(Stop { ..stop, haul })
+  }
+
+  opening
+}
+
 // Of the ends from `earliest` on, the first whose lull is over half the longest. So any rush inside
 // this one has at most half the lull, and few of them can be nested.
-pub fn likely_end(yard: Yard, earliest: Size) -> ClockTime? {
+fn likely_end(yard: Yard, earliest: Size) -> ClockTime? {
   claim if result is some(time) {
     time >= earliest
       and (any move in yard.moves { move.due == time })

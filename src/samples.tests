@@ -33,6 +33,8 @@ pub fn usual_file(
     """
 }
 
+pub fn usual_yard(lines: [Text]) -> Yard { yard_file.parse(usual_file(lines)) }
+
 // The lines for boxes that all make one move, and are named by the prefix and a number from 1.
 pub fn same_moves(prefix: Str, count: Size, move: Str) -> Text {
   List.filled_by(count, index => "move {prefix}{index + 1} {move}").join("\n")

@@ -68,14 +68,6 @@ pub fn Yard.has_parking(self) -> Bool {
   @cranes.sea.parking is not none or @cranes.land.parking is not none
 }
 
-// The same yard with only the moves that are due by then, which keep their order.
-pub fn Yard.due_by(self, time: ClockTime) -> Yard {
-  claim if @is_plannable() { result.is_plannable() }
-  claim if any move in @moves { move.due > time } { result.moves.size < @moves.size }
-
-  Yard { ..self, moves: @moves.filter(move => move.due <= time) }
-}
-
 // Somewhere that a box can rest. A space is given by its index in `Yard.spaces`.
 pub type Place = slot(Centimeters) | space(Int)
 
