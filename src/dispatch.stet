@@ -15,31 +15,20 @@ import ./track { Track, has_room }
 import ./units { Centimeters, ClockTime, TotalLateness }
 import ./yard { PerCrane, Place, Side, Yard }
 
-// Neither crane has any moves but those in the schedule.
-pub const no_more = PerCrane { sea: false, land: false }
-
 pub type Dispatcher {
   pub track: Track,
-  has_ready_times: Bool,                // Some move has one that's after the start.
-  keeps_stops: Bool = true,             // A forecast is quicker without them.
-  pub readonly stops: List<Stop> = [],  // Those that have been made.
+  pub readonly stops: List<Stop> = [],       // Those that have been made.
+  pub readonly lateness: TotalLateness = 0,  // For the boxes delivered so far.
+
+  // Some move has one that's after the start. `space_ahead` and `ranking.forecast` choose by this,
+  // so there it changes the plan. Every other test of it only saves time.
+  pub readonly has_ready_times: Bool,
+
+  keeps_stops: Bool = true,  // A trial is quicker without them.
   to_collect: PerCrane<List<Handover>> = PerCrane { sea: [], land: [] },
-  lateness: TotalLateness = 0,  // For the boxes delivered so far.
 }
 
 pub type Progress = advanced | finished | deadlocked
-
-// Lower is better. The fields are compared in this order. The two with defaults only guide the
-// search, and only if there are ready times.
-pub data Cost {
-  lateness: TotalLateness,
-  finish: Int,
-  lifts_held_up: Int = 0,
-  other_finish: Int = 0,  // When the crane that's done first is done, if that counts.
-  empty_travel: Int,
-}
-
-pub Cost is Ordered
 
 // A lift or a set-down that a crane has made.
 pub data Stop {
@@ -161,6 +150,7 @@ inline fn Dispatcher.make_stop(
     other_backed_away = @give_way(yard, side.other(), other_next, position)
   }
 
+  // With no ready times the wait is always 0, so this test only saves time.
   if @has_ready_times {
     @track.wait_to_lift(side, haul.box, @approach(yard, side, haul).wait)
   }
@@ -213,56 +203,14 @@ pub fn Dispatcher.recent(self) -> Dispatcher {
   Dispatcher { ..self, track: @track.recent(), keeps_stops: false, stops: [] }
 }
 
-// What the plan would cost with this schedule for the rest of it, or none if it would deadlock.
-// `has_more` says which cranes have other moves to follow it.
-pub fn Dispatcher.forecast(
-  self,
-  yard: Yard,
-  schedule: Schedule,
-  has_more: PerCrane<Bool> = no_more,
-) -> Cost? {
-  proved require yard.is_plannable() and @is_ready(yard, schedule)
+// How things would stand once the schedule is done, or none if it would deadlock.
+pub inline fn Dispatcher.trial(self, yard: Yard, schedule: Schedule) -> Dispatcher? {
+  proved require @is_ready(yard, schedule)
   claim (result is not none) == @can_complete(schedule)
 
-  is_last = has_more == no_more
-  parks = is_last and yard.has_parking()
-  var trial = Dispatcher { ..self, keeps_stops: parks, stops: [] }, left = copy schedule
+  var trial = Dispatcher { ..self, keeps_stops: false, stops: [] }, left = copy schedule
   if trial.run(yard, edit left) is :deadlocked { return none }
-  if parks {
-    stops = take trial.stops
-    trial = copy self
-    trial.replay_and_park(yard, stops)
-  }
-
-  // The crane that's done first could put off work until after a wait, with no effect on the
-  // finish. That would take the time from the moves that follow.
-  first_done = min(trial.track.cranes.sea.time, trial.track.cranes.land.time)
-  Cost {
-    lateness: trial.lateness,
-    finish: trial.track.finish_time(),
-    lifts_held_up: if @has_ready_times { trial.lifts_held_up(yard, since: @track) } else { 0 },
-    other_finish: if not is_last and @has_ready_times { first_done } else { 0 },
-    empty_travel: trial.track.empty_travel + trial.distance_to_park(yard, has_more),
-  }
-}
-
-// How many lifts come after a long wait for the other crane, though their moves had long been
-// ready.
-fn Dispatcher.lifts_held_up(self, yard: Yard, since: Track) -> Int {
-  var count = 0
-  for side in Side.all {
-    var cutoff: Int? = none
-    for leg in @track.timelines.of(side) {
-      if leg.start < since.cranes.of(side).time { continue }
-      if leg.is_long_wait() { cutoff = leg.end - long_wait }
-      if cutoff is some(time) and leg.action is :lift(_) and leg.load is some(box) {
-        move = yard.moves.get(box) else panic("a crane lifts only the yard's boxes")
-        if (move.last_ready() else yard.start) <= time { count += 1 }
-      }
-    }
-  }
-
-  count
+  trial
 }
 
 // When each crane is expected to have finished its part of the schedule.
@@ -289,13 +237,13 @@ inline fn Dispatcher.approach(self, yard: Yard, side: Side, haul: Haul) -> Appro
 
   position = yard.position_of(@next_place(side, haul))
   soonest = @track.cranes.of(side).time + @track.trip_time(yard, side, position)
-  may_be_early = @has_ready_times and not @is_loaded(side)
+  may_be_early = @has_ready_times and not @is_loaded(side)  // The first test only saves time.
   wait = if may_be_early { max(haul.earliest_lift(yard, side) - soonest, 0) } else { 0 }
   Approach { position, wait, arrival: soonest + wait }
 }
 
-// The space that the crane's next lift is for, unless there's no ready time that could keep a space
-// taken.
+// The space that the crane's next lift is for, if a ready time could keep it taken. With no ready
+// times it's soon free again, so the crane keeps its usual turn. That changes the plan.
 fn Dispatcher.space_ahead(self, side: Side, haul: Haul) -> Int? {
   if @has_ready_times and not @is_loaded(side) and haul.to is :space(space) { space } else { none }
 }

@@ -1,4 +1,5 @@
 import ./plan { Plan }
+import ./ranking
 import ./samples { Step, small_yard, timeline }
 import ./schedule { Route, append_move, usual_route }
 
@@ -119,8 +120,8 @@ test "two boxes that would cross in one space are a deadlock" {
 test "the total lateness may be more than an Int holds" {
   yard = small_yard("move A from 0 to 20 due 0:00")
   dispatcher = Dispatcher { ..Dispatcher.new(yard), lateness: Int.max_value() }
-  cost = dispatcher.forecast(yard, schedule_of(yard, [:direct(:sea)]))
-  expect cost?.lateness == i128(Int.max_value()) + 40
+  forecast = ranking.forecast(yard, dispatcher, schedule_of(yard, [:direct(:sea)]))
+  expect forecast?.cost.lateness == i128(Int.max_value()) + 40
 }
 
 test "a box that's left in a space for good is a deadlock" {

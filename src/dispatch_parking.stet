@@ -8,6 +8,19 @@ spec fn Dispatcher.is_parked(self, yard: Yard, side: Side) -> Bool {
   if yard.cranes.of(side).parking is some(place) { @track.cranes.of(side).position == place }
 }
 
+// How things would stand once the schedule is done and the cranes have parked, or none if it would
+// deadlock. As for a real plan, a first run only finds the order of the stops.
+pub inline fn Dispatcher.trial_with_parking(self, yard: Yard, schedule: Schedule) -> Dispatcher? {
+  proved require yard.is_plannable() and @is_ready(yard, schedule)
+  claim (result is not none) == @can_complete(schedule)
+
+  var first_run = Dispatcher { ..self, keeps_stops: true, stops: [] }, left = copy schedule
+  if first_run.run(yard, edit left) is :deadlocked { return none }
+  var trial = Dispatcher { ..self, keeps_stops: false, stops: [] }
+  trial.replay_and_park(yard, first_run.stops)
+  trial
+}
+
 // Makes the stops, which are all that are left, with each trip to park as soon as it may be.
 fn Dispatcher.replay_and_park(edit self, yard: Yard, stops: [Stop]) {
   proved require yard.is_plannable() and @track.ends_apart(yard) and are_feasible(stops, yard)

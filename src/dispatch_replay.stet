@@ -42,8 +42,9 @@ fn retimed(yard: Yard, take stops: List<Stop>) -> Dispatcher {
     and result.is_parked(yard, :land)
 
   first = replayed(yard, stops)
+  if not first.has_ready_times { return first }  // This only saves time, as nobody waits to lift.
   is_held_up = Side.all.any(side => first.track.timelines.of(side).any(leg => leg.is_long_wait()))
-  if not first.has_ready_times or not is_held_up { return first }
+  if not is_held_up { return first }
 
   // A haul that fits into one wait could still leave its crane in the way of a later stop.
   second = replayed(yard, caught_up(yard, first.stops))
@@ -83,14 +84,4 @@ fn Dispatcher.replay(edit self, yard: Yard, stops: [Stop], parks_at: PerCrane<In
 // The haul of the crane's first stop among these.
 fn next_haul(stops: [Stop], side: Side) -> Haul? {
   stops.first_where(stop => stop.side == side)?.haul
-}
-
-// How far the cranes that have no more moves are from their parking places. One of them may be done
-// many rounds before the other, when it's too soon to time its trip.
-fn Dispatcher.distance_to_park(self, yard: Yard, has_more: PerCrane<Bool>) -> Int {
-  Side.all.sum(side => if not has_more.of(side) and yard.cranes.of(side).parking is some(place) {
-    (place - @track.cranes.of(side).position).abs()
-  } else {
-    0
-  })
 }

@@ -3,10 +3,11 @@ must only panic explicitly
 
 import ./backlog { Backlog }
 import ./boxes
-import ./dispatch { Cost, Dispatcher, Stop, are_feasible, boxes_moved_by }
+import ./dispatch { Dispatcher, Stop, are_feasible, boxes_moved_by }
 import ./motion
 import ./parking
 import ./plan { Plan }
+import ./ranking { Cost }
 import ./readiness
 import ./schedule { Schedule }
 import ./search

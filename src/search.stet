@@ -2,7 +2,8 @@
 must only panic explicitly
 
 import random { Rng }
-import ./dispatch { Dispatcher, no_more }
+import ./dispatch { Dispatcher }
+import ./ranking { forecast, no_more }
 import ./schedule { Route, Schedule, add_move, is_feasible }
 import ./yard { PerCrane, Side, Yard }
 
@@ -28,10 +29,10 @@ pub fn improve(
   claim dispatcher.can_complete(result) and is_feasible(result, yard)
 
   if trials == 0 { return first }
-  first_cost = dispatcher.forecast(yard, first, has_more) else never
+  first_rank = forecast(yard, dispatcher, first, has_more)?.rank() else never
   var rng = random.new(1)  // The seed is fixed, so that the same yard always gets the same plan.
-  var best = first, best_cost = first_cost, current = first, current_cost = first_cost
-  var history = List.filled(trials / 200 + 1, first_cost)
+  var best = first, best_rank = first_rank, current = first, current_rank = first_rank
+  var history = List.filled(trials / 200 + 1, first_rank)
   for trial in 0..trials {
     invariant is_feasible(current, yard) and is_feasible(best, yard)
 
@@ -41,19 +42,19 @@ pub fn improve(
       if rng.below(3) != 0 { break }
     }
 
-    edit earlier_cost = history[trial % history.size]
+    edit earlier_rank = history[trial % history.size]
     if candidate != current
-        and dispatcher.forecast(yard, candidate, has_more) is some(cost)
-        and cost <= max(current_cost, earlier_cost) {
+        and forecast(yard, dispatcher, candidate, has_more)?.rank() is some(rank)
+        and rank <= max(current_rank, earlier_rank) {
       current = candidate
-      current_cost = cost
-      if cost < best_cost {
+      current_rank = rank
+      if rank < best_rank {
         best = current
-        best_cost = cost
+        best_rank = rank
       }
     }
 
-    earlier_cost = current_cost
+    earlier_rank = current_rank
   }
 
   best

@@ -1,4 +1,4 @@
-import ./dispatch { Cost }
+import ./ranking { Cost, Forecast }
 import ./samples { Sketch, small_yard }
 import ./schedule { append_move, usual_route }
 import ./yard_file
@@ -13,7 +13,16 @@ fn searched(yard: Yard, trials: Size) -> Schedule {
   improve(yard, Dispatcher.new(yard), in_listed_order(yard), trials)
 }
 
-fn cost_of(yard: Yard, queues: Schedule) -> Cost? { Dispatcher.new(yard).forecast(yard, queues) }
+fn forecast_of(yard: Yard, queues: Schedule) -> Forecast? {
+  forecast(yard, Dispatcher.new(yard), queues)
+}
+
+// With no ready times, a forecast has nothing else.
+fn cost_of(yard: Yard, queues: Schedule) -> Cost? {
+  outcome = try forecast_of(yard, queues)
+  expect outcome == Forecast { cost: outcome.cost }
+  outcome.cost
+}
 
 test "a box is taken along on what would be an empty trip" {
   yard = small_yard("move A from 8 to 0 due 1:00\nmove B from 0 to 8 due 1:00")
@@ -49,9 +58,9 @@ test "a box that one crane could carry is handed over if that's quicker" {
 
 test "the search never deadlocks, or does worse than where it began" (sketch: Sketch) {
   yard = yard_file.parse(sketch.text())
-  expect cost_of(yard, searched(yard, 50)) is some(after)
-    and cost_of(yard, in_listed_order(yard)) is some(before)
-    and after <= before
+  expect forecast_of(yard, searched(yard, 50)) is some(after)
+    and forecast_of(yard, in_listed_order(yard)) is some(before)
+    and after.rank() <= before.rank()
 }
 
 // Tries every route, place in the order and right of way for the moves from `box` on.
