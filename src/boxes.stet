@@ -7,7 +7,7 @@ type Location = resting(Place) | on_crane(Side) | delivered
 
 // Whether the legs, which are both cranes' in order of their starts, keep track of every box and
 // deliver it.
-pub fn is_safe(yard: Yard, legs: [Leg]) -> Bool {
+pub fn passes_check(yard: Yard, legs: [Leg]) -> Bool {
   claim if result { handles_safely(yard, legs) }
 
   var ledger = Ledger.new(yard)

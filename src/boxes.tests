@@ -8,7 +8,7 @@ const two_boxes = "{one_box}\nmove B from 0 to 100 due 1:00"
 fn accepts(moves: Str, sea: [Step], land: [Step]) -> Bool {
   yard = small_yard(moves)
   timelines = PerCrane { sea: timeline(yard, :sea, sea), land: timeline(yard, :land, land) }
-  is_safe(yard, Plan { timelines, finish: 0 }.legs())
+  passes_check(yard, Plan { timelines, finish: 0 }.legs())
 }
 
 // The sea crane's half of a handover, which ends at `time`.

@@ -15,7 +15,7 @@ pub fn lift_just_in_time(yard: Yard, plan: Plan) -> Plan {
   claim motion.moves_safely(yard, result)
   claim parking.ends_in_place(yard, result) == parking.ends_in_place(yard, plan)
 
-  proof is_in_order(plan.timelines.land, yard.start, yard.cranes.land.home, plan.finish)
+  proof unbroken_is_timeline(plan.timelines.land, yard.start, yard.cranes.land.home, plan.finish)
   sea = with_late_lifts(yard, :sea, plan.timelines.sea, plan.timelines.land)
   land = with_late_lifts(yard, :land, plan.timelines.land, sea)
   Plan { timelines: PerCrane { sea, land }, finish: plan.finish }
@@ -23,14 +23,14 @@ pub fn lift_just_in_time(yard: Yard, plan: Plan) -> Plan {
 
 // `others` is the other crane's timeline.
 fn with_late_lifts(yard: Yard, side: Side, legs: [Leg], others: [Leg]) -> List<Leg> {
-  proved require is_sound(yard, side, legs, others) and is_timeline(others)
-  claim is_sound(yard, side, result, others)
-    and end_of(yard, side, result) == end_of(yard, side, legs)
+  proved require keeps_motion_rules(yard, side, legs, others) and is_timeline(others)
+  claim keeps_motion_rules(yard, side, result, others)
+    and time_and_place(yard, side, result) == time_and_place(yard, side, legs)
 
   var mended = List<Leg>()
   for at, leg in legs {
-    invariant is_sound(yard, side, mended, others)
-    invariant end_of(yard, side, mended) == end_of(yard, side, legs[..at])
+    invariant keeps_motion_rules(yard, side, mended, others)
+    invariant time_and_place(yard, side, mended) == time_and_place(yard, side, legs[..at])
 
     if leg.is_long_wait() and mended.last() is some(last) and may_put_off(last, others) {
       lift = mended.pop() else never
@@ -49,8 +49,10 @@ fn with_late_lifts(yard: Yard, side: Side, legs: [Leg], others: [Leg]) -> List<L
   mended
 }
 
-// The cranes must never both wait. The track doesn't have one wait through a lift that the other
-// then stays at, but the proof of that rule doesn't rely on it.
+// Whether the leg is a lift, and the other crane is busy for all of it. This crane will wait at
+// that time instead, and the two must never both wait.
+//
+// The other crane isn't expected to be idle then. But that isn't proved, so it's tested here.
 fn may_put_off(leg: Leg, others: [Leg]) -> Bool {
   proved require is_timeline(others)
   claim if result {
@@ -66,8 +68,9 @@ fn may_put_off(leg: Leg, others: [Leg]) -> Bool {
 // A wait that follows another makes one row with it.
 fn add_wait(edit legs: List<Leg>, wait: Leg) {
   claim every yard: Yard, side: Side, others: List<Leg> {
-    if may_follow(yard, side, old legs, wait, others) {
-      is_sound(yard, side, legs, others) and end_of(yard, side, legs) == (wait.end, wait.to)
+    if may_add_wait(yard, side, old legs, wait, others) {
+      keeps_motion_rules(yard, side, legs, others)
+        and time_and_place(yard, side, legs) == (wait.end, wait.to)
     }
   } by {
     if (old legs).last() is some(before) and before.action is :wait {

@@ -2,23 +2,23 @@
 part of hanging
 
 // One crane's legs keep those rules, beside the other crane's.
-spec fn is_sound(yard: Yard, side: Side, legs: [Leg], others: [Leg]) -> Bool {
-  motion.is_unbroken(legs, yard.start, yard.cranes.of(side).home, end_of(yard, side, legs).0)
-    and every leg in legs {
-      leg.crane == side
-        and motion.can_perform(yard, yard.cranes.of(side), leg)
-        and keeps_clear(yard, side, leg, others)
-    }
+spec fn keeps_motion_rules(yard: Yard, side: Side, legs: [Leg], others: [Leg]) -> Bool {
+  (finish, _) = time_and_place(yard, side, legs)
+  motion.is_unbroken(legs, yard.start, yard.cranes.of(side).home, finish) and every leg in legs {
+    leg.crane == side
+      and motion.can_perform(yard, yard.cranes.of(side), leg)
+      and keeps_clear(yard, side, leg, others)
+  }
 }
 
 // When and where the legs leave the crane.
-spec fn end_of(yard: Yard, side: Side, legs: [Leg]) -> (Int, Int) {
+spec fn time_and_place(yard: Yard, side: Side, legs: [Leg]) -> (Int, Int) {
   if legs.last() is some(leg) { (leg.end, leg.to) } else { (yard.start, yard.cranes.of(side).home) }
 }
 
-spec fn may_follow(yard: Yard, side: Side, legs: [Leg], wait: Leg, others: [Leg]) -> Bool {
-  is_sound(yard, side, legs, others)
-    and end_of(yard, side, legs) == (wait.start, wait.from)
+spec fn may_add_wait(yard: Yard, side: Side, legs: [Leg], wait: Leg, others: [Leg]) -> Bool {
+  keeps_motion_rules(yard, side, legs, others)
+    and time_and_place(yard, side, legs) == (wait.start, wait.from)
     and wait.action is :wait
     and wait.crane == side
     and stands(wait, wait.from)
@@ -42,7 +42,7 @@ spec fn stands(leg: Leg, position: Int) -> Bool {
   leg.start < leg.end and leg.from == position and leg.to == position
 }
 
-proof fn is_in_order(legs: [Leg], start: Int, home: Int, finish: Int) {
+proof fn unbroken_is_timeline(legs: [Leg], start: Int, home: Int, finish: Int) {
   require motion.is_unbroken(legs, start, home, finish)
   claim is_timeline(legs)
 }

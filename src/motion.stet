@@ -5,7 +5,7 @@ import ./yard { Crane, Place, Side, Yard }
 
 // Whether the cranes can drive the plan, keep their distance, and never both stand idle unless one
 // is waiting to lift.
-pub fn is_safe(yard: Yard, plan: Plan) -> Bool {
+pub fn passes_check(yard: Yard, plan: Plan) -> Bool {
   claim result == moves_safely(yard, plan)
 
   is_drivable(yard, :sea, plan.timelines.sea, plan.finish)

@@ -7,7 +7,7 @@ fn plan_of(sea: [Step], land: [Step]) -> Plan {
   Plan { timelines, finish: sea[sea.size - 1].1 }
 }
 
-fn accepts(sea: [Step], land: [Step]) -> Bool { is_safe(small_yard(""), plan_of(sea, land)) }
+fn accepts(sea: [Step], land: [Step]) -> Bool { passes_check(small_yard(""), plan_of(sea, land)) }
 
 // Tries one leg of the sea crane's, while the land crane is parked.
 fn accepts_alone(step: Step) -> Bool { accepts([step], [(:park, step.1, 100, none)]) }
@@ -85,7 +85,7 @@ test "a crane can't drift while it waits, or leave the block" {
 
 test "a timeline can't have a hole, a jump or the other crane's leg" {
   var plan = plan_of([(:travel, 10, 20, none), (:travel, 20, 39, none)], [(:park, 20, 100, none)])
-  expect is_safe(small_yard(""), plan)
+  expect passes_check(small_yard(""), plan)
   match each(0..4) {
     0 => plan.timelines.sea[1] = Leg { ..plan.timelines.sea[1], start: 11, to: 3800 }
     1 => plan.timelines.sea[1].from = 2001
@@ -93,5 +93,5 @@ test "a timeline can't have a hole, a jump or the other crane's leg" {
     else => plan.timelines.land[0].end = 19
   }
 
-  expect not is_safe(small_yard(""), plan)
+  expect not passes_check(small_yard(""), plan)
 }

@@ -2,11 +2,11 @@
 import ./plan { Leg, Plan }
 import ./yard { Crane, Yard }
 
-pub fn is_kept(yard: Yard, plan: Plan) -> Bool {
+pub fn passes_check(yard: Yard, plan: Plan) -> Bool {
   claim result == ends_parked(yard, plan)
 
-  is_kept_by(yard.cranes.sea, plan.timelines.sea)
-    and is_kept_by(yard.cranes.land, plan.timelines.land)
+  crane_passes(yard.cranes.sea, plan.timelines.sea)
+    and crane_passes(yard.cranes.land, plan.timelines.land)
 }
 
 // A crane that has a parking place ends the plan there, with no box on it.
@@ -30,7 +30,7 @@ spec fn ends_empty(legs: [Leg]) -> Bool {
   if legs.last() is some(leg) { leg.load is none or leg.action is :set_down(_) }
 }
 
-fn is_kept_by(crane: Crane, legs: [Leg]) -> Bool {
+fn crane_passes(crane: Crane, legs: [Leg]) -> Bool {
   place = crane.parking else return true
   last = legs.last() else return crane.home == place
   is_loaded = last.load is not none and last.action is not :set_down(_)

@@ -6,7 +6,7 @@ fn accepts(side: Side, place: Int, steps: [Step]) -> Bool {
   yard = small_yard("park {side.name} at {place}")
   var plan = Plan { timelines: PerCrane { sea: [], land: [] }, finish: 0 }
   plan.timelines.of(side) = timeline(yard, side, steps)
-  is_kept(yard, plan)
+  passes_check(yard, plan)
 }
 
 test "a crane has to end at its parking place, and not just have been there" {

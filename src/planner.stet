@@ -16,8 +16,12 @@ pub fn make_plan(yard: Yard, effort: Size) -> Plan {
   proved require yard.is_plannable()
   claim motion.moves_safely(yard, result)
   claim boxes.handles_safely(yard, result.legs())
-  claim readiness.is_kept(yard, result)
+  claim readiness.respects_ready_times(yard, result)
   claim parking.ends_parked(yard, result)
+
+  // This check also tests two rules that no spec function states: that no box hangs until its
+  // destination is ready, and that a wait to lift ends just when the crane has to leave.
+  claim readiness.passes_check(yard, result)
 
   claim terminates
 

@@ -4,11 +4,11 @@ import ./units { Centimeters, Speed }
 import ./yard { Crane, Yard }
 
 // Whether no box is lifted too soon, and no crane waits to lift for longer than it has to.
-pub fn is_kept(yard: Yard, plan: Plan) -> Bool {
+pub fn passes_check(yard: Yard, plan: Plan) -> Bool {
   claim if result { respects_ready_times(yard, plan) }
 
-  is_kept_by(yard, yard.cranes.sea, plan.timelines.sea)
-    and is_kept_by(yard, yard.cranes.land, plan.timelines.land)
+  crane_passes(yard, yard.cranes.sea, plan.timelines.sea)
+    and crane_passes(yard, yard.cranes.land, plan.timelines.land)
 }
 
 pub spec fn respects_ready_times(yard: Yard, plan: Plan) -> Bool {
@@ -35,7 +35,7 @@ spec fn is_timely(yard: Yard, leg: Leg) -> Bool {
   }
 }
 
-fn is_kept_by(yard: Yard, crane: Crane, legs: [Leg]) -> Bool {
+fn crane_passes(yard: Yard, crane: Crane, legs: [Leg]) -> Bool {
   claim if result {
     every leg in legs { is_timely(yard, leg) }
   }

@@ -4,7 +4,7 @@ import ./yard { PerCrane }
 fn accepts(moves: Str, sea: [Step], land: [Step]) -> Bool {
   yard = small_yard(moves)
   timelines = PerCrane { sea: timeline(yard, :sea, sea), land: timeline(yard, :land, land) }
-  is_kept(yard, Plan { timelines, finish: 0 })
+  passes_check(yard, Plan { timelines, finish: 0 })
 }
 
 // The sea crane waits for 30 s, and then takes a box from 10 m to 30 m. Its lift begins at 35 s,

@@ -25,7 +25,7 @@ pub type CheckedPlan {
 pub spec fn CheckedPlan.is_checked(self, yard: Yard) -> Bool {
   motion.moves_safely(yard, @plan)
     and boxes.handles_safely(yard, @plan.legs())
-    and readiness.is_kept(yard, @plan)
+    and readiness.passes_check(yard, @plan)
     and parking.ends_parked(yard, @plan)
     and @figures == Figures.of(yard, @plan)
 }
@@ -60,10 +60,10 @@ fn CheckedPlan.cost(self) -> Cost {
 // Stops the program if the plan fails any of the four checks.
 fn check(yard: Yard, take draft: (Plan, List<Stop>)) -> CheckedPlan {
   (plan, stops) = take draft
-  if not motion.is_safe(yard, plan) { panic("the plan doesn't move the cranes safely") }
-  if not boxes.is_safe(yard, plan.legs()) { panic("the plan loses track of a box") }
-  if not readiness.is_kept(yard, plan) { panic("the plan doesn't keep to a ready time") }
-  if not parking.is_kept(yard, plan) { panic("the plan doesn't leave a crane parked") }
+  if not motion.passes_check(yard, plan) { panic("the plan doesn't move the cranes safely") }
+  if not boxes.passes_check(yard, plan.legs()) { panic("the plan loses track of a box") }
+  if not readiness.passes_check(yard, plan) { panic("the plan doesn't keep to a ready time") }
+  if not parking.passes_check(yard, plan) { panic("the plan doesn't leave a crane parked") }
   figures = Figures.of(yard, plan)
   CheckedPlan { plan, stops, figures }
 }

@@ -185,7 +185,7 @@ pub fn Track.into_plan(take self) -> Plan {
   claim every yard: Yard, side: Side {
     if (old self).is_sound(yard) {
       (old self).cranes.of(side).position
-        == end_of(result.timelines.of(side), yard.cranes.of(side).home)
+        == end_position(result.timelines.of(side), yard.cranes.of(side).home)
     }
   }
 
@@ -243,7 +243,7 @@ fn Track.earliest_departure(
       and every leg in others { is_timed(yard, side, @trip(side, to, result, duration), leg) }
   }
 
-  proof if @is_sound(yard) { is_in_order(yard, self, side.other()) }
+  proof if @is_sound(yard) { driven_legs_are_in_order(yard, self, side.other()) }
   origin = advance(side, @cranes.of(side).position)
   goal = advance(side, to)
   var departure = soonest

@@ -56,7 +56,7 @@ test "any visits are safe, and no wait could be a second shorter" (
       var hasty = copy track
       hasty.add(side, :wait, wait - 1, state.position)
       hasty.add(side, :travel, duration, to)
-      expect not motion.is_safe(yard, hasty.into_plan())
+      expect not motion.passes_check(yard, hasty.into_plan())
     }
 
     track.travel(yard, side, to)
@@ -68,5 +68,5 @@ test "any visits are safe, and no wait could be a second shorter" (
     }
   }
 
-  expect motion.is_safe(yard, track.into_plan())
+  expect motion.passes_check(yard, track.into_plan())
 }

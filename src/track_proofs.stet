@@ -23,12 +23,12 @@ spec fn Track.is_driven(self, yard: Yard, side: Side) -> Bool {
   legs = @timelines.of(side)
   crane = yard.cranes.of(side)
   motion.is_unbroken(legs, yard.start, crane.home, @cranes.of(side).time)
-    and @cranes.of(side).position == end_of(legs, crane.home)
+    and @cranes.of(side).position == end_position(legs, crane.home)
     and every leg in legs { leg.crane == side and motion.can_perform(yard, crane, leg) }
 }
 
 // Where the legs leave a crane that starts at `home`.
-pub spec fn end_of(legs: [Leg], home: Int) -> Int {
+pub spec fn end_position(legs: [Leg], home: Int) -> Int {
   if legs.last() is some(leg) { leg.to } else { home }
 }
 
@@ -113,7 +113,7 @@ proof fn stays_sound(yard: Yard, before: Track, after: Track, side: Side, leg: L
 
   others = before.timelines.of(side.other())
   trip = trip_of(side, leg)
-  is_in_order(yard, before, side)
+  driven_legs_are_in_order(yard, before, side)
   prove every index, other in others { paths.is_clear_of(trip, limit_of(yard, side, other)) } by {
     limit = limit_of(yard, side, other)
     if trip.to <= trip.from {
@@ -154,7 +154,7 @@ proof fn same_clearance(yard: Yard, side: Side, leg: Leg, other: Leg, time: Int)
   claim if is_behind and side is :land { motion.clearance(other, leg, yard.gap, time, 1) >= 0 }
 }
 
-proof fn is_in_order(yard: Yard, track: Track, side: Side) {
+proof fn driven_legs_are_in_order(yard: Yard, track: Track, side: Side) {
   require track.is_driven(yard, side)
 
   spec legs = track.timelines.of(side)
