@@ -215,6 +215,29 @@ test "a crane goes straight to park, if the move that it set out for is then giv
   expect dispatcher.finish(yard).0.timelines.sea.map(leg => leg.action) == [:travel_to_park, :park]
 }
 
+test "a crane that backed away in an opening still does, though it's given a move afterward" {
+  var yard = small_yard("""
+    move A from 60 to 90 due 1:00
+    move B from 20 to 30 due 1:00
+    move C from 0 to 5 due 2:00
+    """)
+  yard.cranes.sea.home = 6000
+  yard.cranes.land.home = 7000
+
+  // The sea crane sets out for B, which is then given to the land crane.
+  var first = Dispatcher.new(yard), queues = schedule_of(yard, [:direct(:land), :direct(:sea)])
+  expect first.step(yard, edit queues) is :advanced
+  queues.land.push(queues.sea.remove(0))
+  expect first.run(yard, edit queues) is :finished
+  (alone, opening) = first.finish(yard)
+  expect alone.timelines.sea[..1] == timeline(yard, :sea, [(:back_away, 5, 50, none)])
+
+  var second = Dispatcher.after(yard, opening)
+  append_move(edit queues, yard, 2, :direct(:sea))
+  expect second.run(yard, edit queues) is :finished
+  expect second.finish(yard).0.timelines.sea[0] == alone.timelines.sea[0]
+}
+
 // The sea crane is given L only after the land crane has waited an hour for A, and crossed the
 // block with it. Returns when L is delivered.
 fn delivery_of_late_arrival(yard: Yard) -> Int? {
