@@ -12,7 +12,7 @@ import ./parking
 import ./plan { Plan, long_wait }
 import ./schedule { Handover, Haul, Schedule, is_feasible }
 import ./track { Track, has_room }
-import ./units { Centimeters, ClockTime, TotalLateness }
+import ./units { Centimeters, TotalLateness }
 import ./yard { PerCrane, Place, Side, Yard }
 
 pub type Dispatcher {

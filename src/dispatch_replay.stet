@@ -32,6 +32,7 @@ pub fn Dispatcher.finish(take self, yard: Yard) -> (Plan, List<Stop>) {
   (hanging.lift_just_in_time(yard, track.into_plan()), stops)
 }
 
+// Frees the first timelines, so that they needn't be in memory beside the replay's.
 fn Dispatcher.into_stops(take self) -> List<Stop> { take @stops }
 
 // Replays the stops as they are, or else in an order that lets a crane catch up.
@@ -76,7 +77,8 @@ fn Dispatcher.replay(edit self, yard: Yard, stops: [Stop], parks_at: PerCrane<In
     _ = @make_stop(yard, side, haul, other_next)
     next.of(side) = next_haul(stops[at + 1..], side)
 
-    // A crane that had no stop left backed away, and must again if more are added after these.
+    // If the other crane has no stop left, it backs away. That's noted, so that it still does if
+    // these stops become another plan's opening.
     if @keeps_stops { @note_stop(side, haul, other_next is not none) }
   }
 }

@@ -20,7 +20,7 @@ type Rush {
 // `lull` is for how many seconds after `due` the later moves could still be left alone.
 data End { due: ClockTime, lull: Int }
 
-// Tries these plans, and returns the one with the least lateness, or the earliest such:
+// Tries these plans in turn, and returns the first that has the least lateness:
 // - the whole yard at once;
 // - if that has late boxes, one that puts the first rush first;
 // - while the last rush is on time alone but boxes are still late, one that puts a longer rush
@@ -76,13 +76,13 @@ fn try_rush_first(
   if staged.figures.total_lateness < best.figures.total_lateness { staged } else { best }
 }
 
-// A rush that has the most urgent of the plan's late boxes.
+// A rush that includes the most urgent of the plan's late boxes.
 fn first_rush(yard: Yard, plan: CheckedPlan) -> Rush? {
   earliest = try plan.figures.late.map(entry => entry.due).min()
   Rush.ending_at(try likely_end(yard, earliest), yard)
 }
 
-// A rush that goes on after `shorter`, and has all of the plan's late boxes.
+// A rush that goes on after `shorter`, and includes all of the plan's late boxes.
 fn longer_rush(yard: Yard, plan: CheckedPlan, shorter: Rush) -> Rush? {
   latest = try plan.figures.late.map(entry => entry.due).max()
   Rush.ending_at(try likely_end(yard, max(shorter.end + 1, latest)), yard)
