@@ -1,15 +1,19 @@
 # Two Cranes, One Track
 
-`cranes` shares container moves between two yard cranes that can't pass each other. It decides which
-crane does each move and in what order, where a box is handed over, and who waits or backs away. It
+`cranes` plans a shift for two yard cranes that share one track and can't pass each other. The sea
+crane serves ships at one end of a block of containers, and the land crane serves trucks at the
+other. You give it a file with the block, the cranes and the boxes to move. It decides which crane
+does each move and in what order, where a box is handed over, and who waits or backs away. It then
 prints each crane's timeline, its empty travel and any late boxes.
 
 ## Running it
 
+Build the program, and run it on an example:
+
     stet build -o tmp/cranes
     tmp/cranes examples/morning.yard
 
-With no file, or with `-`, it reads standard input. That example is:
+That file describes a block of 300 m, two spaces where a box can be handed over, and three moves:
 
     block 300 gap 30
     start 08:00
@@ -55,7 +59,93 @@ Its plan is:
 
     3 moves, 1 handover, finished at 08:04:32
 
-A move can say when its ship or truck will be there, as in examples/trucks.yard:
+Each row gives a span of time, where the crane is, and what it does. Empty travel is all the
+distance that a crane goes without a box. A box is delivered when its set-down ends, and it's on
+time if that's no later than its due time.
+
+With no file, or with `-`, the program reads standard input. Its one option is `--effort N`, which
+trades time for a better plan. The default is 20000. A shift of 400 moves then takes a few seconds,
+or typically two to four times as long if boxes are late.
+
+It exits with 0 when it prints a plan, even one with late boxes. It exits with 1 for a mistake in
+the file, 2 for a wrong option or a file that can't be read, and 3 if the plan can't be written. A
+closed pipe, as with `| head`, ends it quietly with 141.
+
+## Writing the file
+
+A file needs a `block`, a `sea` and a `land` line, and the others are optional. Lines may come in
+any order, and `#` starts a comment. Keywords, `ship` and `truck` are in lower case only.
+
+| Line | Meaning |
+|-|-|
+| `block METERS gap METERS` | The track's length, and the cranes' minimum distance, center to center. |
+| `start TIME` | When the plan begins. It's 00:00 if this is left out. |
+| `sea at PLACE empty SPEED loaded SPEED lift SECONDS set SECONDS` | The crane that serves ships: where it starts, its speeds in m/s, and how long it takes to lift a box and to set one down. |
+| `land at …` | The same, for the crane that serves trucks. |
+| `space NAME at METERS` | A free space for one box, which both cranes can reach. There may be any number. |
+| `move BOX from PLACE [ready TIME] to PLACE [ready TIME] due TIME` | A box to move. There may be any number. The first ready time says when the box is there to be lifted, and the second when its destination can take it. A place with none is ready from the start. |
+| `park sea at PLACE` | Where the sea crane goes when its work is done. Without this line, it stays where it finishes. |
+| `park land at PLACE` | The same, for the land crane. |
+
+**Places and numbers.** A PLACE is `ship` (0 m), `truck` (the block's length) or meters from the
+ship end. Distances go up to 10,000 m and speeds up to 100 m/s, with two decimals. A lift or a
+set-down takes whole seconds, up to a day.
+
+Each crane reaches everything but the last `gap` meters at the other's end. A box that neither crane
+can carry all the way is still one move, and the planner adds the handover. The whole file is
+refused if a move can't be done, if a space is out of either crane's reach, or if a crane can't
+reach its parking place or has two. The land crane has to start, and to park, at least the gap past
+the sea crane.
+
+**Names.** A NAME or a BOX is a single word, which the plan prints as it was written. A box has one
+move, so the file is refused if two boxes, or two spaces, have the same name. Names are the same if
+they differ only in upper and lower case, in characters that can't be seen, such as a no-break
+space, or in how an accent is encoded. So `MSKU101` is `msku101`, but `É1` isn't `E1`.
+
+**Times.** A TIME is `HH:MM` or `HH:MM:SS`. After midnight, keep counting, up to hour 9999: half
+past one the next morning is `25:30`.
+- A due time may be up to 12 hours before the start, and that box is already late.
+- A ready time may be up to 12 hours before the start, and up to 12 hours after the due time, as for
+  a delayed ship. Lateness still counts from the due time.
+- If a time is outside those limits, the whole file is refused, since it can't say which day was
+  meant. Any other time is taken as written, with no warning.
+- For a box that's overdue from before midnight, count the start on too, as in `start 24:10` with
+  `due 23:50`. With `start 00:10`, that box wouldn't be due until the coming night.
+
+## How the cranes wait, make room and park
+
+A crane that has to wait does so where it is, and then makes its trip without stopping. The plan's
+rows say why it's waiting or moving.
+
+**`wait to lift` means that a ready time holds the crane back.** A box isn't lifted before it's
+there. Nor is it lifted for delivery so soon that it would reach its destination before that's
+ready. The crane waits empty, and leaves so as to arrive just when the lift may begin. The first
+crane of a handover needn't wait for the destination, so the box then sits in its space, which stays
+taken.
+
+**`wait for the sea crane` or `wait for the land crane` means that the other is in the way,** or has
+yet to leave a handover or clear its space. This is a row of its own, even straight after a wait to
+lift. A crane may wait with a box that it has just lifted, but not for 10 minutes or more. For a
+wait that long, it goes to the box, waits over it empty, and lifts just in time to leave.
+
+**`back away` means that the crane is making room.** It does so as soon as it's free, and only as
+far as it has to, even if it has a wait to lift ahead of it or has finished. If its own next stop is
+far enough away and it wouldn't be too early, it can go there instead. A crane that has to back away
+after a lift takes the box with it, and holds it until the other crane's work there is done. That
+box can hang for over 10 minutes, as can one on a slow crane's trip.
+
+**`travel empty to park` is a crane's last trip,** if it has a `park` line and isn't there already.
+It leaves as soon as it has set down its last box, or at the start if it has no moves. But it never
+parks and comes out again. So if the other crane still needs the room for a lift or a set-down, the
+trip comes after the last of those, even if that's hours away. Meanwhile the crane waits, and backs
+away if it has to. If the other crane only stands in the way, it makes room, and goes to its own
+parking place if it has one and is done.
+
+**`park` means that the crane has nothing left to do.** It stays where it is until the plan ends.
+
+### An example with ready times
+
+In examples/trucks.yard, each move says when its truck will be there:
 
     block 300 gap 30
     start 08:00
@@ -67,7 +157,8 @@ A move can say when its ship or truck will be there, as in examples/trucks.yard:
     move TGHU505  from 240                to truck ready 08:20  due 08:20  # a truck collects it
 
 The crane waits empty for each truck, and has the second box there just as its truck comes. That box
-is late, and the last column of its row shows that the truck is why:
+is late. A late box's row ends with its ready time, or the later of two, and here that shows that
+the truck is why:
 
     Sea crane
       08:00:00-08:20:20  0 m  park
@@ -91,87 +182,7 @@ is late, and the last column of its row shows that the truck is why:
 
     2 moves, 0 handovers, finished at 08:20:20
 
-It looks for the least total lateness, then the earliest finish, then the least empty travel. The
-plan is a good one, but it may not be the best. A shift of 400 moves takes a few seconds, or
-typically two to four times as long if boxes are late. `--effort N` trades time for quality: the
-default is 20000, and 0 skips the search, so that each crane starts its own moves in due order. The
-same file and effort always give the same plan.
-
-With ready times, `--effort 0` has each crane start **the move that's due first of those that are
-ready** when it expects to be free. If none of its moves is, it takes the one that will be ready
-first, and a tie goes to the one that's due first. A move counts as ready once its box is there and
-could be carried straight through without reaching its destination early.
-
-**Boxes that can wait don't make a rush late.** If boxes are late, the planner looks for a lull in
-the due times, after which all the other moves can wait. It plans the rush before that lull just as
-if the file had nothing else, and has the other moves follow. The rush is then as timely as it is by
-itself, however little it has to spare. It's sure to be found if its lull is over twice as long as
-any within it, as with boxes for tomorrow. Otherwise the rush is tried a part at a time, which can
-now and then miss it.
-
-**A long rush can get much more lateness than it needs to,** when it meets other deadlines, because
-the search sees only a few moves ahead. One yard of 200 moves got over 4 hours of lateness in total,
-though a plan with 52 minutes exists.
-
-It exits with 0 when it prints a plan, even one with late boxes. It exits with 1 for a mistake in the
-file or a move that can't be done, 2 for a wrong option or a file that can't be read, and 3 if the
-plan can't be written. A closed pipe, as with `| head`, ends it quietly with 141.
-
-## The file
-
-Lines may come in any order, and `#` starts a comment. Keywords, `ship` and `truck` are in lower
-case only.
-
-| Line | Meaning |
-|-|-|
-| `block METERS gap METERS` | The track's length, and the cranes' minimum distance, center to center. |
-| `start TIME` | When the plan begins. It's 00:00 if this is left out. |
-| `sea at PLACE empty SPEED loaded SPEED lift SECONDS set SECONDS` | The crane that serves ships: where it starts, its speeds in m/s, and how long it takes to lift a box and to set one down. |
-| `land at …` | The same, for the crane that serves trucks. |
-| `space NAME at METERS` | A free space for one box, which both cranes can reach. There may be any number. |
-| `move BOX from PLACE [ready TIME] to PLACE [ready TIME] due TIME` | A box to move. There may be any number. The first ready time says when the box is there to be lifted, and the second when its destination can take it. A place with none is ready from the start. |
-| `park sea at PLACE` | Where the sea crane goes when its work is done. Without this line, it stays where it finishes. |
-| `park land at PLACE` | The same, for the land crane. |
-
-- A NAME or a BOX is a single word, which the plan prints as it was written. The file is refused if
-  two boxes, or two spaces, have the same name. Names are the same if they differ only in upper and
-  lower case, in characters that can't be seen, such as a no-break space, or in how an accent is
-  encoded. So `MSKU101` is `msku101`, but `É1` isn't `E1`.
-- A PLACE is `ship` (0 m), `truck` (the block's length) or meters from the ship end. Each crane
-  reaches everything but the last `gap` meters at the other's end.
-- Distances go up to 10,000 m and speeds up to 100 m/s, with two decimals. A lift or a set-down takes
-  whole seconds, up to a day.
-- A TIME is `HH:MM` or `HH:MM:SS`. **After midnight, keep counting,** up to hour 9999: half past one
-  the next morning is `25:30`.
-- A due time may be **up to 12 hours before the start,** and that box is already late. If one is any
-  earlier, the whole file is refused, since it can't say which day was meant.
-- A ready time may be up to 12 hours before the start, and up to 12 hours after the due time, as for
-  a delayed ship. Beyond either, the whole file is refused. Lateness still counts from the due time.
-- For a box that's overdue from before midnight, count the start on too, as in `start 24:10` with
-  `due 23:50`. With `start 00:10`, that box wouldn't be due until the coming night.
-
-## Waiting for a ready time
-
-- A box isn't lifted before its first ready time. The crane that delivers it lifts it no sooner than
-  the second, less that crane's lift time and loaded trip time, so the set-down never begins early.
-- A crane that's too early waits empty where it is, in a row that reads `wait to lift`. It leaves so
-  as to arrive just when the lift may begin, and still backs away if it's in the other's way. Only
-  during such a wait may both cranes stand idle.
-- The first crane of a handover needn't wait for the destination. The box then sits in its space,
-  which stays taken.
-- One crane's wait doesn't keep the other from a move that fits into it, unless that adds lateness.
-- If a late box's move has a ready time, its row ends with that time, or the later of two.
-
-## Waiting for the other crane
-
-Where a crane would lift a box and then wait there with it for 10 minutes or more, it waits empty
-instead, and lifts just in time to leave. A shorter wait is made with the box.
-
-**A box can still hang for that long if its crane has to move out of the way after the lift.** The
-crane backs away with the box, and holds it until the other crane's work there is done. A slow
-crane's trip can take that long too.
-
-## Parking
+### An example with parking
 
 A crane can be left at its ladder, or where the next shift begins, as in examples/parking.yard:
 
@@ -206,16 +217,28 @@ Its plan is:
 
     2 moves, 0 handovers, finished at 08:01:38
 
-- The crane leaves as soon as it has set down its last box, or at the start if it has no moves, and
-  stays there until the plan ends. If it's there already, there's no trip.
-- The trip counts in its empty travel and in the finish, also when plans are ranked. So a `park` line
-  can change the order of the moves. Lateness still comes first.
-- **If the other crane still needs the room** for a lift or a set-down, the trip is put off until
-  after the last of those. Meanwhile the crane waits, and backs away if it's in the way.
-- If the other crane only stands in the way, it makes room, even if it has finished and has no `park`
-  line.
-- The file is refused if a crane has two `park` lines or can't reach its place, or if the land
-  crane's place isn't at least the gap past the sea crane's.
+## How good the plan is
+
+The planner looks for the least total lateness, then the earliest finish, then the least empty
+travel. The trips to park count in the last two, so a `park` line can change the order of the moves.
+The plan is a good one, but it may not be the best. The same file and effort always give the same
+plan.
+
+**Boxes that can wait don't make a rush late.** If boxes are late, the planner looks for a lull in
+the due times, after which all the other moves can wait. It plans the rush before that lull just as
+if the file had nothing else, and has the other moves follow. The rush is then as timely as it is by
+itself, however little it has to spare. It's sure to be found if its lull is over twice as long as
+any within it, as with boxes for tomorrow. Otherwise the rush is tried a part at a time, which can
+now and then miss it.
+
+**A long rush can get much more lateness than it needs to,** when it meets other deadlines, because
+the search sees only a few moves ahead. One yard of 200 moves got over 4 hours of lateness in total,
+though a plan with 52 minutes exists.
+
+**`--effort 0` skips the search.** Each crane then starts the move that's due first, of its own
+moves that are ready when it expects to be free. If none is ready, it takes the one that will be
+ready first, and a tie goes to the one that's due first. A move counts as ready once its box is
+there and could be carried straight through without reaching its destination early.
 
 ## What's proved, checked and tested
 
@@ -240,9 +263,9 @@ The rules about how the cranes move are also checked on every run.
 **Checked on every run.** That the planner keeps track of the boxes, and keeps to the ready times,
 isn't proved. Separate code checks both, and if a check failed, the program would stop with 101 and
 print no plan. It's proved that the checks can't be skipped, and that in any plan that passes them:
-- Each box is in one place. It's lifted only from where it rests, after any set-down there has ended.
-  It stays on that crane until it's set down, in a free space or at its destination. A crane holds
-  one box, and so does a space.
+- Each box is in one place. It's lifted only from where it rests, after any set-down there has
+  ended. It stays on that crane until it's set down, in a free space or at its destination. A crane
+  holds one box, and so does a space.
 - Each box is delivered exactly once, at its destination.
 - A crane with a `park` line ends the plan with no box on it.
 - No box is lifted before it's there, or set down at its destination before that's ready.
@@ -252,7 +275,7 @@ Two more checks run every time, but it's only tested that they work. One is that
 so soon that it would hang until its destination is ready. The other is that a wait to lift ends
 just when the crane has to leave.
 
-**Proved of the input and the report.**
+**Proved of the input and the report:**
 - A file is accepted only if the cranes start the gap apart and can park the gap apart, both reach
   every space, every move can be done, and no two boxes or two spaces have the same name. Which
   different spellings count as the same name is only tested.
@@ -269,7 +292,7 @@ always printed. One of the checks could fail, or memory could run out: a move ta
 indexes outside the search, and that a rush's plan fits the whole yard are checked as the program
 runs, and would stop it with 101.
 
-**Only tested.**
+**Only tested:**
 - That the planner passes the checks, and how good its plans are. One test compares the search with
   trying every schedule for three moves. Another tries that moves which aren't ready don't crowd out
   those that are.
@@ -289,13 +312,21 @@ runs, and would stop it with 101.
 
 ## The code
 
-All of it is in src/.
+All of it is in src/. NOTES.md has the rules that a change has to keep.
 
 | Job | Modules |
 |-|-|
-| The input | `units`, `yard`, `yard_file` |
-| Choosing what to do | `planner` takes moves from the `backlog` into a `schedule`, which `search` improves, and keeps the best of several plans, some of which put a `rush` first |
-| Working out when | `dispatch` decides who goes first, `dispatch_replay` times the stops again with the trips to park, `dispatch_catching_up` fits hauls into the other crane's waits, `track` times the trips to make a `plan`, and `hanging` puts off a lift before a long wait |
-| The checks | `motion`, `boxes`, `readiness`, `parking` |
-| The output | `tally` works out the figures for `report`, which `main` prints |
-| Proofs that never run | `deadlock` for the order of stops, and `paths`, `track_proofs` and `hanging_proofs` for their timing |
+| Reading the input | `yard_file` reads a `yard`, in the numbers and times of `units`. |
+| Choosing a plan | `planner` compares the plans with and without a search. For each, `rush` tries putting a rush first, and `rounds` makes and checks every plan that's tried. |
+| Choosing what to do | In each round, moves go from the `backlog` into a `schedule`, which `search` improves by the `ranking`. |
+| Working out when | `dispatch` decides who goes first, and `track` times the trips. `dispatch_replay` makes the stops again once all are known, with `dispatch_parking` and `dispatch_catching_up`. `hanging` then puts off any lift before a long wait, which completes the `plan`. |
+| Checking a plan | `motion`, `boxes`, `readiness` and `parking` each have one check. |
+| Printing it | `tally` works out the figures for `report`, which `main` prints. |
+| Proofs that never run | `deadlock` is about the order of stops, and `paths`, `track_proofs` and `hanging_proofs` are about their timing. |
+
+Each module's tests are beside it. Those in src/plans/ look at whole printed plans, and shifts.tests
+tries long generated shifts. `samples` and `extremes` build yards for them, and `playback` acts a
+printed plan out. The scripts in test/ run the built program on very long lists. To run everything:
+
+    stet prove --thorough
+    stet test --thorough --scripts
