@@ -58,6 +58,7 @@ fn replayed(yard: Yard, take stops: List<Stop>) -> Dispatcher {
   claim result.is_parked(yard, :sea) and result.is_parked(yard, :land)
 
   var dispatcher = Dispatcher.new(yard)
+  dispatcher.stops.reserve(stops.size)
   dispatcher.replay_and_park(yard, stops)
   dispatcher
 }
